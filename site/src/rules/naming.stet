@@ -1,0 +1,105 @@
+// Reads a flight, and names the dive.
+import ./flight { Flight, half_turn }
+import ./ledge { Takeoff }
+
+pub type Count = Int where it >= 0
+
+// Two dives are the same dive if they have the same Name. The ledge and the shapes that she made on
+// the way aren't part of it.
+pub data Name { takeoff: Takeoff, half_somersaults: Count, half_twists: Count }
+
+// The whole number of half turns that's nearest to `angle`. A tie goes to the higher number.
+pub fn nearest_halves(angle: Int) -> Int {
+  claim -half_turn <= 2 * (angle - result * half_turn) < half_turn
+
+  (angle + half_turn / 2).floor_div(half_turn)
+}
+
+// How far `angle` is past the nearest half turn. It's negative if it falls short.
+pub fn past_half_turn(angle: Int) -> Int {
+  claim -half_turn <= 2 * result < half_turn
+
+  angle - nearest_halves(angle) * half_turn
+}
+
+pub fn name_of(flight: Flight) -> Name {
+  claim result.takeoff == flight.launch.takeoff
+
+  // She's never given, or denied, more than a quarter of a turn.
+  claim (flight.somersault - result.half_somersaults * 180_000).abs() <= 90_000
+  claim (flight.twist.abs() - result.half_twists * 180_000).abs() <= 90_000
+
+  Name {
+    takeoff: flight.launch.takeoff,
+    half_somersaults: nearest_halves(flight.somersault),
+    half_twists: nearest_halves(flight.twist.abs()),
+  }
+}
+
+pub fn Name.is_head_first(self) -> Bool { @half_somersaults % 2 == 1 }
+
+// The difficulty is in tenths. A dive that mixes somersaults with twists gets a little extra.
+pub fn Name.difficulty(self) -> Int {
+  claim result >= 10
+
+  mix = min(@half_somersaults, @half_twists)
+  10 + awkwardness(@takeoff) + 3 * @half_somersaults + 2 * @half_twists + mix
+}
+
+table awkwardness(takeoff: Takeoff) -> Int {
+  :forward            => 0
+  :back               => 2
+  :reverse or :inward => 4
+}
+
+// The dive as an announcer would say it, such as "Back 2½ Somersaults, 1½ Twists".
+pub fn Name.title(self) -> Text {
+  turning = match @half_somersaults {
+    0 => "Jump"
+    1 => "Dive"
+    2 => "Somersault"
+    else => "{in_halves(@half_somersaults)} Somersaults"
+  }
+
+  twisting = match @half_twists {
+    0 => ""
+    1 | 2 => ", {in_halves(@half_twists)} Twist"
+    else => ", {in_halves(@half_twists)} Twists"
+  }
+
+  "{@takeoff.title} {turning}{twisting}"
+}
+
+// The dive's number in the sport's own code, such as 107 or 5253. The code has one digit for each
+// count of a twisting dive, so a count that needs two is put in brackets.
+pub fn Name.number(self) -> Text {
+  group = Int(@takeoff) + 1
+  if @half_twists == 0 { return "{group}0{@half_somersaults}" }
+  "5{group}{as_digit(@half_somersaults)}{as_digit(@half_twists)}"
+}
+
+fn as_digit(count: Int) -> Text {
+  if count < 10 { "{count}" } else { "({count})" }
+}
+
+// Writes 5 halves as "2½".
+pub fn in_halves(halves: Int) -> Text {
+  if halves == 1 { "½" } else if halves % 2 == 1 { "{halves / 2}½" } else { "{halves / 2}" }
+}
+
+const birds: List<Text> = [
+  "Heron", "Swan", "Dipper", "Kingfisher", "Puffin", "Tern", "Petrel", "Gannet", "Skua", "Osprey",
+  "Shearwater", "Cormorant", "Frigatebird", "Albatross", "Swift", "Peregrine",
+]
+
+const manners: List<Text> = [
+  "Plain", "Glancing", "Turning", "Curling", "Braided", "Winding", "Spiral", "Corkscrew",
+  "Whirling", "Dizzy", "Cyclone", "Maelstrom",
+]
+
+// What they'd call it on the quay. The somersaults choose a bird, and the twists its manner.
+pub fn Name.nickname(self) -> Text {
+  manner = manners.get(@half_twists) else "Impossible"
+  bird = birds.get(@half_somersaults) else "Phoenix"
+  "the {manner} {bird}"
+}
