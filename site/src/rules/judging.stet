@@ -1,0 +1,104 @@
+// How she met the water, and what the judges make of it.
+import ./flight { Flight, degree }
+import ./naming { name_of, past_half_turn }
+import ./shape { Fold }
+
+pub type Degrees = Int where -90 <= it <= 90
+
+// A mark is in half points, so 20 is a perfect ten.
+pub type Mark = Int where 0 <= it <= 20
+
+pub data Entry {
+  // How far she is from upright. It's negative if she's short, and positive if she has gone over.
+  lean: Degrees = 0,
+  // How far her shoulders are from square.
+  skew: Degrees = 0,
+  fold: Fold = 0,
+}
+
+pub fn entry_of(flight: Flight) -> Entry {
+  Entry {
+    lean: past_half_turn(flight.somersault) / degree,
+    skew: past_half_turn(flight.twist) / degree,
+    fold: flight.shape.fold,
+  }
+}
+
+// Each judge has a fault that they mind the most. The first two columns are the hundredths of a
+// half point that they take off for each degree, and the last is what they take off for a tuck.
+pub table Judge | per_lean: Int | per_skew: Int | for_tuck: Int {
+  stickler      | 36            | 12            | 1400
+  tailor        | 27            | 16            | 1300
+  elder         | 30            | 10            | 1400
+  dancer        | 28            | 9             | 1800
+  uncle         | 25            | 7             | 1000
+}
+
+// Nobody can see a lean of this many degrees.
+const unseen_lean = 2
+
+pub fn Judge.mark(self, entry: Entry) -> Mark {
+  claim if entry == Entry {} { result == 20 }
+  claim if entry.lean.abs() >= 85 { result == 0 }
+
+  for_lean = @per_lean * max(0, entry.lean.abs() - unseen_lean)
+  for_skew = @per_skew * entry.skew.abs()
+  for_fold = @for_tuck * entry.fold / 1000
+  max(0, 20 - (for_lean + for_skew + for_fold + 50) / 100)
+}
+
+pub proof fn a_worse_entry_never_scores_more(judge: Judge, better: Entry, worse: Entry) {
+  require better.lean.abs() <= worse.lean.abs() and better.skew.abs() <= worse.skew.abs()
+  require better.fold <= worse.fold
+
+  claim judge.mark(worse) <= judge.mark(better)
+}
+
+// The five marks, from the lowest to the highest.
+pub fn Entry.marks(self) -> List<Mark> { Judge.all.map(judge => judge.mark(self)).sorted() }
+
+// The sum of the marks that count, which leaves out the lowest and the highest.
+pub fn Entry.award(self) -> Int {
+  claim 0 <= result <= 60
+
+  marks = @marks()
+  marks[1] + marks[2] + marks[3]
+}
+
+pub table Verdict | title: Str {
+  rip             | "A rip entry"
+  clean           | "A clean entry"
+  short           | "Short of upright"
+  over            | "Gone over"
+  twisted         | "Still twisting"
+  folded          | "Still folded"
+  cannonball      | "Cannonball!"
+  belly_flop      | "Belly flop!"
+  back_slap       | "Flat on her back!"
+  side_slap       | "Flat on her side!"
+}
+
+// The one thing that everybody on the quay saw.
+pub fn verdict_of(flight: Flight) -> Verdict {
+  entry = entry_of(flight)
+  if entry.fold >= 800 { return :cannonball }
+  if entry.lean.abs() >= 55 { return flat_side(flight) }
+  if entry.award() >= 54 { return :rip }
+  if entry.award() >= 45 { return :clean }
+  if entry.fold >= 300 { return :folded }
+  if entry.skew.abs() > 3 * entry.lean.abs() { return :twisted }
+  if entry.lean < 0 { :short } else { :over }
+}
+
+// Which side of her a flat entry lands on. A forward takeoff starts to tip her onto her front, and
+// each half somersault or half twist turns her over.
+fn flat_side(flight: Flight) -> Verdict {
+  (entry, name, takeoff) = (entry_of(flight), name_of(flight), flight.launch.takeoff)
+  if entry.skew.abs() > 60 { return :side_slap }
+  turns_over = if (name.half_somersaults + name.half_twists) % 2 == 0 { 1 } else { -1 }
+  if takeoff.facing * takeoff.turning * turns_over * entry.lean > 0 {
+    :belly_flop
+  } else {
+    :back_slap
+  }
+}
