@@ -1,13 +1,14 @@
 // Everything that's settled before her feet leave the ledge.
 
 // `meters` is the ledge's height. `rise` and `reach` are the speeds, in millimeters a second, at
-// which it sends her up and out. `grip` is the percentage of her effort that turns into spin.
-pub table Ledge | title: Str         | meters: Int | rise: Int | reach: Int | grip: Int {
-  harbor        | "Harbor Platform"  | 10          | 3000      | 1500       | 100
-  lighthouse    | "Lighthouse Board" | 20          | 3400      | 1700       | 100
-  tooth         | "Goat's Tooth"     | 17          | 1200      | 4200       | 130
-  pine          | "Leaning Pine"     | 27          | 8000      | 1900       | 95
-  arch          | "Moon Arch"        | 45          | 2600      | 2400       | 85
+// which it sends her up and out. `grip` is the percentage of her effort that turns into spin,
+// and `gold` is the score that wins a gold medal there.
+pub table Ledge | title: Str         | meters: Int | rise: Int | reach: Int | grip: Int | gold: Int {
+  harbor        | "Harbor Platform"  | 10          | 3000      | 1500       | 100       | 350
+  lighthouse    | "Lighthouse Board" | 20          | 3400      | 1700       | 100       | 450
+  tooth         | "Goat's Tooth"     | 17          | 1200      | 4200       | 130       | 450
+  pine          | "Leaning Pine"     | 27          | 8000      | 1900       | 95        | 650
+  arch          | "Moon Arch"        | 45          | 2600      | 2400       | 85        | 600
 }
 
 // `facing` is 1 if she starts facing the sea and -1 if she faces the land. `turning` is 1 if her

@@ -1,0 +1,35 @@
+const plain_dive = Name { takeoff: :forward, half_somersaults: 1, half_twists: 0 }
+
+test "a repeat earns nothing, even if it's done better, and a different count earns in full" {
+  var contest = Contest(:harbor)
+  contest.record(plain_dive, 31)
+  contest.record(Name { ..plain_dive, half_twists: 1 }, 40)
+  contest.record(plain_dive, 60)
+  contest.record(Name { ..plain_dive, takeoff: :back }, 40)
+  contest.record(Name { ..plain_dive, half_somersaults: 2 }, 10)
+
+  // These are 15.5 x 1.3, 20 x 1.6, nothing, 20 x 1.5 and 5 x 1.6.
+  expect contest.rounds.map(round => round.points()) == [2015, 3200, 0, 3000, 800]
+  expect contest.rounds.map(round => round.is_repeat()) == [false, false, true, false, false]
+  expect contest.total() == 9015 and contest.is_over()
+}
+
+test "a sixth dive isn't recorded" {
+  var contest = Contest(:harbor)
+  for half_somersaults in 1..=6 { contest.record(Name { ..plain_dive, half_somersaults }, 20) }
+  expect contest.rounds.size == 5 and contest.total() == 9500
+}
+
+test "a medal is won at exactly its score" {
+  (total, medal) = each(
+    (13_999, none),
+    (14_000, some(Medal.bronze)),
+    (24_500, some(Medal.silver)),
+    (34_999, some(Medal.silver)),
+    (35_000, some(Medal.gold)),
+  )
+  expect medal_for(:harbor, total) == medal
+}
+
+expect points_text(9005) == "90.05" and points_text(0) == "0.00"
+expect difficulty_text(31) == "3.1"
