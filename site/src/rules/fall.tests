@@ -1,0 +1,44 @@
+import ./shape { stretch, tuck }
+
+const launch = Launch { ledge: :harbor, takeoff: :forward, spin: 7 }
+
+test "the frames are evenly spaced, and her path is the same, whatever she does" (
+  start: Launch,
+  moves: List<(u8, Shape)>,
+) {
+  var fall = Fall(start), plain = Fall(start)
+  for (ms, shape) in moves { fall.play_until(fall.flight.ms + Int(ms), shape) }
+  fall.play_until(9000, tuck)
+  plain.play_until(9000, stretch)
+
+  expect fall.frames.size == 12 and fall.frames[0].ms == 0 and fall.frames[11] == fall.flight
+  expect fall.flight.has_landed()
+  for i in 1..12 {
+    expect (11 * (fall.frames[i].ms - fall.frames[i - 1].ms) - fall.duration).abs() < 11
+  }
+
+  expect fall.frames.map(frame => frame.center()) == plain.frames.map(frame => frame.center())
+}
+
+test "the frame rate makes no difference" {
+  var smooth = Fall(launch), jerky = Fall(launch)
+  for ms in 0..=2000 by 4 { smooth.play_until(ms, tuck) }
+  jerky.play_until(2000, tuck)
+  expect smooth == jerky
+}
+
+test "the opening is the last time that she came out of a fold" {
+  var fall = Fall(launch)
+  fall.play_until(200, stretch)
+  expect fall.opening is none
+
+  // It takes 108 ms to open from a tuck.
+  fall.play_until(400, tuck)
+  fall.play_until(600, stretch)
+  expect fall.opening?.ms == 508
+  fall.play_until(892, tuck)
+  expect fall.opening is none
+  fall.play_until(2000, stretch)
+  expect fall.opening.map(flight => height_text(flight)) == "8.1 m"
+  expect height_text(fall.frames[0]) == "10.0 m" and height_text(fall.flight) == "0.0 m"
+}

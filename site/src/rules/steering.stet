@@ -1,0 +1,60 @@
+// Turns what the player asks for into the shape that she reaches for.
+import ./flight { Flight }
+import ./naming { past_half_turn }
+import ./shape { Shape, Tilt, steepest, stretch, tightest }
+
+// The pointer moves over a dial that's centered on her, and has a radius of 1. She tucks inside the
+// first of these circles, and stretches outside the second.
+pub const tuck_radius = 0.36
+pub const stretch_radius = 0.82
+
+// She twists when the pointer is within this many degrees of level with her.
+pub const twist_angle = 38.0
+
+// The shape that the pointer asks for, at `x` and `y` from the middle of the dial.
+pub fn shape_at(x: F64, y: F64) -> Shape {
+  radius = x.hypot(y)
+  from_level = y.abs().atan2(x.abs()).to_degrees()
+  fold = ramp(radius, stretch_radius, tuck_radius)
+  twist = ramp(from_level, twist_angle, twist_angle - 14.0) * ramp(radius, tuck_radius, 0.65)
+  Shape {
+    fold: (fold * F64(tightest)).round().to_int_clamped(0, tightest),
+    tilt: (twist * x.sign() * F64(steepest)).round().to_int_clamped(-steepest, steepest),
+  }
+}
+
+// This rises from 0 where `value` is `start` to 1 where it's `end`.
+fn ramp(value: F64, start: F64, end: F64) -> F64 {
+  ((value - start) / (end - start)).clamp(0.0, 1.0)
+}
+
+// Moves on by a millisecond. When she isn't asked to twist, she squares up to the nearest half
+// twist as a real diver does. That's done with her arms, so it takes time and spin like any twist.
+pub fn steer(edit flight: Flight, wanted: Shape) {
+  tilt = if wanted.tilt == 0 { squaring_tilt(flight) } else { wanted.tilt }
+  flight.step(Shape { fold: wanted.fold, tilt })
+}
+
+// The less spin she has, the further she has to tilt to square up in the same time.
+fn squaring_tilt(flight: Flight) -> Tilt {
+  momentum = flight.launch.momentum()
+  if momentum == 0 { return 0 }
+  (-past_half_turn(flight.twist) * 20_000 / momentum).clamp(-steepest, steepest)
+}
+
+// How the flight would end if she held one shape from now on.
+pub fn landing_in(flight: Flight, wanted: Shape) -> Flight {
+  claim result.has_landed() and result.launch == flight.launch
+
+  var future = copy flight
+  while not future.has_landed() {
+    invariant future.launch == flight.launch
+
+    steer(edit future, wanted)
+  }
+
+  future
+}
+
+// How the flight would end if she opened now.
+pub fn forecast(flight: Flight) -> Flight { landing_in(flight, stretch) }
