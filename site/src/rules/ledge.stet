@@ -7,8 +7,8 @@ pub table Ledge | title: Str         | meters: Int | rise: Int | reach: Int | gr
   harbor        | "Harbor Platform"  | 10          | 3000      | 1500       | 100       | 350
   lighthouse    | "Lighthouse Board" | 20          | 3400      | 1700       | 100       | 450
   tooth         | "Goat's Tooth"     | 17          | 1200      | 4200       | 130       | 450
-  pine          | "Leaning Pine"     | 27          | 8000      | 1900       | 95        | 650
-  arch          | "Moon Arch"        | 45          | 2600      | 2400       | 85        | 600
+  pine          | "Leaning Pine"     | 24          | 7000      | 1900       | 95        | 550
+  arch          | "Moon Arch"        | 48          | 2600      | 2400       | 100       | 650
 }
 
 // `facing` is 1 if she starts facing the sea and -1 if she faces the land. `turning` is 1 if her
