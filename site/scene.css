@@ -55,3 +55,28 @@
 .shallows { stop-color: var(--shallows) }
 .depths { stop-color: var(--depths) }
 .near-sea { stroke: white; stroke-opacity: 0.6; stroke-width: 3 }
+
+.rock { fill: var(--rock) }
+.rock-shadows { fill: var(--rock-dark); opacity: 0.45 }
+.rock-lights { fill: var(--rock-light); opacity: 0.4 }
+.rock-rim { fill: none; stroke: var(--rock-light); stroke-linejoin: round }
+.concrete, .goat { fill: #fff6e8 }
+.shaded-concrete { fill: #dccdc4 }
+.shadow { fill: #27406a; opacity: 0.16 }
+.red-paint { fill: #d9453f }
+.iron { fill: #2c3a52 }
+.lamp { fill: #ffe9a3 }
+.timber { fill: #a8703f }
+.bark { fill: #2b1a30 }
+.needles { fill: var(--leaf) }
+.railing, .rungs, .horns { fill: none; stroke: #2c3a52; stroke-width: 5; stroke-linejoin: round }
+.rungs { stroke-width: 40; stroke-dasharray: 4 28 }
+.masonry { stroke: var(--rock-dark); stroke-width: 40; stroke-dasharray: 98 10; opacity: 0.3 }
+.lifebuoy { fill: none; stroke: #d9453f; stroke-width: 16; stroke-dasharray: 34 8.4 }
+.house-0 { fill: #f0b98d }
+.house-1 { fill: #dd9a94 }
+.house-2 { fill: #f1dca7 }
+.house-3 { fill: #a9c3c0 }
+.roof { fill: #b56a5c }
+.windows { fill: #5c5868; opacity: 0.55 }
+.pose.crowded { opacity: 0.45 }

@@ -3,6 +3,7 @@ import ./art/body { in_flight }
 import ./art/camera { Camera, in_world, taking_in }
 import ./art/diver { Diver }
 import ./art/seascape { FarSea, NearSea, Sky }
+import ./art/venues { Venue }
 import ./rules/fall { Fall }
 
 pub view Stage(fall: Fall) {
@@ -13,6 +14,7 @@ pub view Stage(fall: Fall) {
     <svg viewBox="-500 -500 1000 1000" role="img" aria-label="The dive">
       <Sky camera={@camera}/>
       <FarSea camera={@camera}/>
+      <g transform={@camera.transform()}><Venue ledge={@ledge}/></g>
       <Poses fall={fall} camera={@camera}/>
       <NearSea camera={@camera}/>
     </svg>

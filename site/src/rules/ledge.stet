@@ -5,10 +5,10 @@
 // and `gold` is the score that wins a gold medal there.
 pub table Ledge | title: Str         | meters: Int | rise: Int | reach: Int | grip: Int | gold: Int {
   harbor        | "Harbor Platform"  | 10          | 3000      | 1500       | 100       | 350
-  lighthouse    | "Lighthouse Board" | 20          | 3400      | 1700       | 100       | 450
+  lighthouse    | "Lighthouse Board" | 20          | 3400      | 2300       | 100       | 450
   tooth         | "Goat's Tooth"     | 17          | 1200      | 4200       | 130       | 450
-  pine          | "Leaning Pine"     | 24          | 7000      | 1900       | 95        | 550
-  arch          | "Moon Arch"        | 48          | 2600      | 2400       | 100       | 650
+  pine          | "Leaning Pine"     | 24          | 7000      | 2700       | 95        | 550
+  arch          | "Moon Arch"        | 48          | 2600      | 3400       | 100       | 650
 }
 
 // `facing` is 1 if she starts facing the sea and -1 if she faces the land. `turning` is 1 if her
