@@ -1,29 +1,114 @@
-// The picture of the fall.
-import ./art/body { in_flight }
-import ./art/camera { Camera, in_world, taking_in }
+// The picture of the fall, which is also where the player steers it.
+import ./art/body { Body, in_flight, on_ledge }
+import ./art/camera { Camera, in_world }
 import ./art/diver { Diver }
+import ./art/geometry { Point }
 import ./art/seascape { FarSea, NearSea, Sky }
 import ./art/venues { Venue }
-import ./rules/fall { Fall }
+import ./controls
+import ./dial { Dial, Needle, Tether }
+import ./game
+import ./playback
+import ./rules/flight { Flight }
+import ./rules/steering { forecast }
 
-pub view Stage(fall: Fall) {
-  live ledge = fall.flight.launch.ledge
-  live camera = taking_in(@ledge)
+pub view Stage() {
+  live is_steering = playback.phase is :ready | :winding_up | :falling
+  live is_players = playback.performer == :player
 
-  <div class="stage at-{@ledge.name}">
-    <svg viewBox="-500 -500 1000 1000" role="img" aria-label="The dive">
-      <Sky camera={@camera}/>
-      <FarSea camera={@camera}/>
-      <g transform={@camera.transform()}><Venue ledge={@ledge}/></g>
-      <Poses fall={fall} camera={@camera}/>
-      <NearSea camera={@camera}/>
+  <section class="stage" class.steering={@is_steering and @is_players} aria-label="The fall">
+    <svg
+      class="picture"
+      viewBox="-500 -500 1000 1000"
+      role="img"
+      aria-label="The diver at the {playback.ledge.title}"
+      on.pointerdown={press(event)}
+      on.pointermove={controls.move_pointer(event)}
+      on.pointerup={controls.lift_pointer(event)}
+      on.pointercancel={controls.lift_pointer(event)}
+    >
+      <Sky camera={playback.camera}/>
+      <FarSea camera={playback.camera}/>
+      <g transform={playback.camera.transform()}><Venue ledge={playback.ledge}/></g>
+      if playback.phase == :landed {
+        <Poses frames={playback.fall.frames} camera={playback.camera}/>
+      }
+      if playback.phase == :plunging { <Plunge/> }
+      <NearSea camera={playback.camera}/>
+      if @is_steering {
+        flight = playback.fall.flight
+        <Dial
+          fall={playback.fall}
+          wanted={if @is_players { controls.wanted } else { flight.shape }}
+        />
+        if playback.phase == :falling { <Needle forecast={forecast(flight)}/> }
+        if @is_players and controls.pointer is some(pointer) { <Tether pointer={pointer}/> }
+        <Performer/>
+      }
     </svg>
+    if game.can_jump { <Jump/> }
+  </section>
+}
+
+fn press(event: PointerEvent) {
+  controls.move_pointer(event)
+  if event.button == 0 and controls.on_dial(event).length() <= 1.0 { game.jump() }
+}
+
+view Jump() {
+  <div class="prompt">
+    <button
+      class="primary"
+      autofocus
+      on.click={
+        controls.drop_pointer()
+        game.jump()
+      }
+    >
+      "Jump"
+    </button>
   </div>
 }
 
-view Poses(fall: Fall, camera: Camera) {
-  for i, frame in fall.frames key i {
-    place = camera.project(in_world(frame.center()))
+view Performer() {
+  live flight = playback.fall.flight
+  live center = in_world(@flight.center())
+
+  if playback.phase == :falling {
+    <Figure body={in_flight(@flight)} center={@center}/>
+  } else {
+    // On the ledge it's her toes that stay put, and not her center.
+    body = on_ledge(@flight.launch.takeoff, playback.progress)
+    toes = (body.legs[0].tip + body.legs[1].tip) / 2.0
+    <Figure body={body} center={Point { x: -toes.x, y: @center.y + 98.0 - toes.y }}/>
+  }
+}
+
+// The water stops her within a few meters.
+view Plunge() {
+  live flight = playback.fall.flight
+  live depth = 330.0 * (1.0 - (1.0 - playback.progress).powi(3))
+
+  <g opacity={min(1.0, 4.0 - 4.0 * playback.progress)}>
+    <Figure body={in_flight(@flight)} center={in_world(@flight.center()) + Point { y: @depth }}/>
+  </g>
+}
+
+view Figure(body: Body, center: Point) {
+  <g
+    class="diver"
+    transform="translate({playback.camera.project(center).pair()}) scale({playback.camera.scale})"
+  >
+    <Diver body={body}/>
+  </g>
+}
+
+view Poses(frames: [Flight], camera: Camera) {
+  // A pose that's drawn larger than life is lifted, so that the first still stands on the ledge.
+  live lift = Point { y: (camera.figure_scale() - camera.scale) * 100.0 }
+
+  for i, frame in frames key i {
+    place = camera.project(in_world(frame.center())) - @lift
     <g class="pose" transform="translate({place.pair()}) scale({camera.figure_scale()})">
       <Diver body={in_flight(frame)}/>
     </g>

@@ -15,7 +15,7 @@ pub fn in_world(place: Place) -> Point {
 // Keeps her center in the middle of the picture. The horizon closes in as the water comes up.
 pub fn following(center: Place) -> Camera {
   target = in_world(center)
-  Camera { target, scale: 0.95, horizon: 230.0 * target.y / (target.y - 700.0) }
+  Camera { target, scale: 1.1, horizon: 230.0 * target.y / (target.y - 700.0) }
 }
 
 // Takes in the whole fall, a little left of the middle to leave room for its name.

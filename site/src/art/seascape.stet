@@ -24,13 +24,13 @@ pub view Sky(camera: Camera) {
   </radialGradient>
   <rect x={-edge} y={-edge} width={2.0 * edge} height={2.0 * edge} fill="url(#sky)"/>
   <g transform="translate(0 {camera.horizon})">
-    <path class="stars" d={stars()}/>
+    <Stars/>
     <g class="sun">
       <circle r="420" fill="url(#glow)"/>
       <circle r="62"/>
     </g>
   </g>
-  <path class="clouds" transform="translate(0 {@drift})" d={clouds()}/>
+  <g transform="translate(0 {@drift})"><Clouds/></g>
   <g transform="translate(0 {camera.horizon})">
     <path
       class="far-islands"
@@ -42,6 +42,15 @@ pub view Sky(camera: Camera) {
     />
     <path class="sails" d="M150 -3v-30l17 30zM147 -3v-23l-11 23zM134 -1h36l-5 5h-27z"/>
   </g>
+}
+
+// These have views of their own so that they aren't worked out again when the camera moves.
+view Stars() {
+  <path class="stars" d={stars()}/>
+}
+
+view Clouds() {
+  <path class="clouds" d={clouds()}/>
 }
 
 fn stars() -> Text {
@@ -81,9 +90,13 @@ pub view FarSea(camera: Camera) {
     y = camera.horizon + (camera.waterline() - camera.horizon) * nearness
     x = F64(row * 37) - camera.target.x * camera.scale * nearness
     <g transform="translate({x.to_fixed(1)} {y.to_fixed(1)})">
-      <path class="wave-row" d={waves(30.0 + 130.0 * nearness, 1.5 + 9.0 * nearness)}/>
+      <WaveRow nearness={nearness}/>
     </g>
   }
+}
+
+view WaveRow(nearness: F64) {
+  <path class="wave-row" d={waves(30.0 + 130.0 * nearness, 1.5 + 9.0 * nearness)}/>
 }
 
 // The water that she lands in, seen in section. It's drawn over whatever is in it.

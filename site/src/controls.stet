@@ -1,0 +1,64 @@
+// What the player's pointer and keys are asking for.
+import ./art/camera { picture_size }
+import ./art/geometry { Point }
+import ./rules/shape { Shape, steepest, tightest }
+import ./rules/steering { shape_at }
+
+// This is in the picture's units.
+pub const dial_radius = 300.0
+
+// Where the pointer is on the dial. It's none after a key is pressed or a finger is lifted.
+pub var pointer: Point? = none
+var pointer_id = 0
+var held_keys = Set<Text>()
+
+pub live wanted = match @pointer {
+  some(place) => shape_at(place.x, place.y)
+  none => shape_for_keys()
+}
+
+fn shape_for_keys() -> Shape {
+  (left, right) = (@held_keys.has("ArrowLeft"), @held_keys.has("ArrowRight"))
+  Shape {
+    fold: if @held_keys.has("ArrowDown") { tightest } else { 0 },
+    tilt: if left == right { 0 } else if right { steepest } else { -steepest },
+  }
+}
+
+// The picture's square is centered in its element, and fills the shorter side.
+pub fn on_dial(event: PointerEvent) -> Point {
+  radius = max(1.0, min(event.width, event.height)) * dial_radius / picture_size
+  Point { x: event.x - event.width / 2.0, y: event.y - event.height / 2.0 } / radius
+}
+
+// A mouse that's nudged doesn't take over from keys that are being held.
+pub fn move_pointer(event: PointerEvent) {
+  if not @held_keys.is_empty() { return }
+  @pointer = on_dial(event)
+  @pointer_id = event.id
+}
+
+// A mouse goes on steering after its button is let go, but a finger doesn't.
+pub fn lift_pointer(event: PointerEvent) {
+  if event.touch and event.id == @pointer_id { drop_pointer() }
+}
+
+pub fn drop_pointer() { @pointer = none }
+
+// Returns true if the key is one that steers her.
+pub fn hold_key(key: Str) -> Bool {
+  if key is not "ArrowUp" | "ArrowDown" | "ArrowLeft" | "ArrowRight" { return false }
+  @held_keys.add(key)
+  drop_pointer()
+  true
+}
+
+pub fn release_key(key: Str) { @held_keys.swap_remove(key) }
+
+// A key that's let go in another window is never reported.
+task release_keys {
+  loop {
+    await Window.wait_for(["blur"])
+    @held_keys = Set<Text>()
+  }
+}

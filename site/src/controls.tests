@@ -1,0 +1,67 @@
+import test_tabs { BrowserTab, css, open_blank_tab, wait }
+import ./helpers { open_on_ledge, picture, point_at_dial, wait_for_takeoff }
+
+with test_tabs
+
+// The words that are lit on the dial.
+fn lit(tab: BrowserTab) -> Text { tab.texts(css(".dial text.active")).join(" ").lower_ascii() }
+
+test "the pointer tucks in the middle, twists at the sides and stretches at the rim" {
+  tab = open_on_ledge()
+  for (x, y, words) in [(0.1, 0.1, "tuck"), (-0.9, 0.1, "twist"), (0.2, -0.95, "stretch stretch")] {
+    point_at_dial(tab, x, y)
+    expect lit(tab) == words
+  }
+}
+
+test "a press on the dial makes her jump, and one outside it doesn't" {
+  tab = open_on_ledge()
+  point_at_dial(tab, 1.2, 0.0)
+  tab.pointer_down()
+  tab.pointer_up()
+  expect tab.is_visible("Jump")
+  point_at_dial(tab, 0.0, 0.0)
+  tab.pointer_down()
+  tab.pointer_up()
+  expect not tab.is_visible("Jump") and lit(tab) == "tuck"
+}
+
+test "the arrow keys steer while they're held" {
+  tab = open_on_ledge()
+  tab.press("space")
+  wait_for_takeoff(tab)
+  tab.key_down("down")
+  expect lit(tab) == "tuck"
+  tab.key_up("down")
+  tab.key_down("left")
+  expect lit(tab) == "twist"
+  tab.key_down("right")
+  expect lit(tab) == "stretch stretch"
+}
+
+test "she opens when a finger is lifted, or when its touch is canceled" {
+  tab = open_blank_tab()
+  tab.add_touch_screen()
+  tab.visit("/")
+  helpers.step_up(tab)
+  tab.finger_down(css(picture), 0.0, 0.0)
+  expect lit(tab) == "tuck" and not tab.is_visible("Jump")
+  tab.finger_up()
+  expect lit(tab) == "stretch stretch"
+  tab.finger_down(css(picture), 0.0, 0.0)
+  expect lit(tab) == "tuck"
+  tab.cancel_touch()
+  expect lit(tab) == "stretch stretch"
+}
+
+test "she waits in the air while the tab is hidden, and the keys are let go" {
+  tab = open_on_ledge()
+  tab.click("Jump")
+  wait_for_takeoff(tab)
+  tab.key_down("down")
+  tab.hide()
+  wait(1m)
+  tab.show()
+  wait(100ms)
+  expect tab.texts(css(".height")) == ["10.2 m"] and lit(tab) == "stretch stretch"
+}

@@ -1,0 +1,25 @@
+// Steps that the page tests share.
+import test_tabs { BrowserTab, becomes_true, css, open_tab, wait }
+
+pub const picture = ".picture"
+
+pub fn open_on_ledge() -> BrowserTab {
+  tab = open_tab("/")
+  step_up(tab)
+  tab
+}
+
+pub fn step_up(tab: BrowserTab) { tab.click("Step up") }
+
+pub fn wait_for_takeoff(tab: BrowserTab) {
+  expect becomes_true(2s, () => tab.count(css(".needle")) == 1)
+}
+
+pub fn wait_for_landing(tab: BrowserTab) {
+  expect becomes_true(15s, () => tab.count(css(".pose")) == 12)
+}
+
+// The dial's radius is 1 here, and 300 in the picture.
+pub fn point_at_dial(tab: BrowserTab, x: F64, y: F64) {
+  tab.point_at(css(picture), x * 300.0, y * 300.0)
+}

@@ -1,0 +1,93 @@
+// The fall that's on the stage, and how far it has got.
+import ./art/camera { following, taking_in }
+import ./controls
+import ./rules/coach
+import ./rules/fall { Fall }
+import ./rules/ledge { Launch, Ledge }
+
+// A real fall is over too soon to steer, so it's played at this fraction of its speed.
+const pace = 0.36
+
+const wind_up_ms = 900.0
+const plunge_ms = 800.0
+const zoom_ms = 1000.0
+
+pub type Phase = ready | winding_up | falling | plunging | landed
+pub type Performer = player | coach
+
+pub var fall = coach.showpiece(:harbor)
+pub var performer = Performer.coach
+pub var phase = Phase.landed
+
+// This runs from 0 to 1 while she winds up, and again while she plunges.
+pub var progress = 1.0
+
+// This is 0 when the camera is close to her, and 1 when it takes in the whole fall.
+var zoom = 1.0
+
+pub live ledge = @fall.flight.launch.ledge
+pub live is_under_way = @phase is :winding_up | :falling | :plunging
+pub live camera = following(@fall.flight.center()).toward(@wide_view, @zoom)
+live wide_view = taking_in(@ledge)
+
+pub fn show_showpiece(place: Ledge) {
+  @fall = coach.showpiece(place)
+  (@performer, @phase, @progress, @zoom) = (:coach, :landed, 1.0, 1.0)
+}
+
+pub fn stand(who: Performer, launch: Launch) {
+  @fall = Fall(launch)
+  (@performer, @phase, @progress) = (who, :ready, 0.0)
+}
+
+// Plays the fall from her crouch until she meets the water.
+pub fn fly() {
+  await play_phase(:winding_up, wind_up_ms)
+  @phase = :falling
+  var clock = Stopwatch {}
+  while not @fall.flight.has_landed() {
+    clock.note(await Window.next_frame())
+    ms = (clock.elapsed * pace).to_int_clamped()
+    match @performer {
+      :player => @fall.play_until(ms, controls.wanted)
+      :coach => coach.play_until(edit @fall, ms)
+    }
+  }
+}
+
+pub fn plunge() {
+  await play_phase(:plunging, plunge_ms)
+  @phase = :landed
+}
+
+fn play_phase(next: Phase, ms: F64) {
+  (@phase, @progress) = (next, 0.0)
+  var clock = Stopwatch {}
+  while @progress < 1.0 {
+    clock.note(await Window.next_frame())
+    @progress = min(1.0, clock.elapsed / ms)
+  }
+}
+
+live wanted_zoom = if @phase == :landed { 1.0 } else { 0.0 }
+
+task move_camera {
+  restart on @wanted_zoom
+
+  if Window.matches_media("(prefers-reduced-motion: reduce)") { @zoom = @wanted_zoom }
+  start = copy @zoom
+  var clock = Stopwatch {}
+  while @zoom != @wanted_zoom {
+    clock.note(await Window.next_frame())
+    @zoom = @wanted_zoom.clamp(start - clock.elapsed / zoom_ms, start + clock.elapsed / zoom_ms)
+  }
+}
+
+// Adds up the milliseconds between frames. A hidden tab gets no frames, so a long gap counts as a
+// short one, and she waits in the air for the player to come back.
+type Stopwatch { elapsed: F64 = 0.0, last_frame: F64? = none }
+
+fn Stopwatch.note(edit self, frame: F64) {
+  @elapsed += (frame - (@last_frame else frame)).clamp(0.0, 100.0)
+  @last_frame = frame
+}
