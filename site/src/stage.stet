@@ -4,6 +4,7 @@ import ./art/camera { Camera, in_world }
 import ./art/diver { Diver }
 import ./art/geometry { Point }
 import ./art/seascape { FarSea, NearSea, Sky }
+import ./art/splash { Spray, splash_of }
 import ./art/venues { Venue }
 import ./controls
 import ./dial { Dial, Needle, Tether }
@@ -30,11 +31,12 @@ pub view Stage() {
       <Sky camera={playback.camera}/>
       <FarSea camera={playback.camera}/>
       <g transform={playback.camera.transform()}><Venue ledge={playback.ledge}/></g>
+      if playback.phase == :plunging { <Plunge/> }
+      <NearSea camera={playback.camera}/>
+      if not @is_steering { <Landing/> }
       if playback.phase == :landed {
         <Poses frames={playback.fall.frames} camera={playback.camera}/>
       }
-      if playback.phase == :plunging { <Plunge/> }
-      <NearSea camera={playback.camera}/>
       if @is_steering {
         flight = playback.fall.flight
         <Dial
@@ -94,6 +96,15 @@ view Plunge() {
   </g>
 }
 
+view Landing() {
+  live flight = playback.fall.flight
+  live place = playback.camera.project(Point { x: in_world(@flight.center()).x })
+
+  <g transform="translate({@place.pair()}) scale({playback.camera.figure_scale()})">
+    <Spray splash={splash_of(@flight)} progress={playback.progress}/>
+  </g>
+}
+
 view Figure(body: Body, center: Point) {
   <g
     class="diver"
@@ -110,7 +121,12 @@ view Poses(frames: [Flight], camera: Camera) {
   for i, frame in frames key i {
     place = camera.project(in_world(frame.center())) - @lift
     <g class="pose" transform="translate({place.pair()}) scale({camera.figure_scale()})">
-      <Diver body={in_flight(frame)}/>
+      <Pose frame={frame}/>
     </g>
   }
+}
+
+// This is a view of its own so that a pose isn't worked out again when the camera moves.
+view Pose(frame: Flight) {
+  <Diver body={in_flight(frame)}/>
 }
