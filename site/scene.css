@@ -79,4 +79,3 @@
 .house-3 { fill: #a9c3c0 }
 .roof { fill: #b56a5c }
 .windows { fill: #5c5868; opacity: 0.55 }
-.pose.crowded { opacity: 0.45 }

@@ -3,9 +3,21 @@
 
 @palette { color: #d92c3a; gray: warm }
 
-.app { display: grid; grid-template-columns: minmax(0, 1fr) 22rem; height: 100dvh }
-.stage { position: relative; min-height: 0; overflow: hidden; color: var(--ink) }
-.stage > svg { position: absolute; inset: 0; width: 100%; height: 100% }
-.stage.steering > svg { touch-action: none; cursor: crosshair; user-select: none }
-.prompt { position: absolute; inset: auto 0 4%; display: grid; justify-items: center; pointer-events: none }
-.prompt button { pointer-events: auto }
+:root {
+  --font-heading: "Iowan Old Style", "Palatino Linotype", Palatino, Georgia, "Liberation Serif", serif;
+  --paper: light-dark(#fbf5e9, #171c26);
+}
+
+body { background: var(--paper) }
+
+.app {
+  display: grid;
+  grid-template: "stage panel" minmax(0, 1fr) "strip panel" auto / minmax(0, 1fr) 22rem;
+  height: 100dvh;
+}
+
+aside { grid-area: panel }
+
+@media (prefers-reduced-motion: reduce) {
+  * { animation: none !important }
+}

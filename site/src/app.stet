@@ -3,6 +3,7 @@ import ./game
 import ./playback
 import ./rules/ledge { Ledge }
 import ./stage { Stage }
+import ./strip { Strip }
 
 view Page() {
   <main
@@ -11,6 +12,7 @@ view Page() {
     on.keyup={controls.release_key(event.key)}
   >
     <Stage/>
+    <Strip/>
     <aside>
       <h1>"Opening Above the Water"</h1>
       <fieldset disabled={game.jump.running}>

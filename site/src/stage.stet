@@ -1,7 +1,7 @@
 // The picture of the fall, which is also where the player steers it.
 import ./art/body { Body, in_flight, on_ledge }
 import ./art/camera { Camera, in_world }
-import ./art/diver { Diver }
+import ./art/diver { Diver, Pose }
 import ./art/geometry { Point }
 import ./art/seascape { FarSea, NearSea, Sky }
 import ./art/splash { Spray, splash_of }
@@ -12,6 +12,7 @@ import ./game
 import ./playback
 import ./rules/flight { Flight }
 import ./rules/steering { forecast }
+import ./strip
 
 pub view Stage() {
   live is_steering = playback.phase is :ready | :winding_up | :falling
@@ -35,7 +36,7 @@ pub view Stage() {
       <NearSea camera={playback.camera}/>
       if not @is_steering { <Landing/> }
       if playback.phase == :landed {
-        <Poses frames={playback.fall.frames} camera={playback.camera}/>
+        <g class="poses"><Poses frames={playback.fall.frames} camera={playback.camera}/></g>
       }
       if @is_steering {
         flight = playback.fall.flight
@@ -118,15 +119,22 @@ view Poses(frames: [Flight], camera: Camera) {
   // A pose that's drawn larger than life is lifted, so that the first still stands on the ledge.
   live lift = Point { y: (camera.figure_scale() - camera.scale) * 100.0 }
 
+  <path class="path" d={path_through(frames, camera, @lift)}/>
   for i, frame in frames key i {
     place = camera.project(in_world(frame.center())) - @lift
-    <g class="pose" transform="translate({place.pair()}) scale({camera.figure_scale()})">
+    <g
+      class="pose"
+      class.faded={strip.studied is some(studied) and studied != i}
+      transform="translate({place.pair()}) scale({camera.figure_scale()})"
+    >
       <Pose frame={frame}/>
     </g>
   }
 }
 
-// This is a view of its own so that a pose isn't worked out again when the camera moves.
-view Pose(frame: Flight) {
-  <Diver body={in_flight(frame)}/>
+// The path of her center.
+fn path_through(frames: [Flight], camera: Camera, lift: Point) -> Text {
+  last = frames.last() else return ""
+  places = List.filled_by(41, i => in_world(last.launch.ledge.center_at(last.ms * i / 40)))
+  "M" + places.map(place => (camera.project(place) - lift).pair()).join("L")
 }

@@ -1,23 +1,29 @@
-// Draws her. The colors are attributes, so that a strip keeps them when it's saved as a file.
-import ./body { Body, Limb }
+// Draws her.
+import ../rules/flight { Flight }
+import ./body { Body, Limb, in_flight }
 import ./geometry { Point, disc, rod }
 
-table Paint   | color: Literal {
-  skin        | "#d99263"
-  shaded_skin | "#a9653f"
-  suit        | "#e02f3c"
-  trim        | "#fff6e5"
-  cap         | "#ffd23f"
+pub table Paint | color: Literal {
+  skin          | "#d99263"
+  shaded_skin   | "#a9653f"
+  suit          | "#e02f3c"
+  trim          | "#fff6e5"
+  cap           | "#ffd23f"
 }
 
-data Piece { outline: Text, paint: Paint, depth: F64 }
+pub data Piece { outline: Text, paint: Paint, depth: F64 }
 
 pub view Diver(body: Body) {
   for i, piece in pieces_of(body) key i { <path d={piece.outline} fill={piece.paint.color}/> }
 }
 
+// This is a view of its own so that a pose isn't worked out again when the camera moves.
+pub view Pose(frame: Flight) {
+  <Diver body={in_flight(frame)}/>
+}
+
 // Her pieces, from the farthest to the nearest.
-fn pieces_of(body: Body) -> List<Piece> {
+pub fn pieces_of(body: Body) -> List<Piece> {
   middle = body.waist.z
   face = disc(body.face, 8.2) + rod(body.face, 4.5, body.face.toward(body.chest, 0.4), 4.5)
   var pieces: List<Piece> = [

@@ -34,15 +34,27 @@ pub fn splash_of(flight: Flight) -> Splash {
   }
 }
 
-// It grows as `progress` goes from 0 to 1, and is frozen at its height.
-pub view Spray(splash: Splash, progress: F64) {
-  live growth = 1.0 - (1.0 - progress).powi(3)
+pub data Layer { outline: Text, color: Literal }
 
+pub view Spray(splash: Splash, progress: F64) {
   <g class="splash">
-    <path d={splash.bubbles(@growth)} fill="#fff" opacity="0.45"/>
-    <path d={splash.jets(@growth, 1)} fill="#bfeaf5"/>
-    <path d={splash.jets(@growth * 0.72, 2) + splash.foam(@growth)} fill="#fff"/>
+    for i, layer in splash.layers(progress) key i { <path d={layer.outline} fill={layer.color}/> }
   </g>
+}
+
+// It grows as `progress` goes from 0 to 1, and is frozen at its height.
+pub fn Splash.layers(self, progress: F64) -> List<Layer> {
+  growth = 1.0 - (1.0 - progress).powi(3)
+  [
+    Layer { outline: @bubbles(growth), color: "#ffffff70" },
+    Layer { outline: @jets(growth, 1), color: "#bfeaf5" },
+    Layer { outline: @jets(growth * 0.72, 2) + @foam(growth), color: "#ffffff" },
+  ]
+}
+
+// The scale at which it fits one plate of the strip.
+pub fn Splash.plate_scale(self) -> F64 {
+  min(1.0, min(180.0 / @height, 100.0 / (@foot + @height * @fan / 70.0)))
 }
 
 // Each jet narrows, bends outward under its weight, and breaks into drops.

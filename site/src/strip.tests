@@ -1,0 +1,44 @@
+import test_tabs { css, open_tab, wait }
+import ./helpers { open_on_ledge, wait_for_landing }
+
+with test_tabs
+
+// These are 10 + 3t - 4.905t² at eleven equal steps up to 1.767 seconds.
+const heights = "10.0 10.4 10.5 10.3 9.9 9.2 8.3 7.2 5.8 4.1 2.2 0.0"
+
+test "the strip is blank until she lands, and then has her height in each pose" {
+  tab = open_on_ledge()
+  tab.click("Jump")
+  tab.key_down("down")
+  wait(3s)
+  expect tab.count(css(".strip li svg")) == 0 and tab.is_disabled("Save the strip")
+  wait_for_landing(tab)
+  expect tab.texts(css(".strip small")).join(" ").replace(" m", "") == "{heights} splash"
+  expect tab.is_visible("1.77 seconds of falling, in 12 poses")
+}
+
+test "each plate has the same pose as the stage, and the saved file has them too" {
+  tab = open_tab("/")
+  tab.click("Save the strip")
+  [file] = tab.downloads() else panic("there should be one file")
+  expect file.name == "dive-107.svg" and file.text().contains(">Forward 3½ Somersaults<")
+
+  var outlines = Set<Text>()
+  for n in 1..=12 {
+    plate =
+      tab.attribute(css(".strip li:nth-child({n}) path:first-child"), "d") else panic("no plate")
+    expect tab.attribute(css(".poses > g:nth-of-type({n}) path:first-child"), "d") == plate
+    expect file.text().contains(plate)
+    outlines.add(plate)
+  }
+
+  expect outlines.size == 12
+}
+
+test "pointing at a plate picks out its pose on the stage" {
+  tab = open_tab("/")
+  tab.hover(css(".strip li:nth-child(4)"))
+  expect tab.count(css(".pose.faded")) == 11 and tab.count(css(".pose:nth-of-type(4).faded")) == 0
+  tab.hover("Save the strip")
+  expect tab.count(css(".pose.faded")) == 0
+}
