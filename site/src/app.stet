@@ -1,3 +1,4 @@
+import ./announcement { Announcement }
 import ./controls
 import ./game
 import ./playback
@@ -12,6 +13,7 @@ view Page() {
     on.keyup={controls.release_key(event.key)}
   >
     <Stage/>
+    <Announcement/>
     <Strip/>
     <aside>
       <h1>"Opening Above the Water"</h1>

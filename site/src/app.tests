@@ -15,6 +15,8 @@ test "she waits on the ledge until she's told to jump, and then falls" {
   tab.click("Jump")
   wait_for_takeoff(tab)
   wait(4s)
-  expect tab.texts(css(".height")) == ["4.2 m"]
+
+  // That is 1.44 seconds of her time, and 10 + 3t - 4.905t² is 4.149.
+  expect tab.texts(css(".height")) == ["4.1 m"]
   wait_for_landing(tab)
 }

@@ -18,8 +18,7 @@ pub action watch_coach() {
 
   playback.stand(:coach, coach.launch_from(playback.ledge))
   await sleep(700ms)
-  await playback.fly()
-  await playback.plunge()
+  await playback.perform()
 }
 
 pub fn step_up() {
@@ -33,6 +32,5 @@ pub action jump() {
   skip if running
 
   if not @can_jump { return }
-  await playback.fly()
-  await playback.plunge()
+  await playback.perform()
 }

@@ -3,8 +3,10 @@ import test_tabs { BrowserTab, becomes_true, css, open_tab, wait }
 
 pub const picture = ".picture"
 
+// Every frame has to be run, so these tests use few of them.
 pub fn open_on_ledge() -> BrowserTab {
   tab = open_tab("/")
+  tab.set_frame_rate(10)
   step_up(tab)
   tab
 }
@@ -22,4 +24,16 @@ pub fn wait_for_landing(tab: BrowserTab) {
 // The dial's radius is 1 here, and 300 in the picture.
 pub fn point_at_dial(tab: BrowserTab, x: F64, y: F64) {
   tab.point_at(css(picture), x * 300.0, y * 300.0)
+}
+
+pub fn text_of(tab: BrowserTab, selector: Str) -> Text { tab.texts(css(selector)).join(" | ") }
+
+// Jumps, holds a key from the takeoff for `time`, and then stretches until she has landed.
+pub fn dive(tab: BrowserTab, key: Str, time: Duration) {
+  tab.click("Jump")
+  wait_for_takeoff(tab)
+  tab.key_down(key)
+  wait(time)
+  tab.key_up(key)
+  wait_for_landing(tab)
 }

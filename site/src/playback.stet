@@ -26,7 +26,6 @@ pub var progress = 1.0
 var zoom = 1.0
 
 pub live ledge = @fall.flight.launch.ledge
-pub live is_under_way = @phase is :winding_up | :falling | :plunging
 pub live camera = following(@fall.flight.center()).toward(@wide_view, @zoom)
 live wide_view = taking_in(@ledge)
 
@@ -40,11 +39,18 @@ pub fn stand(who: Performer, launch: Launch) {
   (@performer, @phase, @progress) = (who, :ready, 0.0)
 }
 
-// Plays the fall from her crouch until she meets the water.
-pub fn fly() {
-  await play_phase(:winding_up, wind_up_ms)
-  @phase = :falling
+// Plays the dive through, from her crouch until the splash is at its height.
+pub fn perform() {
   var clock = Stopwatch {}
+  await play_phase(:winding_up, wind_up_ms, edit clock)
+  await play_fall(edit clock)
+  await play_phase(:plunging, plunge_ms, edit clock)
+  @phase = :landed
+}
+
+fn play_fall(edit clock: Stopwatch) {
+  @phase = :falling
+  clock.elapsed = 0.0
   while not @fall.flight.has_landed() {
     clock.note(await Window.next_frame())
     ms = (clock.elapsed * pace).to_int_clamped()
@@ -55,14 +61,9 @@ pub fn fly() {
   }
 }
 
-pub fn plunge() {
-  await play_phase(:plunging, plunge_ms)
-  @phase = :landed
-}
-
-fn play_phase(next: Phase, ms: F64) {
+fn play_phase(next: Phase, ms: F64, edit clock: Stopwatch) {
   (@phase, @progress) = (next, 0.0)
-  var clock = Stopwatch {}
+  clock.elapsed = 0.0
   while @progress < 1.0 {
     clock.note(await Window.next_frame())
     @progress = min(1.0, clock.elapsed / ms)

@@ -1,0 +1,48 @@
+// The dive's name and its marks, once she has landed.
+import ./playback
+import ./rules/contest { difficulty_text }
+import ./rules/fall { Fall, height_text }
+import ./rules/judging { entry_of, verdict_of }
+import ./rules/naming { in_halves, name_of }
+
+pub view Announcement() {
+  <section class="announcement" aria-label="The result" aria-live="polite">
+    if playback.phase == :landed { <Result fall={playback.fall}/> }
+  </section>
+}
+
+view Result(fall: Fall) {
+  live name = name_of(fall.flight)
+
+  <p class="number-line">
+    if playback.performer == :coach { "The coach · " }
+    "No. {@name.number()} · Difficulty {difficulty_text(@name.difficulty())}"
+  </p>
+  <h2>{@name.title()}</h2>
+  <p class="nickname">"known on the quay as {@name.nickname()}"</p>
+  <ol class="marks" aria-label="The judges' marks">
+    for i, mark in entry_of(fall.flight).marks() key i {
+      <li style.--order="{i}">
+        if i == 0 or i == 4 { <del>{in_halves(mark)}</del> } else { {in_halves(mark)} }
+      </li>
+    }
+  </ol>
+  <p class="verdict"><strong>{verdict_of(fall.flight).title}</strong> " {remarks(fall)}"</p>
+}
+
+fn remarks(fall: Fall) -> Text {
+  lean = entry_of(fall.flight).lean
+  end = if name_of(fall.flight).is_head_first() { "Head first" } else { "Feet first" }
+  angle = if lean == 0 {
+    "dead upright"
+  } else if lean < 0 {
+    "{-lean}° short"
+  } else {
+    "{lean}° over"
+  }
+
+  match fall.opening {
+    some(moment) => "{end}, {angle}. She opened {height_text(moment)} above the water."
+    none => "{end}, {angle}."
+  }
+}
