@@ -6,17 +6,31 @@
 :root {
   --font-heading: "Iowan Old Style", "Palatino Linotype", Palatino, Georgia, "Liberation Serif", serif;
   --paper: light-dark(#fbf5e9, #171c26);
+  --wash: light-dark(#14314a0f, #ffffff10);
 }
 
 body { background: var(--paper) }
 
 .app {
   display: grid;
-  grid-template: "stage panel" minmax(0, 1fr) "strip panel" auto / minmax(0, 1fr) 22rem;
+  grid-template: "stage masthead" auto "stage panel" minmax(0, 1fr) "strip panel" auto / minmax(0, 1fr) 22rem;
   height: 100dvh;
 }
 
-aside { grid-area: panel }
+.masthead { grid-area: masthead; display: flex; align-items: start; gap: 0.15rem; padding: 1rem 0.8rem 0.5rem 1.25rem }
+.masthead h1 { flex: 1; margin: 0; font-size: 1.9rem; font-weight: 600; line-height: 1 }
+.masthead em { color: var(--primary-text) }
+
+.medal::before { content: ""; display: inline-block; width: 0.8em; height: 0.8em; margin-right: 0.35em; border-radius: 50%; background: var(--metal); box-shadow: inset 0 0 0 0.12em #0003 }
+.bronze { --metal: #cd8246 }
+.silver { --metal: #c3cad3 }
+.gold { --metal: #ffcb2e }
+
+@media (max-width: 50rem) {
+  .app { grid-template: "masthead" auto "stage" min(112vw, 88dvh) "result" auto "strip" auto "panel" auto / minmax(0, 1fr); height: auto }
+  .masthead { align-items: center; padding: 0.4rem 0.5rem 0.4rem 1rem }
+  .masthead h1 { font-size: 1.3rem }
+}
 
 @media (prefers-reduced-motion: reduce) {
   * { animation: none !important }

@@ -1,8 +1,10 @@
+// A high diver to tuck, twist and unfold in one continuous fall.
+import widgets/dialog
 import ./announcement { Announcement }
 import ./controls
 import ./game
+import ./panel { Panel }
 import ./playback
-import ./rules/ledge { Ledge }
 import ./stage { Stage }
 import ./strip { Strip }
 
@@ -12,19 +14,14 @@ view Page() {
     on.keydown={steer_by_key(event)}
     on.keyup={controls.release_key(event.key)}
   >
+    <header class="masthead">
+      <h1>"Opening " <em>"Above"</em> " the Water"</h1>
+    </header>
     <Stage/>
     <Announcement/>
     <Strip/>
-    <aside>
-      <h1>"Opening Above the Water"</h1>
-      <fieldset disabled={game.jump.running}>
-        for choice in Ledge.all {
-          <button on.click={game.choose_ledge(choice)}>{choice.title}</button>
-        }
-        <button on.click={game.step_up()}>"Step up"</button>
-        <button on.click={game.watch_coach()}>"Watch the coach"</button>
-      </fieldset>
-    </aside>
+    <Panel/>
+    <dialog.ConfirmDialog/>
   </main>
 }
 

@@ -43,7 +43,7 @@ test "she opens when a finger is lifted, or when its touch is canceled" {
   tab = open_blank_tab()
   tab.add_touch_screen()
   tab.visit("/")
-  helpers.step_up(tab)
+  tab.click("Start a contest")
   tab.finger_down(css(picture), 0.0, 0.0)
   expect lit(tab) == "tuck" and not tab.is_visible("Jump")
   tab.finger_up()

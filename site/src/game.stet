@@ -1,15 +1,25 @@
-// What the player chooses, and what follows from it.
+// The contest, and what the player chooses in it.
 import ./playback
 import ./rules/coach
+import ./rules/contest { Contest }
+import ./rules/judging { entry_of }
 import ./rules/ledge { Launch, Ledge, Spin, Takeoff }
+import ./rules/naming { name_of }
+
+// This is none while the player is choosing a ledge.
+pub var contest: Contest? = none
 
 pub var takeoff = Takeoff.forward
 pub var spin: Spin = 6
 
 pub live launch = Launch { ledge: playback.ledge, takeoff: @takeoff, spin: @spin }
+pub live can_jump = @contest is not none and playback.phase == :ready
 
-pub fn choose_ledge(ledge: Ledge) {
+// Ends any contest, and shows the coach's dive from that ledge.
+pub fn visit(ledge: Ledge) {
   watch_coach.stop()
+  jump.stop()
+  @contest = none
   playback.show_showpiece(ledge)
 }
 
@@ -21,16 +31,24 @@ pub action watch_coach() {
   await playback.perform()
 }
 
-pub fn step_up() {
+pub fn start_contest() {
   watch_coach.stop()
-  playback.stand(:player, @launch)
+  @contest = Contest(playback.ledge)
+  step_up()
 }
 
-pub live can_jump = playback.phase == :ready and playback.performer == :player
+pub fn step_up() { playback.stand(:player, @launch) }
+
+pub fn plan(chosen_takeoff: Takeoff, chosen_spin: Spin) {
+  (@takeoff, @spin) = (chosen_takeoff, chosen_spin)
+  if @can_jump { step_up() }
+}
 
 pub action jump() {
   skip if running
 
   if not @can_jump { return }
   await playback.perform()
+  flight = playback.fall.flight
+  if edit @contest is some(contest) { contest.record(name_of(flight), entry_of(flight).award()) }
 }

@@ -7,11 +7,9 @@ pub const picture = ".picture"
 pub fn open_on_ledge() -> BrowserTab {
   tab = open_tab("/")
   tab.set_frame_rate(10)
-  step_up(tab)
+  tab.click("Start a contest")
   tab
 }
-
-pub fn step_up(tab: BrowserTab) { tab.click("Step up") }
 
 pub fn wait_for_takeoff(tab: BrowserTab) {
   expect becomes_true(2s, () => tab.count(css(".needle")) == 1)

@@ -5,6 +5,3 @@
 .path { fill: none; stroke: var(--ink); stroke-width: 2; stroke-dasharray: 1 8; stroke-linecap: round; opacity: 0.5 }
 .pose { transition: opacity 0.15s }
 .pose.faded { opacity: 0.18 }
-
-.prompt { position: absolute; inset: auto 0 4%; display: grid; justify-items: center; pointer-events: none }
-.prompt button { pointer-events: auto }

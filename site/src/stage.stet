@@ -10,13 +10,20 @@ import ./controls
 import ./dial { Dial, Needle, Tether }
 import ./game
 import ./playback
+import ./prompts { Outlook, Prompts }
 import ./rules/flight { Flight }
+import ./rules/naming { name_of }
 import ./rules/steering { forecast }
 import ./strip
 
 pub view Stage() {
   live is_steering = playback.phase is :ready | :winding_up | :falling
   live is_players = playback.performer == :player
+  live landing = if playback.phase == :falling {
+    some(forecast(playback.fall.flight))
+  } else {
+    none
+  }
 
   <section class="stage" class.steering={@is_steering and @is_players} aria-label="The fall">
     <svg
@@ -44,33 +51,19 @@ pub view Stage() {
           fall={playback.fall}
           wanted={if @is_players { controls.wanted } else { flight.shape }}
         />
-        if playback.phase == :falling { <Needle forecast={forecast(flight)}/> }
+        if @landing is some(landing) { <Needle forecast={landing}/> }
         if @is_players and controls.pointer is some(pointer) { <Tether pointer={pointer}/> }
         <Performer/>
       }
     </svg>
-    if game.can_jump { <Jump/> }
+    if @landing is some(landing) { <Outlook name={name_of(landing)}/> }
+    <Prompts/>
   </section>
 }
 
 fn press(event: PointerEvent) {
   controls.move_pointer(event)
   if event.button == 0 and controls.on_dial(event).length() <= 1.0 { game.jump() }
-}
-
-view Jump() {
-  <div class="prompt">
-    <button
-      class="primary"
-      autofocus
-      on.click={
-        controls.drop_pointer()
-        game.jump()
-      }
-    >
-      "Jump"
-    </button>
-  </div>
 }
 
 view Performer() {

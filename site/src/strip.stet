@@ -14,7 +14,7 @@ pub view Strip() {
   live is_printed = playback.phase == :landed
   live seconds = F64(playback.fall.duration) / 1000.0
 
-  <section class="strip" aria-label="The strip of poses">
+  <section class="strip" class.blank={not @is_printed} aria-label="The strip of poses">
     <header>
       <p>"{@seconds.to_fixed(2)} seconds of falling, in {frame_count} poses"</p>
       <button class="ghost small" disabled={not @is_printed} on.click={save()}>

@@ -1,0 +1,100 @@
+import test_tabs { BrowserTab, css, open_tab, wait }
+import ./helpers { dive, open_on_ledge, text_of, wait_for_landing, wait_for_takeoff }
+
+with test_tabs
+
+// She stretches all the way, so each step of spin turns a forward takeoff by 50.5 degrees.
+fn plain_dive(tab: BrowserTab, takeoff: Str, spin: Int) {
+  if tab.is_visible("Next dive") { tab.click("Next dive") }
+  tab.click(takeoff)
+  tab.type("Spin", "{spin}")
+  dive(tab, "up", 0s)
+}
+
+test "a whole contest adds up, and its repeat earns nothing" {
+  set_time_limit(120s)
+  tab = open_on_ledge()
+  plain_dive(tab, "Forward", 4)  // This is 21 degrees over.
+  plain_dive(tab, "Forward", 0)
+  plain_dive(tab, "Forward", 3)
+  plain_dive(tab, "Inward", 4)  // This is 1 degree over.
+  expect tab.is_visible("Next dive") and not tab.is_visible("Bronze medal")
+  plain_dive(tab, "Reverse", 8)  // This is 3 degrees over.
+
+  expect tab.texts(css(".sheet .title"))
+    == ["Forward Dive", "Forward Jump", "Forward Dive", "Inward Dive", "Reverse Somersault"]
+  expect text_of(tab, ".sheet small")
+    == "22 marks × 1.3 | 30 marks × 1.0 | "
+      + "A repeat, so no difficulty | 30 marks × 1.7 | 30 marks × 2.0"
+  expect text_of(tab, ".sheet .points") == "28.60 | 30.00 | 0.00 | 51.00 | 60.00"
+  expect text_of(tab, ".total output") == "169.60" and text_of(tab, ".medals .won") == "Bronze 140"
+  expect tab.is_visible("Bronze medal") and tab.is_visible("169.60 points")
+  expect not tab.is_visible("Next dive")
+
+  // A new contest has a clean sheet, so the same dive counts again.
+  tab.click("New contest")
+  plain_dive(tab, "Forward", 0)
+  expect text_of(tab, ".sheet .points") == "30.00"
+}
+
+test "she's warned in the air that the dive would be a repeat" {
+  tab = open_on_ledge()
+  plain_dive(tab, "Forward", 7)
+  tab.click("Next dive")
+  tab.click("Jump")
+  wait_for_takeoff(tab)
+  expect text_of(tab, ".outlook.repeat strong") == "Forward Somersault"
+  expect tab.count(css(".needle.upright")) == 1
+  tab.key_down("down")
+  wait(700ms)
+  expect text_of(tab, ".outlook:not(.repeat) strong") == "Forward 1½ Somersaults"
+  expect tab.count(css(".needle.upright")) == 0
+
+  // What the banner says is what she gets.
+  tab.key_up("down")
+  wait_for_landing(tab)
+  expect text_of(tab, ".announcement h2") == "Forward 1½ Somersaults"
+}
+
+test "the takeoff and the spin can't be changed once she has jumped" {
+  tab = open_on_ledge()
+  expect tab.is_enabled("Spin") and tab.is_enabled("Back")
+  tab.click("Jump")
+  expect tab.is_disabled("Spin") and tab.is_disabled("Back") and tab.is_disabled("Ledges")
+}
+
+test "the hint says how far the spin will take her" {
+  tab = open_on_ledge()
+  tab.type("Spin", "10")
+  expect text_of(tab, ".spin-hint")
+    == "Somersaults at spin 10: 1½ if she stretches all the way, 4½ if she tucks."
+  tab.type("Spin", "0")
+  expect text_of(tab, ".spin-hint").starts_with("With no spin")
+}
+
+test "leaving a contest that has a score asks first" {
+  tab = open_on_ledge()
+  plain_dive(tab, "Forward", 0)
+  tab.click("Ledges")
+  tab.click("Keep diving")
+  expect text_of(tab, ".total output") == "30.00"
+  tab.click("Ledges")
+  tab.click("Leave")
+  tab.click("Start a contest")
+  expect text_of(tab, ".total output") == "0.00"
+}
+
+test "the coach's dive can be interrupted, and is never scored" {
+  tab = open_tab("/")
+  tab.set_frame_rate(10)
+  tab.click("Watch the coach")
+  wait(3s)
+  tab.click("Moon Arch")
+  wait(10s)
+  expect text_of(tab, ".announcement h2") == "Inward 4½ Somersaults, 3½ Twists"
+  tab.click("Watch the coach")
+  wait(3s)
+  tab.click("Start a contest")
+  wait(15s)
+  expect text_of(tab, ".height") == "48.0 m" and text_of(tab, ".total output") == "0.00"
+}

@@ -1,0 +1,36 @@
+// The panel before a contest, where the player chooses a ledge.
+import ./game
+import ./playback
+import ./rules/ledge { Ledge }
+
+table character_of(ledge: Ledge) -> Str {
+  :harbor     => "Level concrete, and a calm dawn"
+  :lighthouse => "Time enough to add a twist"
+  :tooth      => "A steep run that flings her out, spinning hard"
+  :pine       => "A springy trunk that throws her upward"
+  :arch       => "The long drop, in the dark"
+}
+
+pub view Lobby() {
+  <p class="intro">
+    "Once her feet leave the ledge, she has all the spin that she’ll ever get. "
+    "You choose how fast to spend it, and the judges name whatever you did."
+  </p>
+  <fieldset class="ledges">
+    <legend>"Choose a ledge"</legend>
+    for ledge in Ledge.all {
+      <label class="ledge">
+        <input
+          type="radio"
+          name="ledge"
+          class="sr-only"
+          aria-label={ledge.title}
+          checked={ledge == playback.ledge}
+          on.change={game.visit(ledge)}
+        />
+        <span class="swatch at-{ledge.name}">"{ledge.meters} m"</span>
+        <span><strong>{ledge.title}</strong><small>{character_of(ledge)}</small></span>
+      </label>
+    }
+  </fieldset>
+}

@@ -1,0 +1,53 @@
+// The column beside the picture.
+import icons { Icon }
+import widgets/dialog
+import ./game
+import ./lobby { Lobby }
+import ./plan { Plan }
+import ./rules/contest { Contest }
+import ./score_sheet { ScoreSheet }
+
+pub view Panel() {
+  <aside class="panel">
+    if game.contest is some(contest) {
+      <header>
+        <h2>"{contest.ledge.title}, {contest.ledge.meters} m"</h2>
+        <button class="ghost small" disabled={game.jump.running} on.click={await leave(contest)}>
+          <Icon name={icons.arrow_left}/>"Ledges"
+        </button>
+      </header>
+      <Plan/>
+      <ScoreSheet contest={contest}/>
+    } else {
+      <Lobby/>
+    }
+    <HowTo/>
+  </aside>
+}
+
+fn leave(take contest: Contest) {
+  has_scores_to_lose = not contest.rounds.is_empty() and not contest.is_over()
+  if has_scores_to_lose {
+    is_sure = await dialog.confirm(
+      "Leave this contest?",
+      detail: "Its score won't be kept.",
+      accept: "Leave",
+      decline: "Keep diving",
+    )
+    if not is_sure { return }
+  }
+
+  game.visit(contest.ledge)
+}
+
+view HowTo() {
+  <ul class="how-to" aria-label="How to dive">
+    <li><strong>"Inward"</strong>" or "<kbd>"↓"</kbd>" tucks, and she spins faster."</li>
+    <li><strong>"Sideways"</strong>" or "<kbd>"←"</kbd>" "<kbd>"→"</kbd>" twists."</li>
+    <li>
+      <strong>"Outward"</strong>
+      ", up or down, stretches, and so does letting go of the keys. Open as the needle meets the yellow mark."
+    </li>
+    <li><strong>"Five dives"</strong>" make a contest. A repeat earns nothing."</li>
+  </ul>
+}

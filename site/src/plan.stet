@@ -1,0 +1,44 @@
+// The takeoff and the spin for the next dive.
+import ./game
+import ./rules/flight { Flight }
+import ./rules/ledge { Launch, Takeoff }
+import ./rules/naming { in_halves, name_of }
+import ./rules/shape { Shape, stretch, tuck }
+import ./rules/steering { landing_in }
+
+pub view Plan() {
+  <fieldset class="plan" disabled={game.jump.running}>
+    <legend>"Takeoff"</legend>
+    <div class="segmented">
+      for takeoff in Takeoff.all {
+        <button aria-pressed={takeoff == game.takeoff} on.click={game.plan(takeoff, game.spin)}>
+          {takeoff.title}
+        </button>
+      }
+    </div>
+    <label class="spin">
+      "Spin"
+      <input
+        type="range"
+        min="0"
+        max="10"
+        value={game.spin}
+        on.input={game.plan(game.takeoff, value)}
+      />
+    </label>
+    <small class="spin-hint">{spin_hint(game.launch)}</small>
+  </fieldset>
+}
+
+fn spin_hint(launch: Launch) -> Text {
+  if launch.spin == 0 {
+    return "With no spin, nothing that she does in the air can turn her."
+  }
+
+  "Somersaults at spin {launch.spin}: {somersaults_in(launch, stretch)} if she stretches all the way, "
+    + "{somersaults_in(launch, tuck)} if she tucks."
+}
+
+fn somersaults_in(launch: Launch, shape: Shape) -> Text {
+  in_halves(name_of(landing_in(Flight(launch), shape)).half_somersaults)
+}

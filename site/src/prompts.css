@@ -1,0 +1,49 @@
+.buttons { position: absolute; right: clamp(1rem, 2.2vw, 2.5rem); bottom: 3%; display: flex; gap: 0.6rem }
+.buttons.middle { right: 50%; translate: 50% }
+.buttons button { min-height: 2.75rem; padding-inline: 1.4rem; border-radius: 2rem; box-shadow: 0 3px 12px #04162b55; font-size: 1rem; font-weight: 600 }
+.buttons button:not(.primary) { background: #fffaf0; color: #14314a }
+.buttons button:focus-visible { outline-color: white }
+
+.banner {
+  position: absolute;
+  top: 2.5%;
+  left: 50%;
+  translate: -50%;
+  width: max-content;
+  max-width: 96%;
+  margin: 0;
+  padding: 0.35rem 1.2rem 0.45rem;
+  border-radius: 10px;
+  background: #0b2542c8;
+  color: white;
+  text-align: center;
+  pointer-events: none;
+}
+
+.banner small { display: block; color: #ffe680; font-size: 0.72rem; font-weight: 700; letter-spacing: 0.09em; text-transform: uppercase }
+.banner strong { font: 600 clamp(1rem, 2vw, 1.4rem) var(--font-heading) }
+.banner.repeat { background: #9c1622e0 }
+
+.finale {
+  flex-direction: column;
+  padding: 1rem 1.4rem;
+  border-radius: 14px;
+  background: var(--paper);
+  box-shadow: 0 6px 24px #04162b66;
+  color: var(--foreground);
+  text-align: center;
+  animation: arrive 0.5s 1.4s backwards;
+}
+
+.finale p { display: grid; margin: 0 }
+.finale strong { font: 600 1.6rem var(--font-heading) }
+.finale button:focus-visible { outline-color: var(--ring) }
+
+@keyframes arrive { from { opacity: 0; scale: 0.8 } }
+
+@media (max-width: 50rem) {
+  .buttons { right: 0.6rem; bottom: 2%; gap: 0.4rem }
+  .buttons button { min-height: 2.5rem; padding-inline: 1rem; font-size: 0.9rem }
+  .finale { padding: 0.5rem 0.8rem }
+  .finale strong { font-size: 1.1rem }
+}

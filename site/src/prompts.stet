@@ -1,0 +1,76 @@
+// The words and buttons that lie over the picture, and say what to do next.
+import icons { Icon }
+import ./controls
+import ./game
+import ./playback
+import ./rules/contest { Contest, medal_for, points_text, round_count }
+import ./rules/naming { Name }
+
+pub view Prompts() {
+  match game.contest {
+    none => <BeforeContest/>
+    some(contest) if contest.is_over() => <AfterContest contest={contest}/>
+    some(contest) => {
+      if playback.phase == :ready { <OnLedge round={contest.rounds.size + 1}/> }
+      if playback.phase == :landed {
+        <div class="buttons">
+          <button class="primary" autofocus on.click={game.step_up()}>"Next dive"</button>
+        </div>
+      }
+    }
+  }
+}
+
+view BeforeContest() {
+  <div class="buttons">
+    <button on.click={game.watch_coach()}><Icon name={icons.play}/>"Watch the coach"</button>
+    <button class="primary" autofocus on.click={game.start_contest()}>"Start a contest"</button>
+  </div>
+}
+
+view OnLedge(round: Int) {
+  <p class="banner">
+    <small>"Dive {round} of {round_count}"</small>
+    <strong>"Press on her to jump, then pull to steer"</strong>
+  </p>
+  <div class="buttons middle">
+    <button
+      class="primary"
+      autofocus
+      on.click={
+        controls.drop_pointer()
+        game.jump()
+      }
+    >
+      "Jump"
+    </button>
+  </div>
+}
+
+// Says what the dive would be called if she opened now, and warns if it's a repeat.
+pub view Outlook(name: Name) {
+  live is_repeat = game.contest is some(contest) and contest.has_seen(name)
+
+  <p class="banner outlook" class.repeat={@is_repeat}>
+    <small>
+      if @is_repeat { "Already done, so worth nothing" } else { "Open now for" }
+    </small>
+    <strong>{name.title()}</strong>
+  </p>
+}
+
+view AfterContest(contest: Contest) {
+  live medal = medal_for(contest.ledge, contest.total())
+
+  <div class="buttons finale">
+    <p role="status">
+      if @medal is some(medal) {
+        <strong class="medal {medal.name}">"{medal.title} medal"</strong>
+      } else {
+        <strong>"No medal this time"</strong>
+      }
+      <span>"{points_text(contest.total())} points"</span>
+    </p>
+    <button class="primary" autofocus on.click={game.start_contest()}>"New contest"</button>
+  </div>
+}

@@ -1,0 +1,41 @@
+// The five rounds of a contest, and what they add up to.
+import ./rules/contest {
+  Contest, Medal, Round, difficulty_text, medal_for, points_text, round_count,
+}
+import ./rules/naming { in_halves }
+
+pub view ScoreSheet(contest: Contest) {
+  live medal = medal_for(contest.ledge, contest.total())
+
+  <section class="sheet" aria-label="Score sheet">
+    <ol>
+      for i in 0..round_count {
+        <li>
+          if contest.rounds.get(i) is some(round) { <Scored round={round}/> }
+        </li>
+      }
+    </ol>
+    <p class="total"><span>"Total"</span><output>{points_text(contest.total())}</output></p>
+    <ul class="medals" aria-label="Points for each medal">
+      for each_medal in Medal.all {
+        <li class="medal {each_medal.name}" class.won={@medal == each_medal}>
+          "{each_medal.title} {each_medal.points_at(contest.ledge) / 100}"
+        </li>
+      }
+    </ul>
+  </section>
+}
+
+view Scored(round: Round) {
+  <span class="dive" class.repeat={round.is_repeat()}>
+    <span class="title">{round.name.title()}</span>
+    <small>
+      if round.is_repeat() {
+        "A repeat, so no difficulty"
+      } else {
+        "{in_halves(round.award)} marks × {difficulty_text(round.difficulty)}"
+      }
+    </small>
+  </span>
+  <span class="points">{points_text(round.points())}</span>
+}
