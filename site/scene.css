@@ -51,7 +51,8 @@
 .sails { fill: var(--sun) }
 
 .far-sea { fill: var(--far-sea) }
-.wave-row { fill: var(--shallows); fill-opacity: 0.11; stroke: var(--sky-low); stroke-opacity: 0.3; stroke-width: 1.5 }
+.wave-row { fill: var(--shallows); fill-opacity: 0.08; stroke: var(--sky-low); stroke-opacity: 0.3; stroke-width: 1.5 }
+.glitter { translate: var(--sun-x); fill: var(--sun); opacity: 0.45 }
 .shallows { stop-color: var(--shallows) }
 .depths { stop-color: var(--depths) }
 .near-sea { stroke: white; stroke-opacity: 0.6; stroke-width: 3 }
@@ -79,3 +80,6 @@
 .house-3 { fill: #a9c3c0 }
 .roof { fill: #b56a5c }
 .windows { fill: #5c5868; opacity: 0.55 }
+
+.ruler { fill: var(--ink); font: 600 24px var(--font-sans); text-anchor: end; opacity: 0.6 }
+.ruler path { stroke: var(--ink); stroke-width: 3; stroke-linecap: round }

@@ -26,7 +26,7 @@ body { background: var(--paper) }
 .silver { --metal: #c3cad3 }
 .gold { --metal: #ffcb2e }
 
-@media (max-width: 50rem) {
+@media (max-width: 60rem), (max-height: 32rem) {
   .app { grid-template: "masthead" auto "stage" min(112vw, 88dvh) "result" auto "strip" auto "panel" auto / minmax(0, 1fr); height: auto }
   .masthead { align-items: center; padding: 0.4rem 0.5rem 0.4rem 1rem }
   .masthead h1 { font-size: 1.3rem }

@@ -1,6 +1,7 @@
 // The dive's name and its marks, once she has landed.
+import ./game
 import ./playback
-import ./rules/contest { difficulty_text }
+import ./rules/contest { difficulty_text, points_text }
 import ./rules/fall { Fall, height_text }
 import ./rules/judging { entry_of, verdict_of }
 import ./rules/naming { in_halves, name_of }
@@ -13,12 +14,22 @@ pub view Announcement() {
 
 view Result(fall: Fall) {
   live name = name_of(fall.flight)
+  live title = @name.title()
 
   <p class="number-line">
     if playback.performer == :coach { "The coach · " }
     "No. {@name.number()} · Difficulty {difficulty_text(@name.difficulty())}"
   </p>
-  <h2>{@name.title()}</h2>
+
+  // A long name breaks at its comma.
+  <h2>
+    (turning, twisting) = @title.cut_text(", ")
+    if twisting is some(twists) {
+      <span>"{turning},"</span> " " <span>{twists}</span>
+    } else {
+      {turning}
+    }
+  </h2>
   <p class="nickname">"known on the quay as {@name.nickname()}"</p>
   <ol class="marks" aria-label="The judges' marks">
     for i, mark in entry_of(fall.flight).marks() key i {
@@ -28,6 +39,15 @@ view Result(fall: Fall) {
     }
   </ol>
   <p class="verdict"><strong>{verdict_of(fall.flight).title}</strong> " {remarks(fall)}"</p>
+  if game.contest is some(contest) and contest.rounds.last() is some(round) {
+    <p class="earned" class.repeat={round.is_repeat()}>
+      if round.is_repeat() {
+        "A repeat, so no points"
+      } else {
+        "{points_text(round.points())} points"
+      }
+    </p>
+  }
 }
 
 fn remarks(fall: Fall) -> Text {

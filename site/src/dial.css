@@ -28,7 +28,7 @@ text.height { fill: var(--ink); stroke: none; font-size: 36px; font-variant-nume
 
 @keyframes appear { from { opacity: 0 } }
 
-@media (max-width: 50rem) {
+@media (max-width: 60rem), (max-height: 32rem) {
   text { font-size: 29px; letter-spacing: 0.05em }
   text.height { font-size: 44px }
 }

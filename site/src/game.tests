@@ -15,8 +15,10 @@ test "a whole contest adds up, and its repeat earns nothing" {
   set_time_limit(120s)
   tab = open_on_ledge()
   plain_dive(tab, "Forward", 4)  // This is 21 degrees over.
+  expect text_of(tab, ".earned") == "28.60 points"
   plain_dive(tab, "Forward", 0)
   plain_dive(tab, "Forward", 3)
+  expect text_of(tab, ".earned") == "A repeat, so no points"
   plain_dive(tab, "Inward", 4)  // This is 1 degree over.
   expect tab.is_visible("Next dive") and not tab.is_visible("Bronze medal")
   plain_dive(tab, "Reverse", 8)  // This is 3 degrees over.

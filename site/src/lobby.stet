@@ -6,7 +6,7 @@ import ./rules/ledge { Ledge }
 table character_of(ledge: Ledge) -> Str {
   :harbor     => "Level concrete, and a calm dawn"
   :lighthouse => "Time enough to add a twist"
-  :tooth      => "A steep run that flings her out, spinning hard"
+  :tooth      => "A steep run that sets her spinning"
   :pine       => "A springy trunk that throws her upward"
   :arch       => "The long drop, in the dark"
 }

@@ -42,12 +42,12 @@ fn leave(take contest: Contest) {
 
 view HowTo() {
   <ul class="how-to" aria-label="How to dive">
-    <li><strong>"Inward"</strong>" or "<kbd>"↓"</kbd>" tucks, and she spins faster."</li>
-    <li><strong>"Sideways"</strong>" or "<kbd>"←"</kbd>" "<kbd>"→"</kbd>" twists."</li>
+    <li><strong>"Pull in"</strong>" or hold "<kbd>"↓"</kbd>" to tuck, and spin faster."</li>
+    <li><strong>"Pull sideways"</strong>" or hold "<kbd>"←"</kbd>" "<kbd>"→"</kbd>" to twist."</li>
     <li>
-      <strong>"Outward"</strong>
-      ", up or down, stretches, and so does letting go of the keys. Open as the needle meets the yellow mark."
+      <strong>"Pull out"</strong>
+      " to the top or bottom, or let go of the keys, to stretch. Do it as the needle meets a yellow mark."
     </li>
-    <li><strong>"Five dives"</strong>" make a contest. A repeat earns nothing."</li>
+    <li><strong>"Five dives"</strong>" make a contest. Repeats score 0."</li>
   </ul>
 }

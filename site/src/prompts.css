@@ -41,9 +41,9 @@
 
 @keyframes arrive { from { opacity: 0; scale: 0.8 } }
 
-@media (max-width: 50rem) {
+@media (max-width: 60rem), (max-height: 32rem) {
   .buttons { right: 0.6rem; bottom: 2%; gap: 0.4rem }
   .buttons button { min-height: 2.5rem; padding-inline: 1rem; font-size: 0.9rem }
-  .finale { padding: 0.5rem 0.8rem }
-  .finale strong { font-size: 1.1rem }
+  .buttons.finale { inset: auto 0 0; flex-direction: row; align-items: center; justify-content: space-between; padding: 0.4rem 1rem; border-radius: 0; background: var(--card); box-shadow: none; text-align: start }
+  .finale strong { font-size: 1.1rem; line-height: 1.1 }
 }

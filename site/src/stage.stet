@@ -1,8 +1,9 @@
 // The picture of the fall, which is also where the player steers it.
 import ./art/body { Body, in_flight, on_ledge }
-import ./art/camera { Camera, in_world }
-import ./art/diver { Diver, Pose }
+import ./art/camera { in_world }
+import ./art/diver { Diver }
 import ./art/geometry { Point }
+import ./art/ruler { Ruler }
 import ./art/seascape { FarSea, NearSea, Sky }
 import ./art/splash { Spray, splash_of }
 import ./art/venues { Venue }
@@ -10,22 +11,25 @@ import ./controls
 import ./dial { Dial, Needle, Tether }
 import ./game
 import ./playback
+import ./poses { Afterimages, Poses }
 import ./prompts { Outlook, Prompts }
 import ./rules/flight { Flight }
 import ./rules/naming { name_of }
 import ./rules/steering { forecast }
-import ./strip
 
 pub view Stage() {
   live is_steering = playback.phase is :ready | :winding_up | :falling
-  live is_players = playback.performer == :player
   live landing = if playback.phase == :falling {
     some(forecast(playback.fall.flight))
   } else {
     none
   }
 
-  <section class="stage" class.steering={@is_steering and @is_players} aria-label="The fall">
+  <section
+    class="stage"
+    class.steering={@is_steering and playback.performer == :player}
+    aria-label="The fall"
+  >
     <svg
       class="picture"
       viewBox="-500 -500 1000 1000"
@@ -41,20 +45,7 @@ pub view Stage() {
       <g transform={playback.camera.transform()}><Venue ledge={playback.ledge}/></g>
       if playback.phase == :plunging { <Plunge/> }
       <NearSea camera={playback.camera}/>
-      if not @is_steering { <Landing/> }
-      if playback.phase == :landed {
-        <g class="poses"><Poses frames={playback.fall.frames} camera={playback.camera}/></g>
-      }
-      if @is_steering {
-        flight = playback.fall.flight
-        <Dial
-          fall={playback.fall}
-          wanted={if @is_players { controls.wanted } else { flight.shape }}
-        />
-        if @landing is some(landing) { <Needle forecast={landing}/> }
-        if @is_players and controls.pointer is some(pointer) { <Tether pointer={pointer}/> }
-        <Performer/>
-      }
+      if @is_steering { <Steering landing={@landing}/> } else { <Landing/> }
     </svg>
     if @landing is some(landing) { <Outlook name={name_of(landing)}/> }
     <Prompts/>
@@ -64,6 +55,20 @@ pub view Stage() {
 fn press(event: PointerEvent) {
   controls.move_pointer(event)
   if event.button == 0 and controls.on_dial(event).length() <= 1.0 { game.jump() }
+}
+
+view Steering(landing: Flight?) {
+  live is_players = playback.performer == :player
+  live wanted = if @is_players { controls.wanted } else { playback.fall.flight.shape }
+
+  <Ruler ledge={playback.ledge} camera={playback.camera}/>
+  <Dial fall={playback.fall} wanted={@wanted}/>
+  if landing is some(flight) {
+    <Afterimages frames={playback.fall.frames} camera={playback.camera}/>
+    <Needle forecast={flight}/>
+  }
+  if @is_players and controls.pointer is some(pointer) { <Tether pointer={pointer}/> }
+  <Performer/>
 }
 
 view Performer() {
@@ -97,6 +102,9 @@ view Landing() {
   <g transform="translate({@place.pair()}) scale({playback.camera.figure_scale()})">
     <Spray splash={splash_of(@flight)} progress={playback.progress}/>
   </g>
+  if playback.phase == :landed {
+    <Poses frames={playback.fall.frames} camera={playback.camera}/>
+  }
 }
 
 view Figure(body: Body, center: Point) {
@@ -106,28 +114,4 @@ view Figure(body: Body, center: Point) {
   >
     <Diver body={body}/>
   </g>
-}
-
-view Poses(frames: [Flight], camera: Camera) {
-  // A pose that's drawn larger than life is lifted, so that the first still stands on the ledge.
-  live lift = Point { y: (camera.figure_scale() - camera.scale) * 100.0 }
-
-  <path class="path" d={path_through(frames, camera, @lift)}/>
-  for i, frame in frames key i {
-    place = camera.project(in_world(frame.center())) - @lift
-    <g
-      class="pose"
-      class.faded={strip.studied is some(studied) and studied != i}
-      transform="translate({place.pair()}) scale({camera.figure_scale()})"
-    >
-      <Pose frame={frame}/>
-    </g>
-  }
-}
-
-// The path of her center.
-fn path_through(frames: [Flight], camera: Camera, lift: Point) -> Text {
-  last = frames.last() else return ""
-  places = List.filled_by(41, i => in_world(last.launch.ledge.center_at(last.ms * i / 40)))
-  "M" + places.map(place => (camera.project(place) - lift).pair()).join("L")
 }

@@ -24,7 +24,7 @@ li > * { animation: develop 0.4s calc(var(--order) * 70ms) backwards }
 
 @keyframes develop { from { opacity: 0 } }
 
-@media (max-width: 50rem) {
+@media (max-width: 60rem), (max-height: 32rem) {
   .blank { display: none }
   ol { grid-template-columns: repeat(7, minmax(0, 1fr)) }
   .last { grid-column: span 2 }

@@ -39,6 +39,8 @@ test "pointing at a plate picks out its pose on the stage" {
   tab = open_tab("/")
   tab.hover(css(".strip li:nth-child(4)"))
   expect tab.count(css(".pose.faded")) == 11 and tab.count(css(".pose:nth-of-type(4).faded")) == 0
+
+  // Otherwise only the poses that are bunched at the top of her jump are faded.
   tab.hover("Save the strip")
-  expect tab.count(css(".pose.faded")) == 0
+  expect tab.count(css(".pose.faded")) == 4 and tab.count(css(".pose:nth-of-type(n+7).faded")) == 0
 }

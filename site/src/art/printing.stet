@@ -36,7 +36,8 @@ fn plate(number: Int, drawing: Str, label: Str) -> Text {
 }
 
 fn pose(frame: Flight) -> Text {
-  pieces_of(in_flight(frame)).map(piece => path(piece.outline, piece.paint.color)).join("")
+  paths = pieces_of(in_flight(frame)).map(piece => path(piece.outline, piece.paint.color)).join("")
+  "<g stroke='#57202a' stroke-width='2.4' stroke-linejoin='round' paint-order='stroke'>{paths}</g>"
 }
 
 fn splash(flight: Flight) -> Text {

@@ -6,7 +6,7 @@ import ./geometry { Point, disc, rod, scatter }
 // The picture may be far wider or taller than its square, so the backdrop runs on this far.
 const edge = 3000.0
 
-const wave_rows = 6
+const wave_rows = 9
 
 pub view Sky(camera: Camera) {
   // Distant things slide by slowly as she falls.
@@ -86,17 +86,42 @@ fn clouds() -> Text {
 pub view FarSea(camera: Camera) {
   <rect class="far-sea" x={-edge} y={camera.horizon} width={2.0 * edge} height={edge}/>
   for row in 1..=wave_rows {
-    nearness = (F64(row) / F64(wave_rows + 1)).powi(2)
+    nearness = (F64(row) / F64(wave_rows + 1)).powi(3)
     y = camera.horizon + (camera.waterline() - camera.horizon) * nearness
     x = F64(row * 37) - camera.target.x * camera.scale * nearness
     <g transform="translate({x.to_fixed(1)} {y.to_fixed(1)})">
       <WaveRow nearness={nearness}/>
     </g>
   }
+
+  squeeze = min(1.0, (camera.waterline() - camera.horizon) / 330.0)
+
+  <g transform="translate(0 {camera.horizon}) scale(1 {squeeze.to_fixed(3)})"><Glitter/></g>
+}
+
+view Glitter() {
+  <path class="glitter" d={glitter()}/>
+}
+
+// The track of light on the water, which widens as it comes nearer.
+fn glitter() -> Text {
+  var outline = ""
+  for i in 0..46 {
+    nearness = (F64(i) / 46.0).powi(2)
+    center = Point {
+      x: (scatter(i, 12) - 0.5) * (90.0 + 200.0 * nearness),
+      y: 5.0 + 320.0 * nearness,
+    }
+
+    (half, radius) = (Point { x: 8.0 + 26.0 * scatter(i, 13) }, 1.0 + 2.5 * nearness)
+    outline += rod(center - half, radius, center + half, radius)
+  }
+
+  outline
 }
 
 view WaveRow(nearness: F64) {
-  <path class="wave-row" d={waves(30.0 + 130.0 * nearness, 1.5 + 9.0 * nearness)}/>
+  <path class="wave-row" d={waves(30.0 + 130.0 * nearness.sqrt(), 1.5 + 9.0 * nearness.sqrt())}/>
 }
 
 // The water that she lands in, seen in section. It's drawn over whatever is in it.
