@@ -17,9 +17,13 @@ body { background: var(--paper) }
   height: 100dvh;
 }
 
-.masthead { grid-area: masthead; display: flex; align-items: start; gap: 0.15rem; padding: 1rem 0.8rem 0.5rem 1.25rem }
-.masthead h1 { flex: 1; margin: 0; font-size: 1.9rem; font-weight: 600; line-height: 1 }
+.masthead { grid-area: masthead; display: flex; flex-wrap: wrap; gap: 0.3rem 0.15rem; padding: 1rem 0.5rem 0.3rem 0.6rem }
+.masthead h1 { flex: 1 0 100%; margin: 0; padding-left: 0.65rem; font-size: 1.9rem; font-weight: 600; line-height: 1 }
 .masthead em { color: var(--primary-text) }
+
+.dive-book { width: min(54rem, 100vw - 2rem); max-width: none }
+.dive-book > header { display: flex; align-items: center; justify-content: space-between }
+.dive-book h2 { margin: 0; font: 600 1.5rem var(--font-heading) }
 
 .medal::before { content: ""; display: inline-block; width: 0.8em; height: 0.8em; margin-right: 0.35em; border-radius: 50%; background: var(--metal); box-shadow: inset 0 0 0 0.12em #0003 }
 .bronze { --metal: #cd8246 }
@@ -29,7 +33,7 @@ body { background: var(--paper) }
 @media (max-width: 60rem), (max-height: 32rem) {
   .app { grid-template: "masthead" auto "stage" min(112vw, 88dvh) "result" auto "strip" auto "panel" auto / minmax(0, 1fr); height: auto }
   .masthead { align-items: center; padding: 0.4rem 0.5rem 0.4rem 1rem }
-  .masthead h1 { font-size: 1.3rem }
+  .masthead h1 { flex: 1; padding: 0; font-size: 1.3rem }
 }
 
 @media (prefers-reduced-motion: reduce) {

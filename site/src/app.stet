@@ -2,6 +2,7 @@
 import widgets/dialog
 import ./announcement { Announcement }
 import ./controls
+import ./dive_book { BookButton }
 import ./game
 import ./panel { Panel }
 import ./playback
@@ -16,6 +17,7 @@ view Page() {
   >
     <header class="masthead">
       <h1>"Opening " <em>"Above"</em> " the Water"</h1>
+      <BookButton disabled={game.jump.running}/>
     </header>
     <Stage/>
     <Announcement/>

@@ -1,4 +1,5 @@
 // The contest, and what the player chooses in it.
+import ./dive_book
 import ./playback
 import ./rules/coach
 import ./rules/contest { Contest }
@@ -51,4 +52,5 @@ pub action jump() {
   await playback.perform()
   flight = playback.fall.flight
   if edit @contest is some(contest) { contest.record(name_of(flight), entry_of(flight).award()) }
+  if @contest is some(contest) { dive_book.note_latest(contest) }
 }

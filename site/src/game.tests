@@ -1,15 +1,7 @@
-import test_tabs { BrowserTab, css, open_tab, wait }
-import ./helpers { dive, open_on_ledge, text_of, wait_for_landing, wait_for_takeoff }
+import test_tabs { css, open_tab, wait }
+import ./helpers { dive, open_on_ledge, plain_dive, text_of, wait_for_landing, wait_for_takeoff }
 
 with test_tabs
-
-// She stretches all the way, so each step of spin turns a forward takeoff by 50.5 degrees.
-fn plain_dive(tab: BrowserTab, takeoff: Str, spin: Int) {
-  if tab.is_visible("Next dive") { tab.click("Next dive") }
-  tab.click(takeoff)
-  tab.type("Spin", "{spin}")
-  dive(tab, "up", 0s)
-}
 
 test "a whole contest adds up, and its repeat earns nothing" {
   set_time_limit(120s)
@@ -37,6 +29,10 @@ test "a whole contest adds up, and its repeat earns nothing" {
   tab.click("New contest")
   plain_dive(tab, "Forward", 0)
   expect text_of(tab, ".sheet .points") == "30.00"
+
+  // Only the finished contest is remembered.
+  tab.reload()
+  expect text_of(tab, ".best small") == "Bronze" and text_of(tab, ".best .score") == "169.60"
 }
 
 test "she's warned in the air that the dive would be a repeat" {
@@ -99,4 +95,5 @@ test "the coach's dive can be interrupted, and is never scored" {
   tab.click("Start a contest")
   wait(15s)
   expect text_of(tab, ".height") == "48.0 m" and text_of(tab, ".total output") == "0.00"
+  expect text_of(tab, ".masthead .badge") == "0"
 }

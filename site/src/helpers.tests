@@ -35,3 +35,11 @@ pub fn dive(tab: BrowserTab, key: Str, time: Duration) {
   tab.key_up(key)
   wait_for_landing(tab)
 }
+
+// She stretches all the way, so each step of spin turns a forward takeoff by 50.5 degrees.
+pub fn plain_dive(tab: BrowserTab, takeoff: Str, spin: Int) {
+  if tab.is_visible("Next dive") { tab.click("Next dive") }
+  tab.click(takeoff)
+  tab.type("Spin", "{spin}")
+  dive(tab, "up", 0s)
+}

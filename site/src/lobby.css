@@ -29,3 +29,5 @@
   font-weight: 700;
   text-align: center;
 }
+
+.best { flex: none; margin-left: auto; font-weight: 600; text-align: end }

@@ -1,6 +1,8 @@
 // The panel before a contest, where the player chooses a ledge.
+import ./dive_book
 import ./game
 import ./playback
+import ./rules/contest { medal_for, points_text }
 import ./rules/ledge { Ledge }
 
 table character_of(ledge: Ledge) -> Str {
@@ -30,7 +32,19 @@ pub view Lobby() {
         />
         <span class="swatch at-{ledge.name}">"{ledge.meters} m"</span>
         <span><strong>{ledge.title}</strong><small>{character_of(ledge)}</small></span>
+        if dive_book.book.record_at(ledge) is some(total) { <Best ledge={ledge} total={total}/> }
       </label>
     }
   </fieldset>
+}
+
+view Best(ledge: Ledge, total: Int) {
+  <span class="best">
+    if medal_for(ledge, total) is some(medal) {
+      <small class="medal {medal.name}">{medal.title}</small>
+    } else {
+      <small>"Best"</small>
+    }
+    <span class="score">{points_text(total)}</span>
+  </span>
 }

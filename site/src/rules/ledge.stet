@@ -1,4 +1,5 @@
 // Everything that's settled before her feet leave the ledge.
+import json { Json }
 
 // `meters` is the ledge's height. `rise` and `reach` are the speeds, in millimeters a second, at
 // which it sends her up and out. `grip` is the percentage of her effort that turns into spin,
@@ -19,6 +20,9 @@ pub table Takeoff | title: Str | facing: Int | turning: Int | grip: Int {
   reverse         | "Reverse"  | 1           | -1           | 90
   inward          | "Inward"   | -1          | -1           | 90
 }
+
+pub Ledge is Json
+pub Takeoff is Json
 
 pub type Spin = Int where 0 <= it <= 10
 

@@ -1,4 +1,5 @@
 // Reads a flight, and names the dive.
+import json { Json }
 import ./flight { Flight, half_turn }
 import ./ledge { Takeoff }
 
@@ -7,6 +8,7 @@ pub type Count = Int where it >= 0
 // Two dives are the same dive if they have the same Name. The ledge and the shapes that she made on
 // the way aren't part of it.
 pub data Name { takeoff: Takeoff, half_somersaults: Count, half_twists: Count }
+pub Name is Json
 
 // The whole number of half turns that's nearest to `angle`. A tie goes to the higher number.
 pub fn nearest_halves(angle: Int) -> Int {

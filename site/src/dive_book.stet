@@ -1,0 +1,80 @@
+// Keeps the dive book in the browser, and shows it.
+import fields
+import icons { Icon }
+import storage
+import extra/data_table
+import widgets/dialog
+import ./rules/book { Book, Feat }
+import ./rules/contest { Contest }
+
+live saved = storage.slot("dive-book", Book {})
+pub live book = @saved.value
+
+// Writes down the contest's latest dive, and its total if that was the last.
+pub fn note_latest(contest: Contest) {
+  round = contest.rounds.last() else return
+  @saved.change(it => {
+    it.note_dive(round.name, round.award)
+    it.note_contest(contest)
+  })
+}
+
+pub view BookButton(disabled: Bool) {
+  var is_open = false
+
+  <button class="ghost small" aria-label="Dive book" disabled={disabled} on.click={@is_open = true}>
+    <Icon name={icons.book_open}/>
+    <span class="wide-only">"Dive book"</span>
+    <span class="badge">"{@book.feats.size}"</span>
+  </button>
+  if @is_open {
+    <dialog.Dialog class="dive-book" aria-label="Your dive book" on.close={@is_open = false}>
+      <header>
+        <h2>"Your dive book"</h2>
+        <button class="ghost icon" aria-label="Close" on.click={@is_open = false}>
+          <Icon name={icons.x}/>
+        </button>
+      </header>
+      <Feats/>
+    </dialog.Dialog>
+  }
+}
+
+type Tenths = Decimal(1)
+
+data Line { number: Text, title: Text, nickname: Text, difficulty: Tenths, marks: Tenths }
+Line is fields.Fields
+
+fn line_for(feat: Feat) -> Line {
+  Line {
+    number: feat.name.number(),
+    title: feat.name.title(),
+    nickname: feat.name.nickname(),
+    difficulty: Tenths.units(feat.name.difficulty()),
+    marks: Tenths.units(feat.best_award * 5),
+  }
+}
+
+view Feats() {
+  live lines = @book.feats.map(feat => line_for(feat))
+  live columns = [
+    data_table.column("title", "Dive"),
+    data_table.column("number", "No."),
+    data_table.column("nickname", "Known as"),
+    data_table.column("difficulty", "Difficulty", numeric: true),
+    data_table.column("marks", "Best of 30", numeric: true),
+  ]
+  live table = data_table.table(
+    @lines,
+    line => line.number,
+    @columns,
+    default_sort: "-difficulty",
+    is_paged: false,
+  )
+
+  if @lines.is_empty() {
+    <p>"Nothing yet. Each new dive that you do in a contest is written down here."</p>
+  } else {
+    <data_table.Table table={@table} label="Dives" style.max-height="60dvh"/>
+  }
+}
