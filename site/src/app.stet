@@ -6,6 +6,7 @@ import ./dive_book { BookButton }
 import ./game
 import ./panel { Panel }
 import ./playback
+import ./sound { SoundButton }
 import ./stage { Stage }
 import ./strip { Strip }
 
@@ -18,6 +19,7 @@ view Page() {
     <header class="masthead">
       <h1>"Opening " <em>"Above"</em> " the Water"</h1>
       <BookButton disabled={game.jump.running}/>
+      <SoundButton/>
     </header>
     <Stage/>
     <Announcement/>
