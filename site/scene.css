@@ -33,7 +33,7 @@
 
 .at-arch {
   --sky-top: #070d2b; --sky-middle: #16295c; --sky-low: #3c6494;
-  --sun: #f1f4e4; --sun-x: -385px; --sun-y: -270px; --cloud: #9db7e81c; --stars: 0.85;
+  --sun: #f1f4e4; --sun-x: -470px; --sun-y: -270px; --cloud: #9db7e81c; --stars: 0.85;
   --far-sea: #2c5584; --shallows: #123a6b; --depths: #050f2e;
   --haze: #294673; --rock: #18213f; --rock-light: #35487a; --rock-dark: #0d142c;
   --leaf: #12303f; --ink: #eef4ff;

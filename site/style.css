@@ -1,7 +1,7 @@
 @import "stet/look";
 @import "./scene.css";
 
-@palette { color: #d92c3a; gray: warm }
+@palette { color: #d92c3a; gray: cool }
 
 :root {
   --font-heading: "Iowan Old Style", "Palatino Linotype", Palatino, Georgia, "Liberation Serif", serif;

@@ -1,5 +1,5 @@
-import test_tabs { BrowserTab, css, open_tab, wait }
-import ./helpers { open_on_ledge, wait_for_landing, wait_for_takeoff }
+import test_tabs { css, open_tab, wait }
+import ./helpers { open_on_ledge, text_of, wait_for_landing, wait_for_takeoff }
 
 with test_tabs
 
@@ -19,4 +19,50 @@ test "she waits on the ledge until she's told to jump, and then falls" {
   // That is 1.44 seconds of her time, and 10 + 3t - 4.905t² is 4.149.
   expect tab.texts(css(".height")) == ["4.1 m"]
   wait_for_landing(tab)
+}
+
+// With a spin of 6 she turns 171.4 degrees a second, for 1.767 seconds.
+test "the needle points where her head would land, and turns the way that she does" {
+  (takeoff, angle) = each(("Forward", "302.9"), ("Reverse", "-272.6"))
+  tab = open_on_ledge()
+  tab.click(takeoff)
+  tab.click("Jump")
+  wait_for_takeoff(tab)
+  expect tab.attribute(css(".needle"), "transform") == "rotate({angle})"
+}
+
+test "her drawing changes with her shape, but its center stays on the same path" {
+  set_time_limit(120s)
+  var drawings = Set<Text>()
+  for key in ["up", "down", "left"] {
+    tab = open_on_ledge()
+    tab.click("Jump")
+    tab.key_down(key)
+    wait_for_takeoff(tab)
+    wait(2500ms)
+
+    // After 0.9 seconds her center is 1.35 m out and 9.727 m up, and the camera is on it.
+    expect tab.attribute(css(".world"), "transform") == "translate(-148.5 1070.0) scale(1.1000)"
+    expect tab.attribute(css(".diver"), "transform") == "translate(0.0 0.0) scale(1.1)"
+    drawings.add(tab.attribute(css(".diver path:first-child"), "d") else panic("she isn't drawn"))
+    tab.close()
+  }
+
+  expect drawings.size == 3
+}
+
+test "the page fits a small phone" {
+  tab = open_tab("/")
+  tab.resize(340, 640)
+  tab.click("Moon Arch")
+  expect not tab.overflows_horizontally(css("html"))
+  expect 0.0 <= tab.bounding_box("Start a contest").y < 600.0
+  tab.click("Start a contest")
+  expect not tab.overflows_horizontally(css("html")) and text_of(tab, ".height") == "48.0 m"
+}
+
+test "no run of clicks and keys breaks the page" {
+  set_time_limit(120s)
+  tab = open_on_ledge()
+  tab.run_random_steps(60)
 }

@@ -38,6 +38,12 @@ pub fn move_pointer(event: PointerEvent) {
   @pointer_id = event.id
 }
 
+// A press always takes over, in case the browser never reported that a key was let go.
+pub fn press_pointer(event: PointerEvent) {
+  @held_keys = Set<Text>()
+  move_pointer(event)
+}
+
 // A mouse goes on steering after its button is let go, but a finger doesn't.
 pub fn lift_pointer(event: PointerEvent) {
   if event.touch and event.id == @pointer_id { drop_pointer() }

@@ -1,5 +1,7 @@
 import test_tabs { BrowserTab, css, open_blank_tab, wait }
-import ./helpers { open_on_ledge, picture, point_at_dial, wait_for_takeoff }
+import ./helpers {
+  open_on_ledge, picture, point_at_dial, text_of, wait_for_landing, wait_for_takeoff,
+}
 
 with test_tabs
 
@@ -64,4 +66,29 @@ test "she waits in the air while the tab is hidden, and the keys are let go" {
   tab.show()
   wait(100ms)
   expect tab.texts(css(".height")) == ["10.2 m"] and lit(tab) == "stretch stretch"
+}
+
+test "a nudge of the mouse doesn't take over from a held key, but a press does" {
+  tab = open_on_ledge()
+  tab.click("Jump")
+  tab.key_down("left")
+  point_at_dial(tab, 0.0, 0.1)
+  expect lit(tab) == "twist"
+  tab.pointer_down()
+  expect lit(tab) == "tuck"
+}
+
+test "a dive that's steered with the mouse is flown and scored once, however often it's pressed" {
+  set_time_limit(120s)
+  tab = open_on_ledge()
+  point_at_dial(tab, 0.0, 0.0)
+  for _ in 0..4 {
+    tab.pointer_down()
+    tab.pointer_up()
+    wait(1s)
+  }
+
+  point_at_dial(tab, 0.0, -1.0)
+  wait_for_landing(tab)
+  expect text_of(tab, ".sheet .title") == "Forward 2 Somersaults"
 }

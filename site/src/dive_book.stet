@@ -58,11 +58,11 @@ fn line_for(feat: Feat) -> Line {
 view Feats() {
   live lines = @book.feats.map(feat => line_for(feat))
   live columns = [
-    data_table.column("title", "Dive"),
-    data_table.column("number", "No."),
-    data_table.column("nickname", "Known as"),
-    data_table.column("difficulty", "Difficulty", numeric: true),
-    data_table.column("marks", "Best of 30", numeric: true),
+    data_table.column("title", "Dive", width: 290),
+    data_table.column("number", "No.", width: 90),
+    data_table.column("nickname", "Known as", width: 200),
+    data_table.column("difficulty", "Difficulty", width: 110, numeric: true),
+    data_table.column("marks", "Best of 30", width: 110, numeric: true),
   ]
   live table = data_table.table(
     @lines,

@@ -28,7 +28,7 @@ pub view Lobby() {
           class="sr-only"
           aria-label={ledge.title}
           checked={ledge == playback.ledge}
-          on.change={game.visit(ledge)}
+          on.change={choose(ledge)}
         />
         <span class="swatch at-{ledge.name}">"{ledge.meters} m"</span>
         <span><strong>{ledge.title}</strong><small>{character_of(ledge)}</small></span>
@@ -36,6 +36,12 @@ pub view Lobby() {
       </label>
     }
   </fieldset>
+}
+
+// On a phone, the list is a long way below the picture.
+fn choose(ledge: Ledge) {
+  game.visit(ledge)
+  Window.scroll_into_view("stage")
 }
 
 view Best(ledge: Ledge, total: Int) {

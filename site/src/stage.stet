@@ -26,6 +26,7 @@ pub view Stage() {
   }
 
   <section
+    id="stage"
     class="stage"
     class.steering={@is_steering and playback.performer == :player}
     aria-label="The fall"
@@ -42,7 +43,7 @@ pub view Stage() {
     >
       <Sky camera={playback.camera}/>
       <FarSea camera={playback.camera}/>
-      <g transform={playback.camera.transform()}><Venue ledge={playback.ledge}/></g>
+      <g class="world" transform={playback.camera.transform()}><Venue ledge={playback.ledge}/></g>
       if playback.phase == :plunging { <Plunge/> }
       <NearSea camera={playback.camera}/>
       if @is_steering { <Steering landing={@landing}/> } else { <Landing/> }
@@ -53,7 +54,7 @@ pub view Stage() {
 }
 
 fn press(event: PointerEvent) {
-  controls.move_pointer(event)
+  controls.press_pointer(event)
   if event.button == 0 and controls.on_dial(event).length() <= 1.0 { game.jump() }
 }
 

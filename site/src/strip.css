@@ -26,6 +26,8 @@ li > * { animation: develop 0.4s calc(var(--order) * 70ms) backwards }
 
 @media (max-width: 60rem), (max-height: 32rem) {
   .blank { display: none }
+  .strip { padding-top: 0.6rem }
+  header p { font-size: 0.82rem }
   ol { grid-template-columns: repeat(7, minmax(0, 1fr)) }
   .last { grid-column: span 2 }
   .last::before { aspect-ratio: auto }

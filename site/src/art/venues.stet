@@ -81,7 +81,7 @@ const fang = [
 
 view Tooth() {
   <Rock corners={fang} grain={150.0}/>
-  <g class="goat" transform="translate(-720 -1952) scale(1.5)">
+  <g class="goat" transform="translate(-690 -1950) scale(1.05)">
     <path d="M-38 0l2-36q-10-26 8-30l-10-14 20 12h40l12-24 14-2 18 20-8 6-2 14-10-14-8 8q-2 20-10 26l2 34h-8l-4-32h-36l-10 12-2 20z"/>
     <path class="horns" d="M36-92q-6-24-28-16"/>
   </g>
