@@ -6,18 +6,25 @@ with test_tabs
 test "the first screen shows the coach's dive" {
   tab = open_tab("/")
   expect tab.count(css(".pose")) == 12
+
+  // She lands 2.65 m out and 10.01 m down, and the view's scale is 0.637.
+  first = tab.attribute(css(".pose:first-of-type"), "transform") else ""
+  last = tab.attribute(css(".pose:last-of-type"), "transform") else ""
+  expect first.starts_with("translate(-154.4 -340.8)") and last.starts_with("translate(14.4 297.1)")
 }
 
 test "she waits on the ledge until she's told to jump, and then falls" {
   tab = open_on_ledge()
   wait(3s)
   expect tab.texts(css(".height")) == ["10.0 m"] and tab.count(css(".pose")) == 0
+  expect tab.attribute(css(".ruler text", text: "10"), "y") == "8"
   tab.click("Jump")
   wait_for_takeoff(tab)
   wait(4s)
 
   // That is 1.44 seconds of her time, and 10 + 3t - 4.905t² is 4.149.
   expect tab.texts(css(".height")) == ["4.1 m"]
+  expect tab.attribute(css(".time-left"), "stroke-dasharray") == "327 1767"
   wait_for_landing(tab)
 }
 

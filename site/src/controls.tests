@@ -36,7 +36,7 @@ test "the arrow keys steer while they're held" {
   expect lit(tab) == "tuck"
   tab.key_up("down")
   tab.key_down("left")
-  expect lit(tab) == "twist"
+  expect lit(tab) == "twist" and tab.attribute(css(".dial text.active"), "x") == "-212"
   tab.key_down("right")
   expect lit(tab) == "stretch stretch"
 }

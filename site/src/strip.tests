@@ -1,5 +1,9 @@
 import test_tabs { css, open_tab, wait }
+import ./art/splash { splash_of }
 import ./helpers { open_on_ledge, wait_for_landing }
+import ./rules/flight { Flight }
+import ./rules/ledge { Launch }
+import ./rules/steering { forecast }
 
 with test_tabs
 
@@ -43,4 +47,16 @@ test "pointing at a plate picks out its pose on the stage" {
   // Otherwise only the poses that are bunched at the top of her jump are faded.
   tab.hover("Save the strip")
   expect tab.count(css(".pose.faded")) == 4 and tab.count(css(".pose:nth-of-type(n+7).faded")) == 0
+}
+
+test "the stage, the strip and the saved file all have the splash of her own entry" {
+  flop = forecast(Flight(Launch { ledge: :harbor, takeoff: :forward, spin: 6 }))
+  spray = splash_of(flop).layers(1.0)[2].outline
+  tab = open_on_ledge()
+  tab.click("Jump")
+  wait_for_landing(tab)
+  expect tab.attribute(css(".picture .splash path:last-child"), "d") == spray
+  expect tab.attribute(css(".strip .splash path:last-child"), "d") == spray
+  tab.click("Save the strip")
+  expect tab.downloads()[0].text().contains(spray)
 }
