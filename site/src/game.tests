@@ -65,7 +65,7 @@ test "the hint says how far the spin will take her" {
   tab = open_on_ledge()
   tab.type("Spin", "10")
   expect text_of(tab, ".spin-hint")
-    == "Somersaults at spin 10: 1½ if she stretches all the way, 4½ if she tucks."
+    == "At spin 10 she can turn between 1½ and 4½ somersaults, by how long she tucks."
   tab.type("Spin", "0")
   expect text_of(tab, ".spin-hint").starts_with("With no spin")
 }

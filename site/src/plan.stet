@@ -35,8 +35,8 @@ fn spin_hint(launch: Launch) -> Text {
     return "With no spin, nothing that she does in the air can turn her."
   }
 
-  "Somersaults at spin {launch.spin}: {somersaults_in(launch, stretch)} if she stretches all the way, "
-    + "{somersaults_in(launch, tuck)} if she tucks."
+  (least, most) = (somersaults_in(launch, stretch), somersaults_in(launch, tuck))
+  "At spin {launch.spin} she can turn between {least} and {most} somersaults, by how long she tucks."
 }
 
 fn somersaults_in(launch: Launch, shape: Shape) -> Text {

@@ -98,6 +98,10 @@ view Pine() {
     d="M-1180-2040q130-60 190-170q-90-240-260-330l20-22q200 90 310 260q130-80 270-90q10-150-90-270l22-12q120 130 110 276H24v12q-620 0-800 130q-90 80-70 230z"
   />
   <path
+    class="bark"
+    d="M-1040-2300q-200-140-440-130v-20q270-20 430 110zM-720-2620q-140-20-260-140l16-14q100 100 230 124z"
+  />
+  <path
     class="needles"
     d={needles([(-1330, -2570), (-1020, -2760), (-690, -2700), (-1560, -2440)])}
   />
