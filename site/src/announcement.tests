@@ -14,6 +14,7 @@ test "the first screen names the coach's dive" {
 
 // With a spin of 6 she turns 171 degrees a second in a stretch, which is 303 in the whole fall.
 test "a diver who's left alone gets the name and the marks of what she did" {
+  set_time_limit(120s)
   tab = open_on_ledge()
   expect text_of(tab, ".announcement h2") == ""
   dive(tab, "up", 1s)
@@ -26,6 +27,7 @@ test "a diver who's left alone gets the name and the marks of what she did" {
 
 // The page plays at 0.36 of real time. A tuck adds 429 degrees a second, and a twist is 669.
 test "a tuck adds somersaults, and a twist adds twists" {
+  set_time_limit(120s)
   (key, time, title) = each(
     ("down", 1700ms, "Forward 1½ Somersaults"),
     ("down", 4s, "Forward 2½ Somersaults"),

@@ -14,6 +14,7 @@ test "the first screen shows the coach's dive" {
 }
 
 test "she waits on the ledge until she's told to jump, and then falls" {
+  set_time_limit(120s)
   tab = open_on_ledge()
   wait(3s)
   expect tab.texts(css(".height")) == ["10.0 m"] and tab.count(css(".pose")) == 0

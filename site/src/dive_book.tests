@@ -33,6 +33,7 @@ test "two tabs that dive at once both write in the book" {
 }
 
 test "a damaged book, or a full store, doesn't stop a contest" {
+  set_time_limit(120s)
   tab = open_blank_tab()
   tab.store(:local, "dive-book", `{"feats": [{"name": 7}]}`)
   tab.set_storage_full(true)

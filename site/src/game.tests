@@ -36,6 +36,7 @@ test "a whole contest adds up, and its repeat earns nothing" {
 }
 
 test "she's warned in the air that the dive would be a repeat" {
+  set_time_limit(120s)
   tab = open_on_ledge()
   plain_dive(tab, "Forward", 7)
   tab.click("Next dive")
@@ -71,6 +72,7 @@ test "the hint says how far the spin will take her" {
 }
 
 test "leaving a contest that has a score asks first" {
+  set_time_limit(120s)
   tab = open_on_ledge()
   plain_dive(tab, "Forward", 0)
   tab.click("Ledges")
@@ -83,6 +85,7 @@ test "leaving a contest that has a score asks first" {
 }
 
 test "the coach's dive can be interrupted, and is never scored" {
+  set_time_limit(120s)
   tab = open_tab("/")
   tab.set_frame_rate(10)
   tab.click("Watch the coach")

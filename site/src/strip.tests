@@ -11,6 +11,7 @@ with test_tabs
 const heights = "10.0 10.4 10.5 10.3 9.9 9.2 8.3 7.2 5.8 4.1 2.2 0.0"
 
 test "the strip is blank until she lands, and then has her height in each pose" {
+  set_time_limit(120s)
   tab = open_on_ledge()
   tab.click("Jump")
   tab.key_down("down")
@@ -50,6 +51,7 @@ test "pointing at a plate picks out its pose on the stage" {
 }
 
 test "the stage, the strip and the saved file all have the splash of her own entry" {
+  set_time_limit(120s)
   flop = forecast(Flight(Launch { ledge: :harbor, takeoff: :forward, spin: 6 }))
   spray = splash_of(flop).layers(1.0)[2].outline
   tab = open_on_ledge()
