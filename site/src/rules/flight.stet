@@ -1,7 +1,7 @@
-// The fall itself, a millisecond at a time. It's all in whole numbers, so no spin is gained or lost
-// by rounding. Angles are in thousandths of a degree.
+// The fall itself, a millisecond at a time. It's all in whole numbers, so rounding can't add to her
+// momentum or wear it away. Angles are in thousandths of a degree.
 import ./ledge { Launch, Place }
-import ./shape { Shape }
+import ./shape { Shape, stretch }
 
 pub const degree = 1000
 pub const half_turn = 180 * degree
@@ -18,9 +18,35 @@ pub type Flight {
   // What was left over when her momentum was last divided by her inertia.
   carry: Int = 0,
 }
-  claim @ms >= 0 and @somersault >= 0 and 0 <= @carry < 14_000
+  claim @ms >= 0 and @somersault >= 0 and 0 <= @carry < @shape.inertia()
   // A diver who leaves with no spin can't get any, whatever she does.
   claim if @launch.spin == 0 { @somersault == 0 and @twist == 0 and @carry == 0 }
+  // Nothing can move her on but by the laws of the fall, not even a method that's added later.
+  claim every method { identical(self, old self) or follows(old self, self) }
+
+// `after` is the same diver as `before`, a millisecond later, with the momentum that she left with.
+pub spec fn follows(before: Flight, after: Flight) -> Bool {
+  after.launch == before.launch
+    and after.ms == before.ms + 1
+    and not before.has_landed()
+    and somersault_fits_momentum(before, after)
+    and twist_fits_momentum(before, after)
+}
+
+// How far she somersaults, times the inertia of her shape, is exactly her momentum.
+spec fn somersault_fits_momentum(before: Flight, after: Flight) -> Bool {
+  turned = after.somersault - before.somersault
+  turned * after.shape.inertia() + after.carry - before.carry == before.launch.momentum()
+}
+
+// Her spine turns by the twist, and by the tilt's share of the somersault. That, times the inertia
+// about her spine, is the tilt's share of her momentum. A tilt is in thousandths, so these turns
+// are in millionths of a degree, and rounding both angles can put them out by 1400.
+spec fn twist_fits_momentum(before: Flight, after: Flight) -> Bool {
+  (tilt, inertia) = (after.shape.tilt, after.shape.spine_inertia())
+  turned = 1000 * (after.twist - before.twist) + tilt * (after.somersault - before.somersault)
+  (turned * inertia - tilt * before.launch.momentum()).abs() <= 1400 * inertia
+}
 
 pub fn Flight.new(launch: Launch) -> Flight { Flight { launch } }
 
@@ -30,16 +56,18 @@ pub fn Flight.has_landed(self) -> Bool { @launch.ledge.is_in_water_at(@ms) }
 
 // Moves on by a millisecond, in which she reaches for the shape `wanted`.
 pub fn Flight.step(edit self, wanted: Shape) {
-  claim @launch == old @launch
-  claim if old @has_landed() { identical(self, old self) } else { @ms == old @ms + 1 }
+  claim if old @has_landed() { identical(self, old self) } else { follows(old self, self) }
+  claim if not old @has_landed() { @shape == (old @shape).toward(wanted) }
 
-  // How far she turns, times the inertia of her shape, is the momentum that she left with.
-  claim if not old @has_landed() {
-    (@somersault - old @somersault) * @shape.inertia() + @carry - old @carry == @launch.momentum()
-  }
-
+  // She never turns back, and only twists the way that she's tilted.
   claim @somersault >= old @somersault
-  claim if @shape.tilt == 0 { @twist == old @twist }
+  claim if @shape.tilt >= 0 { @twist >= old @twist }
+  claim if @shape.tilt <= 0 { @twist <= old @twist }
+
+  // She can never slow below a stretch.
+  claim if not old @has_landed() {
+    @somersault - old @somersault >= @launch.momentum() / stretch.inertia()
+  }
 
   if @has_landed() { return }
   next = @shape.toward(wanted)
@@ -50,6 +78,7 @@ pub fn Flight.step(edit self, wanted: Shape) {
   @somersault += due / next.inertia()
   @carry = due % next.inertia()
   @twist += twist_rate(momentum, next)
+  proof a_top_keeps_its_momentum(momentum, next, @somersault - old @somersault, @twist - old @twist)
 }
 
 // She turns like a spinning top that nothing touches. Her spine circles her momentum at
@@ -58,6 +87,23 @@ pub fn Flight.step(edit self, wanted: Shape) {
 fn twist_rate(momentum: Int, shape: Shape) -> Int {
   (across, along) = (shape.inertia(), shape.spine_inertia())
   momentum * shape.tilt * (across - along) / (1000 * across * along)
+}
+
+// The top's two rates put the right momentum along her spine, but for what rounding takes off each.
+proof fn a_top_keeps_its_momentum(momentum: Int, shape: Shape, somersault: Int, twist: Int) {
+  spec (across, along, tilt) = (shape.inertia(), shape.spine_inertia(), shape.tilt)
+  spec somersault_error = somersault * across - momentum
+  spec twist_error = twist * (1000 * across * along) - momentum * tilt * (across - along)
+
+  require somersault_error.abs() <= across + 70 and twist_error.abs() < 1000 * across * along
+
+  spec error = (1000 * twist + tilt * somersault) * along - tilt * momentum
+  claim error.abs() <= 1400 * along
+
+  prove error * across == twist_error + tilt * somersault_error * along
+  prove (tilt * somersault_error).abs() <= 400 * across
+  prove (tilt * somersault_error * along).abs() <= 400 * across * along
+  prove error.abs() * across <= 1400 * along * across
 }
 
 // Two divers leave together, and each makes whatever shapes she likes. They have the same momentum,

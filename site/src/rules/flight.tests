@@ -1,4 +1,4 @@
-import ./ledge { Ledge, Spin }
+import ./ledge { Ledge, Spin, Takeoff }
 import ./shape { pike, stretch, tuck }
 
 fn from_harbor(spin: Spin) -> Flight { Flight(Launch { ledge: :harbor, takeoff: :forward, spin }) }
@@ -47,9 +47,36 @@ test "a twist one way is undone by a twist the other way" {
   expect flight.twist == 0
 }
 
-// This measures her turning from outside, and works the momentum out again as a vector.
-test "in any shape, her momentum keeps its size and stays square to the somersault" (shape: Shape) {
+// These are the inertias of 1, 1.7 and 2 about her spine, and 14, 7 and 4 across it.
+test "folding slows a twist" {
+  (fold, degrees) = each((0, 780), (700, 374), (1000, 210))
   var flight = from_harbor(7)
+  hold(edit flight, Shape { fold, tilt: 300 }, 200)
+  before = flight.twist
+  hold(edit flight, Shape { fold, tilt: 300 }, 1000)
+  expect (flight.twist - before) / degree == degrees
+}
+
+// Each step of spin is worth 400,000, less what the ledge and the takeoff don't grip.
+fn momentum_by_hand(launch: Launch) -> F64 {
+  ledge = match launch.ledge {
+    :tooth => 1.3
+    :pine => 0.95
+    else => 1.0
+  }
+
+  takeoff = match launch.takeoff {
+    :forward => 1.0
+    :back => 0.95
+    else => 0.9
+  }
+
+  400_000.0 * F64(launch.spin) * ledge * takeoff
+}
+
+// This measures her turning from outside, and works the momentum out again as a vector.
+fn expect_same_momentum(launch: Launch, shape: Shape) {
+  var flight = Flight(launch)
   hold(edit flight, shape, 200)
   before = copy flight
   hold(edit flight, shape, 1000)
@@ -60,8 +87,25 @@ test "in any shape, her momentum keeps its size and stays square to the somersau
   cosine = (1.0 - sine * sine).sqrt()
   along_spine = F64(shape.spine_inertia()) * (twist + somersault * sine)
   across_spine = F64(shape.inertia()) * somersault * cosine
-  expect (along_spine * sine + across_spine * cosine).is_near(2_800_000.0, 2800.0)
+  expect (along_spine * sine + across_spine * cosine).is_near(momentum_by_hand(launch), 2800.0)
   expect (along_spine * cosine - across_spine * sine).is_near(0.0, 2800.0)
+}
+
+test "in any shape, her momentum keeps its size and stays square to the somersault" (
+  launch: Launch,
+  shape: Shape,
+) {
+  expect_same_momentum(launch, shape)
+}
+
+test "a twist fits her momentum from every ledge, with every takeoff and spin" {
+  for ledge in Ledge.all {
+    for takeoff in Takeoff.all {
+      for spin in 0..=10 {
+        expect_same_momentum(Launch { ledge, takeoff, spin }, Shape { fold: 300, tilt: -300 })
+      }
+    }
+  }
 }
 
 test "nothing moves once she's in the water" {
