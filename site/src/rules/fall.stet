@@ -1,8 +1,8 @@
 // A flight, with the record of it that's printed afterward.
-import ./flight { Flight }
+import ./flight { Flight, follows }
 import ./ledge { Launch, center_height }
 import ./shape { Shape }
-import ./steering { steer }
+import ./steering { obeys, steer }
 
 pub const frame_count = 12
 
@@ -16,17 +16,60 @@ pub type Fall {
   pub readonly frames: List<Flight>,
   // The moment when she came out of a fold, if she has stayed open since.
   pub readonly opening: Flight? = none,
+  // How she was in each millisecond so far. Only the proofs keep this.
+  moments: ProofOnly<List<Flight>>,
+}
+  // It's one unbroken fall, from the takeoff until now.
+  claim @moments.size == @flight.ms + 1
+  claim @moments[0] == Flight(@flight.launch) and @moments[@flight.ms] == @flight
+  claim every ms in 1..@moments.size { follows(@moments[ms - 1], @moments[ms]) }
+  claim every ms, moment in @moments { moment.ms == ms and moment.launch == @flight.launch }
+  // It lasts as long as any other fall from that ledge.
+  claim @duration == @flight.launch.ledge.fall_time() and @flight.ms <= @duration
+  // Each pose is that fall at its own time, and every pose that's due has been taken.
+  claim 1 <= @frames.size <= 12 and @flight.ms < @duration * @frames.size / 11
+  claim every i, frame in @frames { frame.ms == @duration * i / 11 }
+  claim every frame in @frames { frame.ms <= @flight.ms and frame == @moments[frame.ms] }
+  claim if @opening is some(moment) { moment.ms <= @flight.ms and moment == @moments[moment.ms] }
+  // What she has done can't be undone.
+  claim every method {
+    @moments.size >= old @moments.size and @moments[..old @moments.size] == old @moments
+  }
+
+// Code can't compare `moments`, so this compares all the rest.
+pub Fall is Equal {
+  fn equals(self, other: Fall) -> Bool {
+    @flight == other.flight
+      and @duration == other.duration
+      and @frames == other.frames
+      and @opening == other.opening
+  }
 }
 
 pub fn Fall.new(launch: Launch) -> Fall {
-  Fall { flight: Flight(launch), duration: launch.ledge.fall_time(), frames: [Flight(launch)] }
+  claim result.flight == Flight(launch)
+
+  flight = Flight(launch)
+  Fall {
+    flight,
+    duration: launch.ledge.fall_time(),
+    frames: [flight],
+    moments: proof_only([flight]),
+  }
 }
 
 // Plays the fall on until `ms` after the takeoff, or until she lands.
 pub fn Fall.play_until(edit self, ms: Int, wanted: Shape) {
+  claim @flight.launch == old @flight.launch
+  claim @flight.ms == max(old @flight.ms, min(ms, old @duration))
+  claim every at in old @moments.size..@moments.size {
+    obeys(@moments[at - 1].shape, @moments[at].shape, wanted)
+  }
+
   while @flight.ms < min(ms, @duration) {
     was_open = is_open(@flight)
     steer(edit @flight, wanted)
+    @moments = proof_only(@moments + [@flight])
     if is_open(@flight) != was_open {
       @opening = if was_open { none } else { copy @flight }
     }
@@ -34,6 +77,28 @@ pub fn Fall.play_until(edit self, ms: Int, wanted: Shape) {
     // No shape can change how long she falls, so the time of each frame is known from the start.
     if @flight.ms == @duration * @frames.size / (frame_count - 1) { @frames.push(@flight) }
   }
+}
+
+// Two divers leave the same ledge, and each does whatever she likes. Their centers are in the same
+// place at every moment and in every pose, and neither lands before the other.
+pub proof fn no_shape_changes_her_path(one: Fall, other: Fall) {
+  require one.flight.launch.ledge == other.flight.launch.ledge
+
+  claim every ms in 0..=min(one.flight.ms, other.flight.ms) {
+    one.moments[ms].center() == other.moments[ms].center()
+      and one.moments[ms].has_landed() == other.moments[ms].has_landed()
+  }
+
+  claim every i in 0..min(one.frames.size, other.frames.size) {
+    one.frames[i].center() == other.frames[i].center()
+  }
+}
+
+// She lands just as her time is up. By then there are twelve poses, from the takeoff to the entry.
+pub proof fn the_strip_has_the_whole_fall(fall: Fall) {
+  claim fall.flight.has_landed() == (fall.flight.ms == fall.duration)
+  claim fall.frames[0] == Flight(fall.flight.launch)
+  claim if fall.flight.has_landed() { fall.frames.size == 12 and fall.frames[11] == fall.flight }
 }
 
 fn is_open(flight: Flight) -> Bool { flight.shape.fold <= open_fold }

@@ -20,6 +20,34 @@ test "the frames are evenly spaced, and her path is the same, whatever she does"
   expect fall.frames.map(frame => frame.center()) == plain.frames.map(frame => frame.center())
 }
 
+test "each pose is what a diver who's steered the same way was doing at that time" (
+  start: Launch,
+  moves: List<(u8, Shape)>,
+) {
+  var fall = Fall(start), flight = Flight(start), film: List<Flight> = [Flight(start)]
+  for (ms, shape) in moves.map(((ms, shape)) => (Int(ms), shape)) + [(4000, tuck)] {
+    fall.play_until(fall.flight.ms + ms, shape)
+    for _ in 0..ms {
+      steer(edit flight, shape)
+      film.push(flight)
+    }
+
+    expect fall.flight == flight
+  }
+
+  expect fall.frames == List.filled_by(12, i => film[flight.ms * i / 11])
+}
+
+test "a time that has already passed plays nothing" {
+  var fall = Fall(launch)
+  fall.play_until(500, tuck)
+  before = copy fall
+  for ms in [500, 499, 0, Int.min_value()] { fall.play_until(ms, stretch) }
+  expect fall == before
+  fall.play_until(Int.max_value(), stretch)
+  expect fall != before and fall.flight.ms == 1767
+}
+
 test "the frame rate makes no difference" {
   var smooth = Fall(launch), jerky = Fall(launch)
   for ms in 0..=2000 by 4 { smooth.play_until(ms, tuck) }

@@ -48,7 +48,12 @@ spec fn twist_fits_momentum(before: Flight, after: Flight) -> Bool {
   (turned * inertia - tilt * before.launch.momentum()).abs() <= 1400 * inertia
 }
 
-pub fn Flight.new(launch: Launch) -> Flight { Flight { launch } }
+pub fn Flight.new(launch: Launch) -> Flight {
+  claim result.launch == launch and result.ms == 0 and result.shape == stretch
+  claim result.somersault == 0 and result.twist == 0
+
+  Flight { launch }
+}
 
 pub fn Flight.center(self) -> Place { @launch.ledge.center_at(@ms) }
 
@@ -104,22 +109,4 @@ proof fn a_top_keeps_its_momentum(momentum: Int, shape: Shape, somersault: Int, 
   prove (tilt * somersault_error).abs() <= 400 * across
   prove (tilt * somersault_error * along).abs() <= 400 * across * along
   prove error.abs() * across <= 1400 * along * across
-}
-
-// Two divers leave together, and each makes whatever shapes she likes. They have the same momentum,
-// their centers are in the same place, and neither lands before the other.
-pub fn fall_together(launch: Launch, shapes: [(Shape, Shape)]) -> Bool {
-  claim result
-
-  var one = Flight(launch), other = Flight(launch)
-  for (ones, others) in shapes {
-    invariant one.launch == launch and other.launch == launch and one.ms == other.ms
-
-    one.step(ones)
-    other.step(others)
-  }
-
-  one.launch.momentum() == other.launch.momentum()
-    and one.center() == other.center()
-    and one.has_landed() == other.has_landed()
 }

@@ -1,5 +1,5 @@
 // Turns what the player asks for into the shape that she reaches for.
-import ./flight { Flight }
+import ./flight { Flight, follows }
 import ./naming { past_half_turn }
 import ./shape { Shape, Tilt, steepest, stretch, tightest }
 
@@ -31,8 +31,17 @@ fn ramp(value: F64, start: F64, end: F64) -> F64 {
 // Moves on by a millisecond. When she isn't asked to twist, she squares up to the nearest half
 // twist as a real diver does. That's done with her arms, so it takes time and spin like any twist.
 pub fn steer(edit flight: Flight, wanted: Shape) {
+  claim if old flight.has_landed() { flight == old flight } else { follows(old flight, flight) }
+  claim if not old flight.has_landed() { obeys(old flight.shape, flight.shape, wanted) }
+
   tilt = if wanted.tilt == 0 { squaring_tilt(flight) } else { wanted.tilt }
   flight.step(Shape { fold: wanted.fold, tilt })
+}
+
+// She reached for the fold that was asked for, and for the tilt too if there was one.
+pub spec fn obeys(before: Shape, after: Shape, wanted: Shape) -> Bool {
+  reached = before.toward(wanted)
+  after.fold == reached.fold and (wanted.tilt == 0 or after.tilt == reached.tilt)
 }
 
 // The less spin she has, the further she has to tilt to square up in the same time.
