@@ -66,6 +66,9 @@ pub fn Fall.play_until(edit self, ms: Int, wanted: Shape) {
     obeys(@moments[at - 1].shape, @moments[at].shape, wanted)
   }
 
+  claim terminates
+  claim never panics
+
   while @flight.ms < min(ms, @duration) {
     was_open = is_open(@flight)
     steer(edit @flight, wanted)

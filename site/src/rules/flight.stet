@@ -1,6 +1,6 @@
 // The fall itself, a millisecond at a time. It's all in whole numbers, so rounding can't add to her
 // momentum or wear it away. Angles are in thousandths of a degree.
-import ./ledge { Launch, Place }
+import ./ledge { Launch, Place, is_where_gravity_puts_her, longest_fall }
 import ./shape { Shape, stretch }
 
 pub const degree = 1000
@@ -19,6 +19,9 @@ pub type Flight {
   carry: Int = 0,
 }
   claim @ms >= 0 and @somersault >= 0 and 0 <= @carry < @shape.inertia()
+  // She stops at the water, and never turns by more than two degrees in a millisecond.
+  claim @ms <= longest_fall and (@ms == 0 or not @launch.ledge.is_in_water_at(@ms - 1))
+  claim @somersault <= 2 * degree * @ms and @twist.abs() <= 2 * degree * @ms
   // A diver who leaves with no spin can't get any, whatever she does.
   claim if @launch.spin == 0 { @somersault == 0 and @twist == 0 and @carry == 0 }
   // Nothing can move her on but by the laws of the fall, not even a method that's added later.
@@ -55,7 +58,11 @@ pub fn Flight.new(launch: Launch) -> Flight {
   Flight { launch }
 }
 
-pub fn Flight.center(self) -> Place { @launch.ledge.center_at(@ms) }
+pub fn Flight.center(self) -> Place {
+  claim is_where_gravity_puts_her(@launch.ledge, @ms, result)
+
+  @launch.ledge.center_at(@ms)
+}
 
 pub fn Flight.has_landed(self) -> Bool { @launch.ledge.is_in_water_at(@ms) }
 
@@ -73,6 +80,8 @@ pub fn Flight.step(edit self, wanted: Shape) {
   claim if not old @has_landed() {
     @somersault - old @somersault >= @launch.momentum() / stretch.inertia()
   }
+
+  claim never panics
 
   if @has_landed() { return }
   next = @shape.toward(wanted)

@@ -35,6 +35,9 @@ pub data Place { out: Int, up: Int }
 // she stretches. So it's also how high her center is when she meets the water.
 pub const center_height = 1000
 
+// No fall lasts more milliseconds than this.
+pub const longest_fall = 4000
+
 // This is in millimeters a second squared.
 const half_gravity = 4905
 
@@ -48,8 +51,18 @@ pub fn Launch.momentum(self) -> Int {
 
 // Where her center is, `ms` milliseconds after she leaves. Her shape has no way to get in here.
 pub fn Ledge.center_at(self, ms: Int) -> Place {
+  claim is_where_gravity_puts_her(self, ms, result)
+
   climb = (@rise * ms * 1000 - half_gravity * ms * ms) / 1_000_000
   Place { out: @reach * ms / 1000, up: @meters * 1000 + center_height + climb }
+}
+
+// She starts a meter above the ledge and drifts out steadily, while gravity takes 9.81 m/s from her
+// rise each second. `place` is within a millimeter of that, both ways.
+pub spec fn is_where_gravity_puts_her(ledge: Ledge, ms: Int, place: Place) -> Bool {
+  climbed = place.up - 1000 * (ledge.meters + 1)
+  (1000 * place.out - ledge.reach * ms).abs() < 1000
+    and (2_000_000 * climbed - (2000 * ledge.rise * ms - 9810 * ms * ms)).abs() < 2_000_000
 }
 
 pub fn Ledge.is_in_water_at(self, ms: Int) -> Bool { @center_at(ms).up <= center_height }
@@ -58,6 +71,12 @@ pub fn Ledge.is_in_water_at(self, ms: Int) -> Bool { @center_at(ms).up <= center
 pub fn Ledge.fall_time(self) -> Int {
   claim result > 0 and @is_in_water_at(result)
   claim every ms in 0..result { not @is_in_water_at(ms) }
+
+  // It ends with her center a meter above the water, less what she falls in a millisecond.
+  claim 965 <= @center_at(result).up <= 1000
+  claim result <= longest_fall
+  claim terminates
+  claim never panics
 
   var ms = 0
   while not @is_in_water_at(ms) { ms += 1 }

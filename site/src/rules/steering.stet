@@ -33,6 +33,7 @@ fn ramp(value: F64, start: F64, end: F64) -> F64 {
 pub fn steer(edit flight: Flight, wanted: Shape) {
   claim if old flight.has_landed() { flight == old flight } else { follows(old flight, flight) }
   claim if not old flight.has_landed() { obeys(old flight.shape, flight.shape, wanted) }
+  claim never panics
 
   tilt = if wanted.tilt == 0 { squaring_tilt(flight) } else { wanted.tilt }
   flight.step(Shape { fold: wanted.fold, tilt })
@@ -54,6 +55,8 @@ fn squaring_tilt(flight: Flight) -> Tilt {
 // How the flight would end if she held one shape from now on.
 pub fn landing_in(flight: Flight, wanted: Shape) -> Flight {
   claim result.has_landed() and result.launch == flight.launch
+  claim terminates
+  claim never panics
 
   var future = copy flight
   while not future.has_landed() {
