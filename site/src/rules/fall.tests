@@ -1,4 +1,5 @@
 import ./shape { stretch, tuck }
+import ./steering { forecast }
 
 const launch = Launch { ledge: :harbor, takeoff: :forward, spin: 7 }
 
@@ -36,6 +37,17 @@ test "each pose is what a diver who's steered the same way was doing at that tim
   }
 
   expect fall.frames == List.filled_by(12, i => film[flight.ms * i / 11])
+}
+
+test "the forecast is just what she gets if she opens now" (
+  start: Launch,
+  moves: List<(u8, Shape)>,
+) {
+  var fall = Fall(start)
+  for (ms, shape) in moves { fall.play_until(fall.flight.ms + Int(ms), shape) }
+  promised = forecast(fall.flight)
+  fall.play_until(9000, stretch)
+  expect fall.flight == promised
 }
 
 test "a time that has already passed plays nothing" {
