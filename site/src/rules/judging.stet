@@ -17,6 +17,13 @@ pub data Entry {
 }
 
 pub fn entry_of(flight: Flight) -> Entry {
+  // The judges see how far she is from the dive that she's given, to within a degree.
+  spec name = name_of(flight)
+  claim (flight.somersault - 180_000 * name.half_somersaults - 1000 * result.lean).abs() < 1000
+  claim ((flight.twist.abs() - 180_000 * name.half_twists).abs() - 1000 * result.skew.abs()).abs()
+    < 1000
+  claim result.fold == flight.shape.fold
+
   Entry {
     lean: past_half_turn(flight.somersault) / degree,
     skew: past_half_turn(flight.twist) / degree,
@@ -55,14 +62,44 @@ pub proof fn a_worse_entry_never_scores_more(judge: Judge, better: Entry, worse:
 }
 
 // The five marks, from the lowest to the highest.
-pub fn Entry.marks(self) -> List<Mark> { Judge.all.map(judge => judge.mark(self)).sorted() }
+pub fn Entry.marks(self) -> List<Mark> {
+  claim result.size == 5 and is_permutation(result, Judge.all.map(judge => judge.mark(self)))
+  claim every i in 1..result.size { result[i - 1] <= result[i] }
+
+  Judge.all.map(judge => judge.mark(self)).sorted()
+}
 
 // The sum of the marks that count, which leaves out the lowest and the highest.
 pub fn Entry.award(self) -> Int {
   claim 0 <= result <= 60
+  claim result == middle_three(
+    Judge.stickler.mark(self),
+    Judge.tailor.mark(self),
+    Judge.elder.mark(self),
+    Judge.dancer.mark(self),
+    Judge.uncle.mark(self),
+  )
 
   marks = @marks()
   marks[1] + marks[2] + marks[3]
+}
+
+spec fn middle_three(a: Int, b: Int, c: Int, d: Int, e: Int) -> Int {
+  lowest = min(a, min(b, min(c, min(d, e))))
+  highest = max(a, max(b, max(c, max(d, e))))
+  a + b + c + d + e - lowest - highest
+}
+
+// Leaving out two marks never lets a worse entry come out ahead.
+pub proof fn a_worse_entry_is_never_awarded_more(better: Entry, worse: Entry) {
+  require better.lean.abs() <= worse.lean.abs() and better.skew.abs() <= worse.skew.abs()
+  require better.fold <= worse.fold
+
+  claim worse.award() <= better.award()
+
+  prove every judge: Judge { judge.mark(worse) <= judge.mark(better) } by {
+    a_worse_entry_never_scores_more(judge, better, worse)
+  }
 }
 
 pub table Verdict | title: Str {

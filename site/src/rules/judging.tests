@@ -12,6 +12,16 @@ expect Entry { lean: -22 }.award() == 43
 expect Entry { skew: -50, fold: 500 }.marks() == [5, 6, 7, 8, 11]
 expect Entry { skew: -50, fold: 500 }.award() == 21
 
+// The judges disagree about which fault is worst, so it isn't always the same two who are left out.
+test "each judge takes off their own amount for each fault" {
+  (entry, marks, award) = each(
+    (Entry { lean: 42 }, [6, 9, 8, 9, 10], 26),
+    (Entry { skew: 90 }, [9, 6, 11, 12, 14], 32),
+    (Entry { fold: 1000 }, [6, 7, 6, 2, 10], 19),
+  )
+  expect Judge.all.map(judge => judge.mark(entry)) == marks and entry.award() == award
+}
+
 fn verdict_after(takeoff: Takeoff, spin: Spin, shape: Shape) -> Verdict {
   var flight = Flight(Launch { ledge: :harbor, takeoff, spin })
   while not flight.has_landed() { flight.step(shape) }
