@@ -21,12 +21,21 @@ pub type Contest { pub readonly ledge: Ledge, pub readonly rounds: List<Round> =
   claim every later, round in @rounds {
     every earlier in 0..later { @rounds[earlier].name != round.name or round.difficulty == 0 }
   }
-  // A round earns either its own dive's difficulty or nothing.
-  claim every round in @rounds {
-    round.difficulty == 0 or round.difficulty == round.name.difficulty()
+  // A round earns its own dive's difficulty, unless an earlier round had that name.
+  claim every later, round in @rounds {
+    round.difficulty == round.name.difficulty()
+      or (round.difficulty == 0 and any earlier in 0..later { @rounds[earlier].name == round.name })
+  }
+  // No round is ever taken off the sheet, which would let its dive earn again.
+  claim every method {
+    @rounds.size >= old @rounds.size and @rounds[..old @rounds.size] == old @rounds
   }
 
-pub fn Contest.new(ledge: Ledge) -> Contest { Contest { ledge } }
+pub fn Contest.new(ledge: Ledge) -> Contest {
+  claim result.ledge == ledge and result.rounds.is_empty()
+
+  Contest { ledge }
+}
 
 pub fn Contest.is_over(self) -> Bool { @rounds.size == round_count }
 
@@ -49,6 +58,11 @@ pub fn Contest.record(edit self, name: Name, award: Award) {
   claim if not is_new { @total() == old @total() }
   claim @total() >= old @total()
 
+  // A new dive adds its marks times its difficulty. Those are in halves and in tenths.
+  claim if is_new and old @rounds.size < 5 {
+    2 * 10 * (@total() - old @total()) == 100 * award * name.difficulty()
+  }
+
   if @is_over() { return }
   difficulty = if @has_seen(name) { 0 } else { name.difficulty() }
   @rounds.push(Round { name, award, difficulty })
@@ -64,6 +78,10 @@ pub table Medal | title: Str | percent: Int {
 pub fn Medal.points_at(self, ledge: Ledge) -> Int { ledge.gold * @percent }
 
 pub fn medal_for(ledge: Ledge, total: Int) -> Medal? {
+  claim (result == Medal.gold) == (total >= ledge.gold * 100)
+  claim (result == Medal.silver) == (ledge.gold * 70 <= total < ledge.gold * 100)
+  claim (result == Medal.bronze) == (ledge.gold * 40 <= total < ledge.gold * 70)
+
   Medal.all.last_where(medal => total >= medal.points_at(ledge))
 }
 

@@ -20,6 +20,25 @@ test "a sixth dive isn't recorded" {
   expect contest.rounds.size == 5 and contest.total() == 9500
 }
 
+type Few = Int where 0 <= it <= 1
+
+// With so few names, most contests have a repeat, and some have the same one three times.
+test "a contest scores what a plain tally does" (dives: List<(Bool, Few, Few, Award)>) {
+  var contest = Contest(:pine), seen = Set<Text>(), total = 0
+  for i, (is_back, half_somersaults, half_twists, award) in dives {
+    name = Name { takeoff: if is_back { :back } else { :forward }, half_somersaults, half_twists }
+    expect contest.has_seen(name) == seen.has(name.title())
+    contest.record(name, award)
+    if i < 5 and not seen.has(name.title()) {
+      seen.add(name.title())
+      tenths = [[10, 12], [13, 16]][half_somersaults][half_twists] + if is_back { 2 } else { 0 }
+      total += 100 * award * tenths / 20
+    }
+
+    expect contest.total() == total and contest.is_over() == (i >= 4)
+  }
+}
+
 test "a medal is won at exactly its score" {
   (total, medal) = each(
     (13_999, none),

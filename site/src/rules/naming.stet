@@ -5,6 +5,9 @@ import ./ledge { Takeoff }
 
 pub type Count = Int where it >= 0
 
+// No fall has time for more half turns of either kind than this.
+const most_halves = 44
+
 // Two dives are the same dive if they have the same Name. The ledge and the shapes that she made on
 // the way aren't part of it.
 pub data Name { takeoff: Takeoff, half_somersaults: Count, half_twists: Count }
@@ -30,6 +33,7 @@ pub fn name_of(flight: Flight) -> Name {
   // She's never given, or denied, more than a quarter of a turn.
   claim (flight.somersault - result.half_somersaults * 180_000).abs() <= 90_000
   claim (flight.twist.abs() - result.half_twists * 180_000).abs() <= 90_000
+  claim result.half_somersaults <= most_halves and result.half_twists <= most_halves
 
   Name {
     takeoff: flight.launch.takeoff,
@@ -46,6 +50,15 @@ pub fn Name.difficulty(self) -> Int {
 
   mix = min(@half_somersaults, @half_twists)
   10 + awkwardness(@takeoff) + 3 * @half_somersaults + 2 * @half_twists + mix
+}
+
+// Nobody loses difficulty by fitting in another half somersault or half twist.
+pub proof fn more_turning_is_worth_more(less: Name, more: Name) {
+  require less.takeoff == more.takeoff and less != more
+  require less.half_somersaults <= more.half_somersaults <= most_halves
+  require less.half_twists <= more.half_twists <= most_halves
+
+  claim less.difficulty() < more.difficulty()
 }
 
 table awkwardness(takeoff: Takeoff) -> Int {

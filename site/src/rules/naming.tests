@@ -23,15 +23,48 @@ test "dives have the titles and numbers that the sport gives them" {
 test "no two dives share a title or a number" {
   var titles = Set<Text>(), numbers = Set<Text>()
   for takeoff in Takeoff.all {
-    for somersaults in 0..30 {
-      for twists in 0..30 {
+    for somersaults in 0..=most_halves {
+      for twists in 0..=most_halves {
         titles.add(named(takeoff, somersaults, twists).title())
         numbers.add(named(takeoff, somersaults, twists).number())
       }
     }
   }
 
-  expect titles.size == 3600 and numbers.size == 3600
+  expect titles.size == 8100 and numbers.size == 8100
+}
+
+// Reads "2½" as 5.
+fn halves_in(word: Str) -> Int {
+  whole = word.strip_suffix("½") else return 2 * (word.to_int() else panic("{word} isn't a count"))
+  if whole.is_empty() { 1 } else { halves_in(whole) + 1 }
+}
+
+fn read_title(title: Str) -> Name {
+  (turning, twisting) = title.cut_text(", ")
+  words = turning.words().list()
+  takeoff = Takeoff.from_name(words[0].lower_ascii()) else panic("{title} has no takeoff")
+  somersaults = match words[1] {
+    "Jump" => 0
+    "Dive" => 1
+    "Somersault" => 2
+    else => halves_in(words[1])
+  }
+
+  named(takeoff, somersaults, twisting.map(text => halves_in(text.cut(' ').0)) else 0)
+}
+
+test "the title and the number of every dive that can be flown say its counts" {
+  (takeoff, group) =
+    each((Takeoff.forward, 1), (Takeoff.back, 2), (Takeoff.reverse, 3), (Takeoff.inward, 4))
+  for somersaults in 0..=most_halves {
+    for twists in 0..=most_halves {
+      name = named(takeoff, somersaults, twists)
+      expect read_title(name.title()) == name
+      digits = if twists == 0 { "{group}0{somersaults}" } else { "5{group}{somersaults}{twists}" }
+      expect name.number().replace("(", "").replace(")", "") == digits
+    }
+  }
 }
 
 expect [89_999, 90_000, 269_999, -90_001].map(angle => nearest_halves(angle)) == [0, 1, 1, -1]
