@@ -2,13 +2,16 @@
 import widgets/dialog
 import ./announcement { Announcement }
 import ./controls
-import ./dive_book { BookButton }
+import ./dive_book { BookButton, note_latest }
 import ./game
 import ./panel { Panel }
 import ./playback
 import ./sound { SoundButton }
 import ./stage { Stage }
 import ./strip { Strip }
+
+// Nothing else on the page can write over the dive book.
+claim never uses Storage.set except [note_latest]
 
 view Page() {
   <main

@@ -7,17 +7,10 @@ import widgets/dialog
 import ./rules/book { Book, Feat }
 import ./rules/contest { Contest }
 
-live saved = storage.slot("dive-book", Book {})
+live saved = storage.slot("dive-book", Book())
 pub live book = @saved.value
 
-// Writes down the contest's latest dive, and its total if that was the last.
-pub fn note_latest(contest: Contest) {
-  round = contest.rounds.last() else return
-  @saved.change(it => {
-    it.note_dive(round.name, round.award)
-    it.note_contest(contest)
-  })
-}
+pub fn note_latest(contest: Contest) { @saved.change(it => it.note_latest(contest)) }
 
 pub view BookButton(disabled: Bool) {
   var is_open = false

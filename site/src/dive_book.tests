@@ -1,4 +1,4 @@
-import test_tabs { css, open_blank_tab, open_tab }
+import test_tabs { BrowserTab, css, open_blank_tab, open_tab }
 import ./helpers { open_on_ledge, plain_dive, text_of }
 
 with test_tabs
@@ -42,4 +42,51 @@ test "a damaged book, or a full store, doesn't stop a contest" {
   tab.click("Start a contest")
   plain_dive(tab, "Forward", 0)
   expect text_of(tab, ".total output") == "30.00" and tab.is_visible("Next dive")
+}
+
+// This is how the first release wrote a book, and people's browsers still hold them.
+const old_book =
+  `{"feats":[{"name":{"takeoff":"forward","half_somersaults":1,"half_twists":0},"best_award":58},`
+    + `{"name":{"takeoff":"inward","half_somersaults":9,"half_twists":7},"best_award":11}],`
+    + `"records":[{"ledge":"arch","total":70000}]}`
+
+fn open_with_book(text: Str) -> BrowserTab {
+  tab = open_blank_tab()
+  tab.store(:local, "dive-book", text)
+  tab.visit("/")
+  tab.set_frame_rate(10)
+  tab.click("Start a contest")
+  tab
+}
+
+test "a worse try leaves a saved book just as it was" {
+  set_time_limit(120s)
+  tab = open_with_book(old_book)
+  plain_dive(tab, "Forward", 4)  // This is the book's first dive, with 44 half points.
+  expect tab.stored(:local, "dive-book") == old_book
+  plain_dive(tab, "Back", 0)
+  tab.reload()
+  expect text_of(tab, ".masthead .badge") == "3" and text_of(tab, ".best .score") == "700.00"
+}
+
+test "a damaged book is set aside, and not written over" {
+  set_time_limit(120s)
+  damaged = old_book.replace("58", "61")
+  tab = open_with_book(damaged)
+  plain_dive(tab, "Forward", 0)
+  expect text_of(tab, ".masthead .badge") == "1"
+  expect tab.stored(:local, "dive-book.unread") == damaged
+}
+
+test "a dive that a full store refused is saved with the next one" {
+  set_time_limit(120s)
+  tab = open_with_book(old_book)
+  tab.set_storage_full(true)
+  plain_dive(tab, "Back", 0)
+  expect tab.stored(:local, "dive-book") == old_book
+  expect tab.is_visible("Your changes couldn't be saved on this device.")
+  tab.set_storage_full(false)
+  plain_dive(tab, "Inward", 0)
+  tab.reload()
+  expect text_of(tab, ".masthead .badge") == "4"
 }

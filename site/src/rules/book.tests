@@ -27,3 +27,36 @@ test "each ledge keeps its best finished contest" {
   expect book.record_at(:pine) == 12_000 and book.record_at(:arch) == 800
   expect book.record_at(:harbor) is none
 }
+
+type Halves = Int where 0 <= it <= 2
+type Step = dive(Halves, Award) | visit(Ledge) | reload
+
+test "the book has the best of all that was done, however often it's saved and read back" (
+  steps: List<Step>,
+) {
+  var book = Book(), contest = Contest(:harbor)
+  var dives = List<(Name, Award)>(), finished = List<(Ledge, Int)>()
+  for step in steps {
+    match step {
+      :dive(halves, award) => {
+        if contest.is_over() { contest = Contest(contest.ledge) }
+        contest.record(dive_of(halves), award)
+        book.note_latest(contest)
+        dives.push((dive_of(halves), award))
+        if contest.rounds.size == 5 { finished.push((contest.ledge, contest.total())) }
+      }
+      // It starts three rounds in, or few contests would finish.
+      :visit(ledge) => contest = contest_of(ledge, 3, 7)
+      :reload => book = json.decode<Book>(json.encode(book))
+    }
+
+    expect book.feats.size == Set.of(dives.map(dive => dive.0)).size
+    for feat in book.feats {
+      expect feat.best_award == dives.filter(dive => dive.0 == feat.name).map(dive => dive.1).max()
+    }
+
+    for ledge in Ledge.all {
+      expect book.record_at(ledge) == finished.filter(end => end.0 == ledge).map(end => end.1).max()
+    }
+  }
+}
