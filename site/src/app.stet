@@ -6,9 +6,14 @@ import ./dive_book { BookButton, note_latest }
 import ./game
 import ./panel { Panel }
 import ./playback
+import ./rules/contest { Contest }
 import ./sound { SoundButton }
 import ./stage { Stage }
 import ./strip { Strip }
+
+// Only the player's jump is scored, and not until it has been played through.
+claim never uses Contest.record except [game.jump]
+claim before Contest.record() { playback.perform returned _ }
 
 // Nothing else on the page can write over the dive book.
 claim never uses Storage.set except [note_latest]

@@ -16,6 +16,19 @@ pub var spin: Spin = 6
 pub live launch = Launch { ledge: playback.ledge, takeoff: @takeoff, spin: @spin }
 pub live can_jump = @contest is not none and playback.phase == :ready
 
+// Only the player dives in a contest, and only from its ledge.
+tested claim if @contest is some(contest) {
+  playback.performer == :player and playback.ledge == contest.ledge
+}
+
+// Once she has landed, the latest round is the dive that's on the stage.
+tested claim if @contest is some(contest) and playback.phase == :landed {
+  flight = playback.fall.flight
+  contest.rounds.last() is some(round)
+    and round.name == name_of(flight)
+    and round.award == entry_of(flight).award()
+}
+
 // Ends any contest, and shows the coach's dive from that ledge.
 pub fn visit(ledge: Ledge) {
   watch_coach.stop()

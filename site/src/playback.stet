@@ -29,6 +29,13 @@ pub live ledge = @fall.flight.launch.ledge
 pub live camera = following(@fall.flight.center()).toward(@wide_view, @zoom)
 live wide_view = taking_in(@ledge)
 
+// She doesn't move before her takeoff, and there's no splash until she's in the water.
+tested claim match @phase {
+  :ready | :winding_up => @fall.flight.ms == 0
+  :falling => true
+  :plunging | :landed => @fall.flight.has_landed()
+}
+
 pub fn show_showpiece(place: Ledge) {
   @fall = coach.showpiece(place)
   (@performer, @phase, @progress, @zoom) = (:coach, :landed, 1.0, 1.0)
