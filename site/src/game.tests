@@ -100,3 +100,25 @@ test "the coach's dive can be interrupted, and is never scored" {
   expect text_of(tab, ".height") == "48.0 m" and text_of(tab, ".total output") == "0.00"
   expect text_of(tab, ".masthead .badge") == "0"
 }
+
+test "the coach flies her own dive to the end, whatever keys are held, and nothing is written down" {
+  set_time_limit(120s)
+  tab = open_tab("/")
+  tab.set_frame_rate(10)
+  tab.click("Watch the coach")
+  tab.key_down("left")
+  wait_for_takeoff(tab)
+  wait_for_landing(tab)
+  expect text_of(tab, ".announcement h2") == "Forward 3½ Somersaults"
+  expect text_of(tab, ".earned") == "" and tab.stored(:local, "dive-book") is none
+}
+
+test "a reload ends a contest" {
+  set_time_limit(120s)
+  tab = open_on_ledge()
+  plain_dive(tab, "Forward", 0)
+  tab.reload()
+  expect tab.count(css(".sheet")) == 0 and text_of(tab, ".best") == ""
+  tab.click("Start a contest")
+  expect text_of(tab, ".total output") == "0.00"
+}

@@ -40,6 +40,19 @@ test "each plate has the same pose as the stage, and the saved file has them too
   expect outlines.size == 12
 }
 
+test "the saved file has the poses from left to right, each above its own height" {
+  tab = open_tab("/")
+  tab.click("Save the strip")
+  plates = tab.downloads()[0].text().lines().filter(line => line.starts_with("<g "))
+  expect plates.size == 13
+  for i, height in heights.words().list() {
+    pose = tab.attribute(css(".strip li:nth-child({i + 1}) path:first-child"), "d")
+      else panic("no plate")
+    expect plates[i].starts_with("<g transform='translate({160 + 250 * i} 240)'>")
+    expect plates[i].contains(pose) and plates[i].ends_with(">{height} m</text></g>")
+  }
+}
+
 test "pointing at a plate picks out its pose on the stage" {
   tab = open_tab("/")
   tab.hover(css(".strip li:nth-child(4)"))

@@ -17,6 +17,18 @@ test "each fall lasts as long as the schoolbook formula says" {
 // A second after leaving at 3 m/s up and 1.5 m/s out, she has dropped 4.905 - 3 meters.
 expect Ledge.harbor.center_at(1000) == Place { out: 1500, up: 9095 }
 
+// The book's records were set on these ledges, so a change to one should be meant.
+test "each ledge has its own time in the air, its own distance and its own gold" {
+  (ledge, ms, out, gold) = each(
+    (Ledge.harbor, 1767, 2650, 350),
+    (Ledge.lighthouse, 2396, 5510, 450),
+    (Ledge.tooth, 1989, 8353, 450),
+    (Ledge.pine, 3038, 8202, 550),
+    (Ledge.arch, 3405, 11_577, 650),
+  )
+  expect ledge.fall_time() == ms and ledge.center_at(ms).out == out and ledge.gold == gold
+}
+
 test "a pike turns twice as fast as a stretch, and a tuck three and a half times" {
   (shape, degrees) = each((stretch, 200), (pike, 400), (tuck, 700))
   var flight = from_harbor(7)
