@@ -36,10 +36,18 @@ pub fn Shape.spine_inertia(self) -> Int {
 
 // The shape that she has after reaching for `wanted` for a millisecond.
 pub fn Shape.toward(self, wanted: Shape) -> Shape {
+  claim is_on_the_way(@fold, result.fold, wanted.fold)
+  claim is_on_the_way(@tilt, result.tilt, wanted.tilt)
+
   Shape {
     fold: wanted.fold.clamp(@fold - fold_speed, @fold + fold_speed),
     tilt: wanted.tilt.clamp(@tilt - tilt_speed, @tilt + tilt_speed),
   }
+}
+
+// `next` is nearer to `wanted` than `now` was, if it can be, and hasn't gone past it.
+spec fn is_on_the_way(now: Int, next: Int, wanted: Int) -> Bool {
+  next == wanted or now < next < wanted or wanted < next < now
 }
 
 pub proof fn a_tighter_shape_is_easier_to_turn(loose: Shape, tight: Shape) {
