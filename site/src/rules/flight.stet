@@ -109,13 +109,16 @@ proof fn a_top_keeps_its_momentum(momentum: Int, shape: Shape, somersault: Int, 
   spec somersault_error = somersault * across - momentum
   spec twist_error = twist * (1000 * across * along) - momentum * tilt * (across - along)
 
+  // A carry was left by her last shape, whose inertia may have been 70 more.
   require somersault_error.abs() <= across + 70 and twist_error.abs() < 1000 * across * along
 
   spec error = (1000 * twist + tilt * somersault) * along - tilt * momentum
   claim error.abs() <= 1400 * along
 
+  // The momentum cancels out, which leaves just the two roundings.
   prove error * across == twist_error + tilt * somersault_error * along
+
+  // The twist's accounts for 1000 of the 1400, and the somersault's for the rest.
   prove (tilt * somersault_error).abs() <= 400 * across
-  prove (tilt * somersault_error * along).abs() <= 400 * across * along
   prove error.abs() * across <= 1400 * along * across
 }

@@ -97,9 +97,7 @@ pub proof fn a_worse_entry_is_never_awarded_more(better: Entry, worse: Entry) {
 
   claim worse.award() <= better.award()
 
-  prove every judge: Judge { judge.mark(worse) <= judge.mark(better) } by {
-    a_worse_entry_never_scores_more(judge, better, worse)
-  }
+  prove every judge: Judge { judge.mark(worse) <= judge.mark(better) }
 }
 
 pub table Verdict | title: Str {

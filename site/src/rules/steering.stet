@@ -59,11 +59,7 @@ pub fn landing_in(flight: Flight, wanted: Shape) -> Flight {
   claim never panics
 
   var future = copy flight
-  while not future.has_landed() {
-    invariant future.launch == flight.launch
-
-    steer(edit future, wanted)
-  }
+  while not future.has_landed() { steer(edit future, wanted) }
 
   future
 }
