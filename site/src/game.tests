@@ -1,5 +1,7 @@
 import test_tabs { css, open_tab, wait }
-import ./helpers { dive, open_on_ledge, plain_dive, text_of, wait_for_landing, wait_for_takeoff }
+import ./helpers {
+  dive, open_on_ledge, plain_dive, point_at_dial, text_of, wait_for_landing, wait_for_takeoff,
+}
 
 with test_tabs
 
@@ -121,4 +123,20 @@ test "a reload ends a contest" {
   expect tab.count(css(".sheet")) == 0 and text_of(tab, ".best") == ""
   tab.click("Start a contest")
   expect text_of(tab, ".total output") == "0.00"
+}
+
+test "nothing that's pressed in midair starts her fall again" {
+  set_time_limit(120s)
+  tab = open_on_ledge()
+  tab.click("Jump")
+  wait_for_takeoff(tab)
+  wait(4s)
+  expect tab.texts(css("button:not(:disabled)")) == ["Sound"]
+  for key in ["space", "enter", "escape"] { tab.press(key) }
+  point_at_dial(tab, 0.0, -0.95)
+  tab.pointer_down()
+  tab.pointer_up()
+  expect text_of(tab, ".height") == "4.1 m"
+  wait_for_landing(tab)
+  expect text_of(tab, ".sheet .title") == "Forward Somersault"
 }
