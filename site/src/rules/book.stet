@@ -45,6 +45,14 @@ pub fn Book.note_latest(edit self, contest: Contest) {
     }
   }
 
+  // It only gets a new line if it had none.
+  claim match contest.rounds.last() {
+    some(round) if every feat in old @feats { feat.name != round.name } =>
+      @feats.size == old @feats.size + 1
+    some(_) => @feats.size == old @feats.size
+    none => @feats == old @feats
+  }
+
   // A finished contest that beats its ledge's record takes its place, and no other record changes.
   claim every ledge: Ledge {
     if ledge == contest.ledge and contest.rounds.size == 5 {
@@ -60,9 +68,6 @@ pub fn Book.note_latest(edit self, contest: Contest) {
 }
 
 fn Book.note_dive(edit self, name: Name, award: Award) {
-  // A dive only gets a new line if it had none.
-  spec is_new = every feat in old @feats { feat.name != name }
-  claim @feats.size == old @feats.size + if is_new { 1 } else { 0 }
   claim identical(@records, old @records)
 
   if @feats.find_where(feat => feat.name == name) is some(at) {
