@@ -24,33 +24,74 @@ yellow mark. If you open early, fold a little to nudge it on. She can never slow
 
 ## The rules, and how each is checked
 
+The proofs are about `Fall`, which is what the page plays, for the player and the coach alike. They
+hold for every ledge, takeoff and spin, and for any steering. No proof says what's drawn.
+
 **Changing shape never changes her angular momentum.**
 - Proved: in every millisecond, how far she somersaults times the inertia of her shape is the
-  momentum that she left with, and what's lost to rounding is carried into the next. A tighter shape
-  has less inertia. A diver who leaves with no spin never turns or twists.
-- Only tested: that the rate of a twist fits the same momentum, as it does for a spinning top.
+  momentum that she left with, and what's lost to rounding is carried into the next.
+- Proved: her twist fits that same momentum, as a spinning top's does, to within 0.0014° in each
+  millisecond. That rounding isn't carried.
+- Proved: she reaches for the fold and any twist that's asked for, and a tighter shape has less
+  inertia. She never somersaults slower than in a stretch, and only twists the way that she's
+  tilted. A diver who leaves with no spin never turns or twists.
+- Only tested: the sizes of the inertias and of each launch's momentum, how the pointer and the keys
+  ask for a shape, that she squares up, and that the needle's forecast is what she gets.
 
 **Changing shape never changes the path of her center.**
-- Proved: two divers who leave together are in the same place at every moment, and land together,
-  whatever shapes they make.
-- Only tested: that the path is the one that gravity gives, and that she's drawn with her center of
-  mass on it. From far away the poses are enlarged, and the whole path is lifted to match.
+- Proved: two divers who leave the same ledge are in the same place at every moment, and land
+  together, whatever they do. That place is within a millimeter of where gravity puts her.
+- Proved: playing a fall on always reaches the time that's asked for, or the water, without a panic.
+- Only tested: that she's drawn with her center of mass on that path, and turned as she's counted.
+  From far away the poses are enlarged, and the whole path is lifted to match.
+
+**The strip is the whole of one continuous fall.**
+- Proved: a fall is an unbroken run of milliseconds from the takeoff, and none is changed afterward.
+  Once she has landed it has twelve poses. Each is that same fall at its own time, and they're
+  evenly spaced from the takeoff to the entry.
+- Only tested: that the stage, the strip and the saved file show those poses, in order, and that
+  the page doesn't swap one fall for another in midair.
 
 **The name comes from counted half somersaults and half twists.**
 - Proved: each count is within a quarter turn of what she really did, and the takeoff is the one that
-  she used.
-- Only tested: the words and the dive numbers, and that no two dives share them.
+  she used. No count can pass 44.
+- Only tested, though for every name up to that limit: that the words and the dive number say those
+  counts, and that no two dives share them.
+
+**The middle three of five marks count.**
+- Proved: a dive is awarded the five judges' marks, less one lowest and one highest. The judges are
+  given her real fold, and her real lean and skew to within a degree.
+- Proved: a perfect entry gets a ten from every judge, and one within 5° of flat gets zeros. An entry
+  that's no better in lean, skew or fold never gets a higher mark or a higher award.
+- Only tested: what each judge takes off in between, the verdict's words and the splash.
 
 **A repeat in one contest never earns its difficulty twice.**
-- Proved: a contest has at most five rounds. A name's first round earns its difficulty, and any later
-  one earns none and leaves the total as it was.
-- Only tested: the difficulty itself, the points and the medals, and that the page records each of
-  the player's dives once and the coach's never.
+- Proved: a contest has at most five rounds, and none is changed or taken back. A name's first round
+  adds its marks times its difficulty to the total, and any later one adds nothing. The total wins
+  bronze, silver and gold at 40%, 70% and 100% of the ledge's score for gold.
+- Proved: another half somersault or half twist always adds difficulty.
+- Proved: only the player's jump can record a round, and only after a dive has been played through.
+- Only tested: the difficulty's own figures, and that the page records each dive once, with the name
+  and marks of the fall on the stage. The page tests check that name and those marks after every
+  event.
 
-It's also proved that a perfect entry gets a ten from every judge, that one within 5° of flat gets
-zeros, and that no judge marks a worse entry higher. The proofs cover calls that return. The
-controls, the drawings and the dive book are only tested. The sound is only tested not to break a
-dive, and nobody has listened to it.
+**The dive book never loses a dive or lowers a best.**
+- Proved: no change to a book drops a dive, or lowers a dive's best marks or a ledge's record.
+  Noting a dive puts it in the book, once, and writes no marks but the ones that it earned. Only a
+  finished contest sets a record, and only for its own ledge.
+- Checked by the compiler: only `note_latest` in dive_book.stet can write to the browser's storage.
+- Only tested: that this one line changes the saved book and doesn't replace it, that it's called
+  after each dive, and that a book reads back as it was saved.
+- The browser can still lose dives. A book that can't be read is set aside as "dive-book.unread",
+  and a new one is begun. If storage is full, the page says so and tries again after the next dive.
+  A browser that's killed may lose its last minute, and two tabs that save within a few
+  milliseconds may lose one of the two changes.
+
+Apart from playing a fall, the proofs only cover calls that return. So `stet prove` notes that two
+claims on the total say nothing about counts so large that the points overflow, which no fall can
+reach. The claim on when a round is recorded relies on Stet's experimental model of a page. The
+controls and the drawings are only tested. The sound is only tested not to break a dive, and nobody
+has listened to it.
 
 ## What the brief left open
 
@@ -59,7 +100,8 @@ dive, and nobody has listened to it.
 - A dive scores the middle three of five marks, times its difficulty. So a repeat scores nothing,
   even if the first try was a flop. The page warns of one while she's still in the air.
 - When you stop twisting, she squares up to the nearest half twist by herself, if there's time.
-- She may enter head first or feet first. Every fall ends with her center a meter above the water.
+- She may enter head first or feet first. Every fall ends as her center comes within a meter of the
+  water.
 - The fall plays at 0.36 of real speed, and waits while the tab is hidden.
 - The browser keeps the dive book and the best contest from each ledge. A reload ends a contest.
 
