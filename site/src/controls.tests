@@ -92,3 +92,14 @@ test "a dive that's steered with the mouse is flown and scored once, however oft
   wait_for_landing(tab)
   expect text_of(tab, ".sheet .title") == "Forward 2 Somersaults"
 }
+
+test "a flick of the mouse that ends below the picture opens her" {
+  tab = open_on_ledge()
+  point_at_dial(tab, 0.0, 0.0)
+  tab.pointer_down()
+  tab.pointer_up()
+  wait_for_takeoff(tab)
+  expect lit(tab) == "tuck"
+  tab.hover(css(".strip li:nth-child(7)"))
+  expect lit(tab) == "stretch stretch"
+}
