@@ -103,3 +103,36 @@ test "a flick of the mouse that ends below the picture opens her" {
   tab.hover(css(".strip li:nth-child(7)"))
   expect lit(tab) == "stretch stretch"
 }
+
+// Whether the line that shows where she's being pulled ends at this pixel of the window.
+fn is_pulled_to(tab: BrowserTab, x: F64, y: F64) -> Bool {
+  end = tab.bounding_box(css(".tether circle"))
+  (end.x + end.width / 2.0 - x).hypot(end.y + end.height / 2.0 - y) < 1.5
+}
+
+test "she's pulled to wherever the mouse is in the window, with its button up or down" {
+  set_time_limit(120s)
+  is_held = each(false, true)
+  tab = open_on_ledge()
+  point_at_dial(tab, 0.0, 0.0)
+  tab.pointer_down()
+  if not is_held { tab.pointer_up() }
+  wait_for_takeoff(tab)
+
+  // These are on the picture, the strip, the masthead and the panel's disabled controls.
+  for x in [5.0, 464.0, 1000.0, 1275.0] {
+    for y in [5.0, 170.0, 500.0, 740.0] {
+      tab.point_at(css("main"), x, y)
+      expect is_pulled_to(tab, x, y)
+    }
+  }
+}
+
+test "a mouse that's nudged beside the picture doesn't steer a dive that the keys began" {
+  tab = open_on_ledge()
+  point_at_dial(tab, 0.0, 0.0)
+  tab.press("space")
+  wait_for_takeoff(tab)
+  tab.hover(css(".sheet"))
+  expect lit(tab) == "stretch stretch" and tab.count(css(".tether")) == 0
+}
