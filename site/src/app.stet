@@ -23,6 +23,8 @@ view Page() {
     class="app at-{playback.ledge.name}"
     on.keydown={steer_by_key(event)}
     on.keyup={controls.release_key(event.key)}
+    on.pointermove={controls.follow_pointer(event)}
+    on.pointerleave={controls.follow_pointer(event)}
   >
     <header class="masthead">
       <h1>"Opening " <em>"Above"</em> " the Water"</h1>

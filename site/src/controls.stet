@@ -1,4 +1,5 @@
 // What the player's pointer and keys are asking for.
+import page
 import ./art/camera { picture_size }
 import ./art/geometry { Point }
 import ./rules/shape { Shape, steepest, tightest }
@@ -27,8 +28,10 @@ fn shape_for_keys() -> Shape {
 
 // The picture's square is centered in its element, and fills the shorter side.
 pub fn on_dial(event: PointerEvent) -> Point {
-  radius = max(1.0, min(event.width, event.height)) * dial_radius / picture_size
-  Point { x: event.x - event.width / 2.0, y: event.y - event.height / 2.0 } / radius
+  box = page.rect("#stage .picture") else panic("the picture is always drawn")
+  middle = Point { x: box.x + box.width / 2.0, y: box.y + box.height / 2.0 }
+  radius = max(1.0, min(box.width, box.height)) * dial_radius / picture_size
+  (Point { x: event.client_x, y: event.client_y } - middle) / radius
 }
 
 // A mouse that's nudged doesn't take over from keys that are being held.
@@ -36,6 +39,11 @@ pub fn move_pointer(event: PointerEvent) {
   if not @held_keys.is_empty() { return }
   @pointer = on_dial(event)
   @pointer_id = event.id
+}
+
+// Outside the picture a pointer can't begin to steer, but one that's steering carries on.
+pub fn follow_pointer(event: PointerEvent) {
+  if @pointer is not none and event.id == @pointer_id { move_pointer(event) }
 }
 
 // A press always takes over, in case the browser never reported that a key was let go.
