@@ -41,11 +41,16 @@ test "the arrow keys steer while they're held" {
   expect lit(tab) == "stretch stretch"
 }
 
-test "she opens when a finger is lifted, or when its touch is canceled" {
+fn open_on_touch_screen() -> BrowserTab {
   tab = open_blank_tab()
   tab.add_touch_screen()
   tab.visit("/")
   tab.click("Start a contest")
+  tab
+}
+
+test "she opens when a finger is lifted, or when its touch is canceled" {
+  tab = open_on_touch_screen()
   tab.finger_down(css(picture), 0.0, 0.0)
   expect lit(tab) == "tuck" and not tab.is_visible("Jump")
   tab.finger_up()
@@ -135,4 +140,12 @@ test "a mouse that's nudged beside the picture doesn't steer a dive that the key
   wait_for_takeoff(tab)
   tab.hover(css(".sheet"))
   expect lit(tab) == "stretch stretch" and tab.count(css(".tether")) == 0
+}
+
+test "a thumb that brushes the picture doesn't open a tuck that a finger is holding" {
+  tab = open_on_touch_screen()
+  tab.finger_down(css(picture), 0.0, 0.0)
+  tab.finger_down(css(picture), 450.0, 100.0, finger: 2)
+  tab.finger_up(finger: 2)
+  expect lit(tab) == "tuck"
 }
