@@ -149,3 +149,31 @@ test "a thumb that brushes the picture doesn't open a tuck that a finger is hold
   tab.finger_up(finger: 2)
   expect lit(tab) == "tuck"
 }
+
+table Finger | x: F64 | y: F64 | words: Str {
+  tucking    | 0.0    | 0.0    | "tuck"
+  stretching | 0.0    | -280.0 | "stretch stretch"
+  twisting   | 280.0  | 0.0    | "twist"
+}
+
+test "she obeys the latest finger that's still down, whatever order they're lifted in" {
+  set_time_limit(120s)
+  tab = open_on_touch_screen()
+
+  // A mouse that was left on her counts for nothing once a finger has steered.
+  point_at_dial(tab, 0.0, 0.1)
+  for order in [[1, 2, 3], [1, 3, 2], [2, 1, 3], [2, 3, 1], [3, 1, 2], [3, 2, 1]] {
+    var down = List<Finger>()
+    for i, finger in Finger.all {
+      tab.finger_down(css(picture), finger.x, finger.y, finger: i + 1)
+      down.push(finger)
+      expect lit(tab) == finger.words
+    }
+
+    for number in order {
+      tab.finger_up(finger: number)
+      down.retain(finger => finger != Finger.all[number - 1])
+      expect lit(tab) == (down.last()?.words else "stretch stretch")
+    }
+  }
+}
