@@ -8,10 +8,14 @@ import ./rules/steering { shape_at }
 // This is in the picture's units.
 pub const dial_radius = 300.0
 
-// Where the pointer is on the dial. It's none after a key is pressed or a finger is lifted.
-pub var pointer: Point? = none
-var pointer_id = 0
+data Pull { id: Int, is_finger: Bool, place: Point }
+
+// The pointers that are pulling on her. She obeys the last, which is the one that moved latest.
+var pulls = List<Pull>()
 var held_keys = Set<Text>()
+
+// Where she's pulled to on the dial. It's none after a key is pressed or the last finger is lifted.
+pub live pointer = @pulls.last()?.place
 
 pub live wanted = match @pointer {
   some(place) => shape_at(place.x, place.y)
@@ -37,13 +41,15 @@ pub fn on_dial(event: PointerEvent) -> Point {
 // A mouse that's nudged doesn't take over from keys that are being held.
 pub fn move_pointer(event: PointerEvent) {
   if not @held_keys.is_empty() { return }
-  @pointer = on_dial(event)
-  @pointer_id = event.id
+
+  // A finger waits its turn, but a mouse is never lifted, so it's dropped when another takes over.
+  @pulls.retain(pull => pull.is_finger and pull.id != event.id)
+  @pulls.push(Pull { id: event.id, is_finger: event.touch, place: on_dial(event) })
 }
 
 // Outside the picture a pointer can't begin to steer, but one that's steering carries on.
 pub fn follow_pointer(event: PointerEvent) {
-  if @pointer is not none and event.id == @pointer_id { move_pointer(event) }
+  if @pulls.any(pull => pull.id == event.id) { move_pointer(event) }
 }
 
 // A press always takes over, in case the browser never reported that a key was let go.
@@ -54,10 +60,10 @@ pub fn press_pointer(event: PointerEvent) {
 
 // A mouse goes on steering after its button is let go, but a finger doesn't.
 pub fn lift_pointer(event: PointerEvent) {
-  if event.touch and event.id == @pointer_id { drop_pointer() }
+  if event.touch { @pulls.retain(pull => pull.id != event.id) }
 }
 
-pub fn drop_pointer() { @pointer = none }
+pub fn drop_pointer() { @pulls.clear() }
 
 // Returns true if the key is one that steers her.
 pub fn hold_key(key: Str) -> Bool {
