@@ -74,3 +74,16 @@ test "no run of clicks and keys breaks the page" {
   tab = open_on_ledge()
   tab.run_random_steps(60)
 }
+
+// Below 960 pixels the panel goes under the picture, and the page scrolls.
+test "holding down for a tuck before she jumps doesn't leave her out of sight" {
+  set_time_limit(120s)
+  tab = open_on_ledge()
+  tab.resize(900, 700)
+  tab.key_down("down")
+  for _ in 0..15 { tab.key_repeat("down") }
+  wait(1s)
+  tab.press("space")
+  wait_for_takeoff(tab)
+  expect tab.bounding_box(css(".diver")).y >= 0.0
+}
