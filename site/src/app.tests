@@ -1,4 +1,4 @@
-import test_tabs { css, open_tab, wait }
+import test_tabs { BrowserTab, css, open_tab, wait }
 import ./helpers { open_on_ledge, text_of, wait_for_landing, wait_for_takeoff }
 
 with test_tabs
@@ -86,4 +86,44 @@ test "holding down for a tuck before she jumps doesn't leave her out of sight" {
   tab.press("space")
   wait_for_takeoff(tab)
   expect tab.bounding_box(css(".diver")).y >= 0.0
+}
+
+fn is_dial_in_sight(tab: BrowserTab, window_height: Int) -> Bool {
+  dial = tab.bounding_box(css(".dial .face"))
+  dial.y >= 0.0 and dial.y + dial.height <= F64(window_height)
+}
+
+test "a button that starts a dive brings it into sight, however far the page was scrolled" {
+  set_time_limit(120s)
+  (width, height) = each((390, 700), (740, 340))
+  button = each("Watch the coach", "Jump")
+  tab = open_tab("/")
+  tab.set_frame_rate(10)
+  tab.resize(width, height)
+  if button == "Jump" { tab.click("Start a contest") }
+  tab.focus(button)
+  tab.press("end")
+  wait(1s)
+  expect tab.bounding_box(css(".picture")).y < -200.0
+  tab.press("enter")
+  wait_for_takeoff(tab)
+  expect is_dial_in_sight(tab, height)
+}
+
+test "no key that she's played with scrolls her out of sight in midair" {
+  set_time_limit(120s)
+  uses_mouse = each(false, true)
+  tab = open_on_ledge()
+  tab.resize(900, 700)
+  if uses_mouse { tab.click(css(".picture")) } else { tab.press("space") }
+  wait_for_takeoff(tab)
+  for key in ["down", "up", "left", "right", "enter", "space"] {
+    for _ in 0..6 { tab.press(key) }
+    wait(300ms)
+    expect is_dial_in_sight(tab, 700)
+  }
+
+  // A button still gets its space.
+  tab.press_in("Sound", "space")
+  expect tab.attribute("Sound", "aria-pressed") == "true"
 }
