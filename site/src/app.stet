@@ -39,8 +39,10 @@ view Page() {
   </main>
 }
 
-// Until she jumps, the arrow keys keep their usual jobs too.
+// Until she jumps, the keys keep their usual jobs too. After that they mustn't scroll her away.
 fn steer_by_key(event: KeyEvent) {
   if event.ctrl or event.meta or event.alt { return }
-  if controls.hold_key(event.key) and game.jump.running { event.prevent_default() }
+  steers = controls.hold_key(event.key)
+  is_stray_space = event.key == " " and event.target_is_self
+  if (steers or is_stray_space) and game.jump.running { event.prevent_default() }
 }

@@ -23,7 +23,7 @@ pub view Prompts() {
 
 view BeforeContest() {
   <div class="buttons">
-    <button on.click={game.watch_coach()}><Icon name={icons.play}/>"Watch the coach"</button>
+    <button on.click={watch_coach()}><Icon name={icons.play}/>"Watch the coach"</button>
     <button class="primary" autofocus on.click={game.start_contest()}>"Start a contest"</button>
   </div>
 }
@@ -34,17 +34,21 @@ view OnLedge(round: Int) {
     <strong>"Press on her to jump, then pull to steer"</strong>
   </p>
   <div class="buttons middle">
-    <button
-      class="primary"
-      autofocus
-      on.click={
-        controls.drop_pointer()
-        game.jump()
-      }
-    >
-      "Jump"
-    </button>
+    <button class="primary" autofocus on.click={jump()}>"Jump"</button>
   </div>
+}
+
+// In a small window these two buttons can be pressed with her scrolled out of sight. A press on her
+// doesn't scroll, since that would slide the dial out from under the pointer.
+fn watch_coach() {
+  Window.scroll_into_view("stage")
+  game.watch_coach()
+}
+
+fn jump() {
+  Window.scroll_into_view("stage")
+  controls.drop_pointer()
+  game.jump()
 }
 
 // Says what the dive would be called if she opened now, and warns if it's a repeat.
