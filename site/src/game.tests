@@ -1,4 +1,4 @@
-import test_tabs { css, open_tab, wait }
+import test_tabs { BrowserTab, css, open_tab, wait }
 import ./helpers {
   dive, open_on_ledge, plain_dive, point_at_dial, text_of, wait_for_landing, wait_for_takeoff,
 }
@@ -139,4 +139,18 @@ test "nothing that's pressed in midair starts her fall again" {
   expect text_of(tab, ".height") == "4.1 m"
   wait_for_landing(tab)
   expect text_of(tab, ".sheet .title") == "Forward Somersault"
+}
+
+// These five jumps earn 30, 36, 42, 42 and nothing.
+fn play_contest() -> BrowserTab {
+  tab = open_on_ledge()
+  for takeoff in ["Forward", "Back", "Reverse", "Inward", "Inward"] { plain_dive(tab, takeoff, 0) }
+  tab
+}
+
+test "the space that brought up each next dive doesn't wipe the sheet after the last" {
+  set_time_limit(120s)
+  tab = play_contest()
+  tab.press("space")
+  expect text_of(tab, ".total output") == "150.00"
 }
