@@ -154,3 +154,20 @@ test "the space that brought up each next dive doesn't wipe the sheet after the 
   tab.press("space")
   expect text_of(tab, ".total output") == "150.00"
 }
+
+// The points come up 1.3 seconds after she lands, and the medal after them.
+test "nothing on the stage can be pressed until the last dive's result is up" {
+  set_time_limit(120s)
+  tab = play_contest()
+  for _ in 0..6 {
+    expect tab.count(css(".stage button:not(:disabled)")) == 0
+    for key in ["space", "enter"] { tab.press(key) }
+    expect text_of(tab, ".total output") == "150.00"
+    wait(200ms)
+  }
+
+  wait(300ms)
+  expect tab.is_visible("Bronze medal") and tab.is_focused("New contest")
+  tab.press("space")
+  expect text_of(tab, ".total output") == "0.00"
+}
