@@ -14,6 +14,7 @@ test "a whole contest adds up, and its repeat earns nothing" {
   plain_dive(tab, "Forward", 3)
   expect text_of(tab, ".earned") == "A repeat, so no points"
   plain_dive(tab, "Inward", 4)  // This is 1 degree over.
+  wait(1400ms)
   expect tab.is_visible("Next dive") and not tab.is_visible("Bronze medal")
   plain_dive(tab, "Reverse", 8)  // This is 3 degrees over.
 
@@ -24,6 +25,7 @@ test "a whole contest adds up, and its repeat earns nothing" {
       + "A repeat, so no difficulty | 30 marks × 1.7 | 30 marks × 2.0"
   expect text_of(tab, ".sheet .points") == "28.60 | 30.00 | 0.00 | 51.00 | 60.00"
   expect text_of(tab, ".total output") == "169.60" and text_of(tab, ".medals .won") == "Bronze 140"
+  wait(1400ms)
   expect tab.is_visible("Bronze medal") and tab.is_visible("169.60 points")
   expect not tab.is_visible("Next dive")
 

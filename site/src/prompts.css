@@ -32,7 +32,7 @@
   box-shadow: 0 6px 24px #04162b66;
   color: var(--foreground);
   text-align: center;
-  animation: arrive 0.5s 1.4s backwards;
+  animation: arrive 0.5s;
 }
 
 .finale p { display: grid; margin: 0 }

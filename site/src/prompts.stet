@@ -63,7 +63,20 @@ pub view Outlook(name: Name) {
   </p>
 }
 
+// The medal waits for the last dive's marks. A style can't do that, since its button could be
+// pressed unseen.
 view AfterContest(contest: Contest) {
+  var is_due = false
+
+  task wait_for_marks {
+    await sleep(1400ms)
+    @is_due = true
+  }
+
+  if @is_due { <Finale contest={contest}/> }
+}
+
+view Finale(contest: Contest) {
   live medal = medal_for(contest.ledge, contest.total())
 
   <div class="buttons finale">
