@@ -90,3 +90,12 @@ test "a dive that a full store refused is saved with the next one" {
   tab.reload()
   expect text_of(tab, ".masthead .badge") == "4"
 }
+
+const warning =
+  "Your saved dive book can’t be read. Your next dive will set it aside and begin a new one."
+
+test "a damaged book isn't passed off as an empty one" {
+  tab = open_with_book(old_book.replace("58", "61"))
+  tab.click("Dive book")
+  expect text_of(tab, ".dive-book p") == warning
+}
