@@ -99,3 +99,19 @@ test "a damaged book isn't passed off as an empty one" {
   tab.click("Dive book")
   expect text_of(tab, ".dive-book p") == warning
 }
+
+test "the page either shows a saved book or warns that it can't, until a new one is begun" {
+  set_time_limit(120s)
+  (text, is_readable) = each(
+    (old_book, true),
+    (old_book.first_bytes(100), false),
+    (old_book.replace("arch", "bridge"), false),
+    (old_book.replace("70000", "-1"), false),
+    (Text("[]"), false),
+  )
+  tab = open_with_book(text)
+  expect text_of(tab, ".masthead .badge") == (if is_readable { "2" } else { "0" })
+  expect tab.is_visible(warning) != is_readable
+  plain_dive(tab, "Back", 0)
+  expect not tab.is_visible(warning)
+}
