@@ -33,6 +33,14 @@ pub view BookButton(disabled: Bool) {
   }
 }
 
+pub view UnreadWarning() {
+  if @saved.is_unreadable {
+    <p class="alert warning" role="alert">
+      "Your saved dive book can’t be read. Your next dive will set it aside and begin a new one."
+    </p>
+  }
+}
+
 type Tenths = Decimal(1)
 
 data Line { number: Text, title: Text, nickname: Text, difficulty: Tenths, marks: Tenths }
@@ -65,7 +73,9 @@ view Feats() {
     is_paged: false,
   )
 
-  if @lines.is_empty() {
+  if @saved.is_unreadable {
+    <UnreadWarning/>
+  } else if @lines.is_empty() {
     <p>"Nothing yet. Each new dive that you do in a contest is written down here."</p>
   } else {
     <data_table.Table table={@table} label="Dives" style.max-height="60dvh"/>

@@ -1,6 +1,7 @@
 // The column beside the picture.
 import icons { Icon }
 import widgets/dialog
+import ./dive_book { UnreadWarning }
 import ./game
 import ./lobby { Lobby }
 import ./plan { Plan }
@@ -9,6 +10,7 @@ import ./score_sheet { ScoreSheet }
 
 pub view Panel() {
   <aside class="panel">
+    <UnreadWarning/>
     if game.contest is some(contest) {
       <header>
         <h2>"{contest.ledge.title}, {contest.ledge.meters} m"</h2>
