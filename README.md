@@ -31,12 +31,13 @@ hold for every ledge, takeoff and spin, and for any steering. No proof says what
 - Proved: in every millisecond, how far she somersaults times the inertia of her shape is the
   momentum that she left with, and what's lost to rounding is carried into the next.
 - Proved: her twist fits that same momentum, as a spinning top's does, to within 0.0014° in each
-  millisecond. That rounding isn't carried.
+  millisecond. That rounding isn't carried, so the longest fall can lose about 3° of twist.
 - Proved: she reaches for the fold and any twist that's asked for, and a tighter shape has less
   inertia. She never somersaults slower than in a stretch, and only twists the way that she's
   tilted. A diver who leaves with no spin never turns or twists.
 - Only tested: the sizes of the inertias and of each launch's momentum, how the pointer and the keys
-  ask for a shape, that she squares up, and that the needle's forecast is what she gets.
+  ask for a shape, that the page passes it on to her, how fast she changes shape, that she squares
+  up, and that the needle's forecast is what she gets.
 
 **Changing shape never changes the path of her center.**
 - Proved: two divers who leave the same ledge are in the same place at every moment, and land
@@ -53,8 +54,8 @@ hold for every ledge, takeoff and spin, and for any steering. No proof says what
   the page doesn't swap one fall for another in midair.
 
 **The name comes from counted half somersaults and half twists.**
-- Proved: each count is within a quarter turn of what she really did, and the takeoff is the one that
-  she used. No count can pass 44.
+- Proved: each count is within a quarter turn of how far she has turned, and the takeoff is the one
+  that she used. Twists to the left and to the right cancel out. No count can pass 44.
 - Only tested, though for every name up to that limit: that the words and the dive number say those
   counts, and that no two dives share them.
 
@@ -70,10 +71,10 @@ hold for every ledge, takeoff and spin, and for any steering. No proof says what
   adds its marks times its difficulty to the total, and any later one adds nothing. The total wins
   bronze, silver and gold at 40%, 70% and 100% of the ledge's score for gold.
 - Proved: another half somersault or half twist always adds difficulty.
-- Proved: only the player's jump can record a round, and only after a dive has been played through.
-- Only tested: the difficulty's own figures, and that the page records each dive once, with the name
-  and marks of the fall on the stage. The page tests check that name and those marks after every
-  event.
+- Proved: only the player's jump can record a round, and only once its playback has ended.
+- Only tested: the difficulty's own figures, that playback takes her all the way to the water, and
+  that the page records each dive once, with the name and marks of the fall on the stage. The page
+  tests check that name and those marks after every event.
 
 **The dive book never loses a dive or lowers a best.**
 - Proved: no change to a book drops a dive, or lowers a dive's best marks or a ledge's record.

@@ -11,7 +11,7 @@ import ./sound { SoundButton }
 import ./stage { Stage }
 import ./strip { Strip }
 
-// Only the player's jump is scored, and not until it has been played through.
+// Only the player's jump is scored, and not until its playback has ended.
 claim never uses Contest.record except [game.jump]
 claim before Contest.record() { playback.perform returned _ }
 
