@@ -9,6 +9,17 @@ It's written in Stet, whose pages are experimental, and it has only been tried i
     stet test           # runs the tests, some of them in Chromium
     stet prove          # proves the claims
 
+## Open questions
+
+- **Is a jump with no spin one dive or two?** With no spin, a Forward Jump and a Reverse Jump are the
+  same fall, pose for pose, and so are a Back Jump and an Inward Jump. Each has its own name, so all
+  four score: 150 points and a bronze at the harbor, with no steering.
+- **Should twists each way add up?** They cancel, so 3½ twists out and 3½ back are named as none.
+- **Should the keys outscore the pointer?** Only the keys can hold a full tuck and a full twist
+  together. From the Moon Arch that gives 9½ somersaults with 3 twists, and the pointer's 9½ have none.
+- **Is the dive book safe enough?** The ways that it can still lose a dive are listed below. Closing
+  them means changing how books are saved, and moving the ones that people have.
+
 ## How to dive
 
 Choose one of five ledges and start a contest. Set the takeoff and the spin, and press on her to jump.
@@ -21,6 +32,9 @@ Choose one of five ledges and start a contest. Set the takeoff and the spin, and
 
 The needle shows where her head would point at the water if she opened now, so open as it meets a
 yellow mark. If you open early, fold a little to nudge it on. She can never slow below a stretch.
+
+A mouse that's steering her is followed all over the window. With several fingers down, she obeys
+the one that moved last, and opens when they've all been lifted.
 
 ## The rules, and how each is checked
 
@@ -83,10 +97,10 @@ hold for every ledge, takeoff and spin, and for any steering. No proof says what
 - Checked by the compiler: only `note_latest` in dive_book.stet can write to the browser's storage.
 - Only tested: that this one line changes the saved book and doesn't replace it, that it's called
   after each dive, and that a book reads back as it was saved.
-- The browser can still lose dives. A book that can't be read is set aside as "dive-book.unread",
-  and a new one is begun. If storage is full, the page says so and tries again after the next dive.
-  A browser that's killed may lose its last minute, and two tabs that save within a few
-  milliseconds may lose one of the two changes.
+- The browser can still lose dives. If a book can't be read, the page says so, and the next dive
+  sets it aside as "dive-book.unread" and begins a new one. If storage is full, the page says so and
+  tries again after the next dive. A browser that's killed may lose its last minute, and two tabs
+  that save within a few milliseconds may lose one of the two changes.
 
 Apart from playing a fall, the proofs only cover calls that return. So `stet prove` notes that two
 claims on the total say nothing about counts so large that the points overflow, which no fall can
@@ -104,6 +118,8 @@ has listened to it.
 - She may enter head first or feet first. Every fall ends as her center comes within a meter of the
   water.
 - The fall plays at 0.36 of real speed, and waits while the tab is hidden.
+- "Jump" and "Watch the coach" scroll the picture into sight. The medal and "New contest" appear once
+  the last dive's marks are up.
 - The browser keeps the dive book and the best contest from each ledge. A reload ends a contest.
 
 ## The code
