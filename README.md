@@ -9,17 +9,6 @@ It's written in Stet, whose pages are experimental, and it has only been tried i
     stet test           # runs the tests, some of them in Chromium
     stet prove          # proves the claims
 
-## Open questions
-
-- **Is a jump with no spin one dive or two?** With no spin, a Forward Jump and a Reverse Jump are the
-  same fall, pose for pose, and so are a Back Jump and an Inward Jump. Each has its own name, so all
-  four score: 150 points and a bronze at the harbor, with no steering.
-- **Should twists each way add up?** They cancel, so 3½ twists out and 3½ back are named as none.
-- **Should the keys outscore the pointer?** Only the keys can hold a full tuck and a full twist
-  together. From the Moon Arch that gives 9½ somersaults with 3 twists, and the pointer's 9½ have none.
-- **Is the dive book safe enough?** The ways that it can still lose a dive are listed below. Closing
-  them means changing how books are saved, and moving the ones that people have.
-
 ## How to dive
 
 Choose one of five ledges and start a contest. Set the takeoff and the spin, and press on her to jump.
@@ -28,6 +17,7 @@ Choose one of five ledges and start a contest. Set the takeoff and the spin, and
 |-|-|-|
 | Tuck, and spin faster | Pull in to her | Hold ↓ |
 | Twist | Pull out to either side | Hold ← or → |
+| Twist fully, folded as tightly as that allows | Pull level with her, 0.65 of the way to the rim | Hold ↓ with ← or → |
 | Stretch for the entry | Pull out to the top or bottom, or lift your finger | Let go |
 
 The needle shows where her head would point at the water if she opened now, so open as it meets a
@@ -112,6 +102,9 @@ has listened to it.
 
 - A name is a takeoff and the two counts. The same counts from another takeoff are another dive, and
   the shapes on the way make no difference. A twist one way undoes a twist the other way.
+- With no half somersault, a reverse takeoff is named Forward and an inward one Back, whatever the
+  spin and the twists. She still leaves and turns by the takeoff that was chosen. A Reverse or Inward
+  Jump that's already in a saved book stays there.
 - A dive scores the middle three of five marks, times its difficulty. So a repeat scores nothing,
   even if the first try was a flop. The page warns of one while she's still in the air.
 - When you stop twisting, she squares up to the nearest half twist by herself, if there's time.
@@ -121,6 +114,7 @@ has listened to it.
 - "Jump" and "Watch the coach" scroll the picture into sight. The medal and "New contest" appear once
   the last dive's marks are up.
 - The browser keeps the dive book and the best contest from each ledge. A reload ends a contest.
+- A saved book with a count above 44, which no fall can reach, is one that can't be read.
 
 ## The code
 
