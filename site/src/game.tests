@@ -1,6 +1,7 @@
 import test_tabs { BrowserTab, css, open_tab, wait }
 import ./helpers {
-  dive, open_on_ledge, plain_dive, point_at_dial, text_of, wait_for_landing, wait_for_takeoff,
+  dive, dive_holding, open_on_ledge, plain_dive, point_at_dial, step_up_for, text_of,
+  wait_for_landing, wait_for_takeoff,
 }
 
 with test_tabs
@@ -172,4 +173,42 @@ test "nothing on the stage can be pressed until the last dive's result is up" {
   expect tab.is_visible("Bronze medal") and tab.is_focused("New contest")
   tab.press("space")
   expect text_of(tab, ".total output") == "0.00"
+}
+
+test "a jump has one name for each way that she faces, and scores once" {
+  set_time_limit(120s)
+  tab = open_on_ledge()
+  var warnings = List<Text>()
+  for takeoff in ["Forward", "Reverse", "Back", "Inward"] {
+    step_up_for(tab, takeoff, 0)
+    tab.click("Jump")
+    wait_for_takeoff(tab)
+    warnings.push(text_of(tab, ".outlook.repeat strong"))
+    wait_for_landing(tab)
+  }
+
+  expect text_of(tab, ".sheet .title") == "Forward Jump | Forward Jump | Back Jump | Back Jump"
+  expect text_of(tab, ".sheet .points") == "30.00 | 0.00 | 36.00 | 0.00"
+  expect text_of(tab, ".total output") == "66.00" and text_of(tab, ".masthead .badge") == "2"
+  expect warnings == ["", "Forward Jump", "", "Back Jump"]
+}
+
+test "a reverse or inward takeoff turns her its own way, but is only named for it if she dives" {
+  set_time_limit(120s)
+  tab = open_on_ledge()
+  step_up_for(tab, "Reverse", 1)
+  tab.click("Jump")
+  wait_for_takeoff(tab)
+  expect tab.attribute(css(".needle"), "transform") == "rotate(-45.4)"
+  wait_for_landing(tab)
+  expect text_of(tab, ".number-line").lower_ascii() == "no. 100 · difficulty 1.0"
+  plain_dive(tab, "Reverse", 4)
+  expect text_of(tab, ".sheet .title") == "Forward Jump | Reverse Dive"
+  expect text_of(tab, ".sheet small") == "11½ marks × 1.0 | 30 marks × 1.7"
+  expect text_of(tab, ".sheet .points") == "11.50 | 51.00"
+
+  step_up_for(tab, "Inward", 1)
+  dive_holding(tab, "left")
+  expect text_of(tab, ".announcement h2") == "Back Jump, ½ Twist"
+  expect text_of(tab, ".number-line").lower_ascii() == "no. 5201 · difficulty 1.4"
 }

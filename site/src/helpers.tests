@@ -36,10 +36,22 @@ pub fn dive(tab: BrowserTab, key: Str, time: Duration) {
   wait_for_landing(tab)
 }
 
-// She stretches all the way, so each step of spin turns a forward takeoff by 50.5 degrees.
-pub fn plain_dive(tab: BrowserTab, takeoff: Str, spin: Int) {
+// Jumps, and holds keys such as "down left" from before the takeoff until she has landed.
+pub fn dive_holding(tab: BrowserTab, keys: Str) {
+  tab.click("Jump")
+  for key in keys.words() { tab.key_down(key) }
+  wait_for_landing(tab)
+  for key in keys.words() { tab.key_up(key) }
+}
+
+pub fn step_up_for(tab: BrowserTab, takeoff: Str, spin: Int) {
   if tab.is_visible("Next dive") { tab.click("Next dive") }
   tab.click(takeoff)
   tab.type("Spin", "{spin}")
+}
+
+// She stretches all the way, so each step of spin turns a forward takeoff by 50.5 degrees.
+pub fn plain_dive(tab: BrowserTab, takeoff: Str, spin: Int) {
+  step_up_for(tab, takeoff, spin)
   dive(tab, "up", 0s)
 }
