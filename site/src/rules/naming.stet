@@ -42,6 +42,16 @@ pub fn name_of(flight: Flight) -> Name {
   }
 }
 
+// A diver who turns less than a quarter of a somersault has only jumped. Two jumps are one dive if
+// they start facing the same way and have the same twists, and otherwise they're two.
+pub proof fn a_jump_has_one_name(one: Flight, other: Flight) {
+  require one.somersault < 90_000 and other.somersault < 90_000
+
+  spec same_facing = one.launch.takeoff.facing == other.launch.takeoff.facing
+  spec same_twists = nearest_halves(one.twist.abs()) == nearest_halves(other.twist.abs())
+  claim (name_of(one) == name_of(other)) == (same_facing and same_twists)
+}
+
 pub fn Name.is_head_first(self) -> Bool { @half_somersaults % 2 == 1 }
 
 // The difficulty is in tenths. A dive that mixes somersaults with twists gets a little extra.
