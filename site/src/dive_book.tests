@@ -86,7 +86,7 @@ test "a dive that a full store refused is saved with the next one" {
   expect tab.stored(:local, "dive-book") == old_book
   expect tab.is_visible("Your changes couldn't be saved on this device.")
   tab.set_storage_full(false)
-  plain_dive(tab, "Inward", 0)
+  plain_dive(tab, "Inward", 4)
   tab.reload()
   expect text_of(tab, ".masthead .badge") == "4"
 }
@@ -114,4 +114,29 @@ test "the page either shows a saved book or warns that it can't, until a new one
   expect tab.is_visible(warning) != is_readable
   plain_dive(tab, "Back", 0)
   expect not tab.is_visible(warning)
+}
+
+// A book with one dive in it and no records.
+fn book_of(takeoff: Str, half_somersaults: Int, half_twists: Int, award: Int) -> Text {
+  `{"feats":[` + feat_of(takeoff, half_somersaults, half_twists, award) + `],"records":[]}`
+}
+
+fn feat_of(takeoff: Str, half_somersaults: Int, half_twists: Int, award: Int) -> Text {
+  counts = "\"half_somersaults\":{half_somersaults},\"half_twists\":{half_twists}"
+  "\{\"name\":\{\"takeoff\":\"{takeoff}\",{counts}},\"best_award\":{award}}"
+}
+
+test "a Reverse Jump that was saved stays as it is, beside the Forward Jump that it's now called" {
+  set_time_limit(120s)
+  tab = open_with_book(book_of("reverse", 0, 0, 57))
+  expect not tab.is_visible(warning)
+  old_line = "Reverse Jump | 300 | the Plain Heron | 1.4 | 28.5"
+  tab.click("Dive book")
+  expect text_of(tab, ".dive-book td") == old_line
+  tab.click("Close")
+  plain_dive(tab, "Reverse", 0)
+  tab.reload()
+  tab.click("Dive book")
+  expect text_of(tab, ".dive-book td")
+    == "{old_line} | Forward Jump | 100 | the Plain Heron | 1.0 | 30.0"
 }

@@ -144,10 +144,11 @@ test "nothing that's pressed in midair starts her fall again" {
   expect text_of(tab, ".sheet .title") == "Forward Somersault"
 }
 
-// These five jumps earn 30, 36, 42, 42 and nothing.
+// These five dives earn 30, 36, 51, 51 and nothing.
 fn play_contest() -> BrowserTab {
   tab = open_on_ledge()
-  for takeoff in ["Forward", "Back", "Reverse", "Inward", "Inward"] { plain_dive(tab, takeoff, 0) }
+  for takeoff in ["Forward", "Back"] { plain_dive(tab, takeoff, 0) }
+  for takeoff in ["Reverse", "Inward", "Inward"] { plain_dive(tab, takeoff, 4) }
   tab
 }
 
@@ -155,7 +156,7 @@ test "the space that brought up each next dive doesn't wipe the sheet after the 
   set_time_limit(120s)
   tab = play_contest()
   tab.press("space")
-  expect text_of(tab, ".total output") == "150.00"
+  expect text_of(tab, ".total output") == "168.00"
 }
 
 // The points come up 1.3 seconds after she lands, and the medal after them.
@@ -165,7 +166,7 @@ test "nothing on the stage can be pressed until the last dive's result is up" {
   for _ in 0..6 {
     expect tab.count(css(".stage button:not(:disabled)")) == 0
     for key in ["space", "enter"] { tab.press(key) }
-    expect text_of(tab, ".total output") == "150.00"
+    expect text_of(tab, ".total output") == "168.00"
     wait(200ms)
   }
 

@@ -28,18 +28,30 @@ pub fn past_half_turn(angle: Int) -> Int {
 }
 
 pub fn name_of(flight: Flight) -> Name {
-  claim result.takeoff == flight.launch.takeoff
+  // A dive is named for her takeoff, and a jump just for the way that she faced.
+  claim if result.half_somersaults > 0 {
+    result.takeoff == flight.launch.takeoff
+  } else {
+    result.takeoff is :forward | :back and result.takeoff.facing == flight.launch.takeoff.facing
+  }
 
   // She's never given, or denied, more than a quarter of a turn.
   claim (flight.somersault - result.half_somersaults * 180_000).abs() <= 90_000
   claim (flight.twist.abs() - result.half_twists * 180_000).abs() <= 90_000
   claim result.half_somersaults <= most_halves and result.half_twists <= most_halves
 
+  (takeoff, half_somersaults) = (flight.launch.takeoff, nearest_halves(flight.somersault))
   Name {
-    takeoff: flight.launch.takeoff,
-    half_somersaults: nearest_halves(flight.somersault),
+    takeoff: if half_somersaults == 0 { as_jump(takeoff) } else { takeoff },
+    half_somersaults,
     half_twists: nearest_halves(flight.twist.abs()),
   }
+}
+
+// No diver knows a reverse or an inward jump.
+table as_jump(takeoff: Takeoff) -> Takeoff {
+  :forward or :reverse => :forward
+  :back or :inward     => :back
 }
 
 // A diver who turns less than a quarter of a somersault has only jumped. Two jumps are one dive if
