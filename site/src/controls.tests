@@ -1,6 +1,7 @@
 import test_tabs { BrowserTab, css, open_blank_tab, wait }
 import ./helpers {
-  open_on_ledge, picture, point_at_dial, text_of, wait_for_landing, wait_for_takeoff,
+  dive_holding, open_on_ledge, picture, point_at_dial, step_up_for, text_of, wait_for_landing,
+  wait_for_takeoff,
 }
 
 with test_tabs
@@ -176,4 +177,24 @@ test "she obeys the latest finger that's still down, whatever order they're lift
       expect lit(tab) == (down.last()?.words else "stretch stretch")
     }
   }
+}
+
+test "down with left flies the same dive as the pointer, and down alone is still a full tuck" {
+  set_time_limit(120s)
+  tab = open_on_ledge("Moon Arch")
+  step_up_for(tab, "Forward", 10)
+  dive_holding(tab, "down left")
+  expect text_of(tab, ".announcement h2") == "Forward 3½ Somersaults, 7 Twists"
+  last_pose = tab.attribute(css(".pose:last-of-type path:first-child"), "d") else panic("no pose")
+
+  tab.click("Next dive")
+  tab.click("Jump")
+  point_at_dial(tab, -0.65, 0.0)
+  wait_for_landing(tab)
+  expect text_of(tab, ".announcement h2") == "Forward 3½ Somersaults, 7 Twists"
+  expect tab.attribute(css(".pose:last-of-type path:first-child"), "d") == last_pose
+
+  tab.click("Next dive")
+  dive_holding(tab, "down")
+  expect text_of(tab, ".announcement h2") == "Forward 9½ Somersaults"
 }

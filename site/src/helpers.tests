@@ -4,9 +4,10 @@ import test_tabs { BrowserTab, becomes_true, css, open_tab, wait }
 pub const picture = ".picture"
 
 // Every frame has to be run, so these tests use few of them.
-pub fn open_on_ledge() -> BrowserTab {
+pub fn open_on_ledge(ledge: Str? = none) -> BrowserTab {
   tab = open_tab("/")
   tab.set_frame_rate(10)
+  if ledge is some(title) { tab.click(title) }
   tab.click("Start a contest")
   tab
 }
