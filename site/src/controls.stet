@@ -2,8 +2,7 @@
 import page
 import ./art/camera { picture_size }
 import ./art/geometry { Point }
-import ./rules/shape { Shape, steepest, tightest }
-import ./rules/steering { shape_at }
+import ./rules/steering { Keys, shape_at, shape_for_keys }
 
 // This is in the picture's units.
 pub const dial_radius = 300.0
@@ -19,15 +18,11 @@ pub live pointer = @pulls.last()?.place
 
 pub live wanted = match @pointer {
   some(place) => shape_at(place.x, place.y)
-  none => shape_for_keys()
-}
-
-fn shape_for_keys() -> Shape {
-  (left, right) = (@held_keys.has("ArrowLeft"), @held_keys.has("ArrowRight"))
-  Shape {
-    fold: if @held_keys.has("ArrowDown") { tightest } else { 0 },
-    tilt: if left == right { 0 } else if right { steepest } else { -steepest },
-  }
+  none => shape_for_keys(Keys {
+    down: @held_keys.has("ArrowDown"),
+    left: @held_keys.has("ArrowLeft"),
+    right: @held_keys.has("ArrowRight"),
+  })
 }
 
 // The picture's square is centered in its element, and fills the shorter side.

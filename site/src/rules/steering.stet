@@ -23,6 +23,23 @@ pub fn shape_at(x: F64, y: F64) -> Shape {
   }
 }
 
+// The arrow keys that are held.
+pub data Keys { down: Bool = false, left: Bool = false, right: Bool = false }
+
+pub fn shape_for_keys(keys: Keys) -> Shape {
+  // The keys never ask for a shape that the pointer can't.
+  claim any x: F64 {
+    any y: F64 {
+      -1.0 <= x <= 1.0 and -1.0 <= y <= 1.0 and result == shape_at(x, y)
+    }
+  }
+
+  Shape {
+    fold: if keys.down { tightest } else { 0 },
+    tilt: if keys.left == keys.right { 0 } else if keys.right { steepest } else { -steepest },
+  }
+}
+
 // This rises from 0 where `value` is `start` to 1 where it's `end`.
 fn ramp(value: F64, start: F64, end: F64) -> F64 {
   ((value - start) / (end - start)).clamp(0.0, 1.0)

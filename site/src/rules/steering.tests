@@ -15,6 +15,25 @@ test "inward tucks, sideways twists and outward stretches" {
   expect shape_at(x, y) == shape
 }
 
+// The shapes at every hundredth of the dial's radius, across and down.
+fn pointers_shapes() -> List<Shape> {
+  var shapes = List<Shape>()
+  for x in -100..=100 {
+    for y in -100..=100 { shapes.push(shape_at(F64(x) / 100.0, F64(y) / 100.0)) }
+  }
+
+  shapes
+}
+
+test "with any twist that the keys ask for, down folds her just as tightly as the pointer can" {
+  (left, right, tilt) =
+    each((false, false, 0), (true, false, -300), (false, true, 300), (true, true, 0))
+  folds = pointers_shapes().filter(shape => shape.tilt == tilt).map(shape => shape.fold)
+  tucked = shape_for_keys(Keys { down: true, left, right })
+  expect tucked.tilt == tilt and tucked.fold == folds.max()
+  expect shape_for_keys(Keys { left, right }) == Shape { tilt } and folds.has(0)
+}
+
 test "she squares up after a twist of any length" (spin: Spin, ms: u8) {
   var flight = Flight(Launch { ledge: :arch, takeoff: :back, spin })
   for _ in 0..Int(ms) * 4 { steer(edit flight, Shape { tilt: 300 }) }
