@@ -198,3 +198,8 @@ test "down with left flies the same dive as the pointer, and down alone is still
   dive_holding(tab, "down")
   expect text_of(tab, ".announcement h2") == "Forward 9½ Somersaults"
 }
+
+test "the help says what down does together with left or right" {
+  expect text_of(open_on_ledge(), ".how-to li")
+    .contains("↓ with ← or → for a full twist in a loose fold.")
+}

@@ -47,6 +47,16 @@ view HowTo() {
     <li><strong>"Pull in"</strong>" or hold "<kbd>"↓"</kbd>" to tuck, and spin faster."</li>
     <li><strong>"Pull sideways"</strong>" or hold "<kbd>"←"</kbd>" "<kbd>"→"</kbd>" to twist."</li>
     <li>
+      <strong>"Pull partway sideways"</strong>
+      " or hold "
+      <kbd>"↓"</kbd>
+      " with "
+      <kbd>"←"</kbd>
+      " or "
+      <kbd>"→"</kbd>
+      " for a full twist in a loose fold."
+    </li>
+    <li>
       <strong>"Pull out"</strong>
       " to the top or bottom, or let go of the keys, to stretch. Do it as the needle meets a yellow mark."
     </li>

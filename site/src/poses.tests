@@ -45,7 +45,7 @@ test "the page draws the fall that the rules give, on the path that gravity give
     (
       Launch { ledge: :tooth, takeoff: :back, spin: 9 },
       "down left",
-      Shape { fold: 1000, tilt: -300 },
+      Shape { fold: 370, tilt: -300 },
     ),
     (Launch { ledge: :pine, takeoff: :reverse, spin: 3 }, "right", Shape { tilt: 300 }),
   )

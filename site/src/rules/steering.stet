@@ -11,12 +11,16 @@ pub const stretch_radius = 0.82
 // She twists when the pointer is within this many degrees of level with her.
 pub const twist_angle = 38.0
 
+// A twist is only full from this far out, so she can't hold one in a tuck.
+const full_twist_radius = 0.65
+
 // The shape that the pointer asks for, at `x` and `y` from the middle of the dial.
 pub fn shape_at(x: F64, y: F64) -> Shape {
   radius = x.hypot(y)
   from_level = y.abs().atan2(x.abs()).to_degrees()
   fold = ramp(radius, stretch_radius, tuck_radius)
-  twist = ramp(from_level, twist_angle, twist_angle - 14.0) * ramp(radius, tuck_radius, 0.65)
+  twist =
+    ramp(from_level, twist_angle, twist_angle - 14.0) * ramp(radius, tuck_radius, full_twist_radius)
   Shape {
     fold: (fold * F64(tightest)).round().to_int_clamped(0, tightest),
     tilt: (twist * x.sign() * F64(steepest)).round().to_int_clamped(-steepest, steepest),
@@ -34,10 +38,18 @@ pub fn shape_for_keys(keys: Keys) -> Shape {
     }
   }
 
-  Shape {
-    fold: if keys.down { tightest } else { 0 },
-    tilt: if keys.left == keys.right { 0 } else if keys.right { steepest } else { -steepest },
-  }
+  (across, down) = place_for(keys.down, keys.left, keys.right)
+  shape_at(across, down)
+}
+
+// The keys stand for a place on the dial. Left and right together cancel out.
+table place_for(down: Bool, left: Bool, right: Bool) -> (F64, F64) {
+  true  | true  | false => (-full_twist_radius, 0.0)
+  true  | false | true  => (full_twist_radius, 0.0)
+  true  | _     | _     => (0.0, 0.0)
+  false | true  | false => (-1.0, 0.0)
+  false | false | true  => (1.0, 0.0)
+  false | _     | _     => (0.0, -1.0)
 }
 
 // This rises from 0 where `value` is `start` to 1 where it's `end`.
