@@ -140,3 +140,24 @@ test "a Reverse Jump that was saved stays as it is, beside the Forward Jump that
   expect text_of(tab, ".dive-book td")
     == "{old_line} | Forward Jump | 100 | the Plain Heron | 1.0 | 30.0"
 }
+
+test "a book with a count that no fall can reach is warned about, and set aside" {
+  set_time_limit(120s)
+  (somersaults, twists) = each((9_000_000_000_000_000_000, 0), (0, 45), (45, 0))
+  damaged = book_of("forward", somersaults, twists, 57)
+  tab = open_with_book(damaged)
+  tab.click("Dive book")
+  expect text_of(tab, ".dive-book p") == warning
+  tab.click("Close")
+  expect tab.is_visible(warning)
+  plain_dive(tab, "Forward", 0)
+  expect text_of(tab, ".masthead .badge") == "1" and not tab.is_visible(warning)
+  expect tab.stored(:local, "dive-book.unread") == damaged
+}
+
+test "a book with 44 of each count opens" {
+  tab = open_with_book(book_of("forward", 44, 44, 57))
+  tab.click("Dive book")
+  expect text_of(tab, ".dive-book td").starts_with("Forward 22 Somersaults, 22 Twists | 51(44)(44)")
+  expect not tab.is_visible(warning)
+}
