@@ -47,6 +47,8 @@ data Line { number: Text, title: Text, nickname: Text, difficulty: Tenths, marks
 Line is fields.Fields
 
 fn line_for(feat: Feat) -> Line {
+  claim never panics
+
   Line {
     number: feat.name.number(),
     title: feat.name.title(),

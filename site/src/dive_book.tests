@@ -155,6 +155,34 @@ test "a book with a count that no fall can reach is warned about, and set aside"
   expect tab.stored(:local, "dive-book.unread") == damaged
 }
 
+// These are the ends of what each number may be, and what's just beyond them. The dive is saved
+// twice, which play never does.
+test "whatever numbers a saved book has, every screen shows it or warns that it can't" {
+  set_time_limit(120s)
+  most = Int.max_value()
+  for (somersaults, twists, award, total, is_readable) in [
+    (0, 0, 0, 0, true),
+    (44, 44, 60, most, true),
+    (-1, 0, 0, 0, false),
+    (0, -1, 0, 0, false),
+    (0, 0, -1, 0, false),
+    (0, 0, 0, Int.min_value(), false),
+    (most, 0, 0, 0, false),
+    (0, most, 0, 0, false),
+    (0, 0, most, 0, false),
+  ] {
+    feat = feat_of("inward", somersaults, twists, award)
+    record = "\{\"ledge\":\"harbor\",\"total\":{total}}"
+    tab = open_with_book("\{\"feats\":[{feat},{feat}],\"records\":[{record},{record}]}")
+    tab.click("Ledges")
+    expect tab.is_visible(warning) != is_readable
+    expect tab.count(css(".best")) == (if is_readable { 1 } else { 0 })
+    tab.click("Dive book")
+    expect tab.count(css(".dive-book td")) == (if is_readable { 10 } else { 0 })
+    tab.close()
+  }
+}
+
 test "a book with 44 of each count opens" {
   tab = open_with_book(book_of("forward", 44, 44, 57))
   tab.click("Dive book")

@@ -62,6 +62,8 @@ pub fn Book.note_latest(edit self, contest: Contest) {
     }
   }
 
+  claim never panics
+
   round = contest.rounds.last() else return
   @note_dive(round.name, round.award)
   @note_contest(contest)
@@ -98,6 +100,8 @@ pub fn Book.record_at(self, ledge: Ledge) -> Int? {
   claim if result is some(total) {
     any record in @records { record.ledge == ledge and record.total == total }
   }
+
+  claim never panics
 
   @records.first_where(record => record.ledge == ledge)?.total
 }

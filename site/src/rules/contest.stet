@@ -81,10 +81,15 @@ pub fn medal_for(ledge: Ledge, total: Int) -> Medal? {
   claim (result == Medal.gold) == (total >= ledge.gold * 100)
   claim (result == Medal.silver) == (ledge.gold * 70 <= total < ledge.gold * 100)
   claim (result == Medal.bronze) == (ledge.gold * 40 <= total < ledge.gold * 70)
+  claim never panics
 
   Medal.all.last_where(medal => total >= medal.points_at(ledge))
 }
 
-pub fn points_text(points: Int) -> Text { "{points / 100}.{(points % 100).zero_pad(2)}" }
+pub fn points_text(points: Int) -> Text {
+  claim never panics
+
+  "{points / 100}.{(points % 100).zero_pad(2)}"
+}
 
 pub fn difficulty_text(tenths: Int) -> Text { "{tenths / 10}.{tenths % 10}" }
