@@ -1,6 +1,6 @@
-fn dive_of(half_somersaults: Int) -> Name {
-  Name { takeoff: :forward, half_somersaults, half_twists: 0 }
-}
+import ./ledge { Takeoff }
+
+fn dive_of(half_somersaults: Int) -> Name { Name(:forward, half_somersaults, 0) }
 
 // The difficulties of the first five dives add up to 8.0.
 fn contest_of(ledge: Ledge, rounds: Int, award: Award) -> Contest {
@@ -59,4 +59,18 @@ test "the book has the best of all that was done, however often it's saved and r
       expect book.record_at(ledge) == finished.filter(end => end.0 == ledge).map(end => end.1).max()
     }
   }
+}
+
+test "a book with every dive that can be named reads back whole" {
+  set_time_limit(120s)
+  var book = Book()
+  for takeoff in Takeoff.all {
+    for somersaults in 0..=44 {
+      for twists in 0..=44 {
+        book.feats.push(Feat { name: Name(takeoff, somersaults, twists), best_award: twists })
+      }
+    }
+  }
+
+  expect json.decode<Book>(json.encode(book)) == book
 }

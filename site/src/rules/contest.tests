@@ -1,12 +1,12 @@
-const plain_dive = Name { takeoff: :forward, half_somersaults: 1, half_twists: 0 }
+const plain_dive = Name(:forward, 1, 0)
 
 test "a repeat earns nothing, even if it's done better, and a different count earns in full" {
   var contest = Contest(:harbor)
   contest.record(plain_dive, 31)
-  contest.record(Name { ..plain_dive, half_twists: 1 }, 40)
+  contest.record(Name(:forward, 1, 1), 40)
   contest.record(plain_dive, 60)
-  contest.record(Name { ..plain_dive, takeoff: :back }, 40)
-  contest.record(Name { ..plain_dive, half_somersaults: 2 }, 10)
+  contest.record(Name(:back, 1, 0), 40)
+  contest.record(Name(:forward, 2, 0), 10)
 
   // These are 15.5 x 1.3, 20 x 1.6, nothing, 20 x 1.5 and 5 x 1.6.
   expect contest.rounds.map(round => round.points()) == [2015, 3200, 0, 3000, 800]
@@ -16,7 +16,7 @@ test "a repeat earns nothing, even if it's done better, and a different count ea
 
 test "a sixth dive isn't recorded" {
   var contest = Contest(:harbor)
-  for half_somersaults in 1..=6 { contest.record(Name { ..plain_dive, half_somersaults }, 20) }
+  for half_somersaults in 1..=6 { contest.record(Name(:forward, half_somersaults, 0), 20) }
   expect contest.rounds.size == 5 and contest.total() == 9500
 }
 
@@ -26,7 +26,7 @@ type Few = Int where 0 <= it <= 1
 test "a contest scores what a plain tally does" (dives: List<(Bool, Few, Few, Award)>) {
   var contest = Contest(:pine), seen = Set<Text>(), total = 0
   for i, (is_back, half_somersaults, half_twists, award) in dives {
-    name = Name { takeoff: if is_back { :back } else { :forward }, half_somersaults, half_twists }
+    name = Name(if is_back { :back } else { :forward }, half_somersaults, half_twists)
     expect contest.has_seen(name) == seen.has(name.title())
     contest.record(name, award)
     if i < 5 and not seen.has(name.title()) {

@@ -10,8 +10,21 @@ const most_halves = 44
 
 // Two dives are the same dive if they have the same Name. The ledge and the shapes that she made on
 // the way aren't part of it.
-pub data Name { takeoff: Takeoff, half_somersaults: Count, half_twists: Count }
+pub type Name {
+  pub readonly takeoff: Takeoff,
+  pub readonly half_somersaults: Count,
+  pub readonly half_twists: Count,
+}
+  // Every name that's made keeps to this, and a saved book that doesn't can't be read.
+  claim @half_somersaults <= most_halves and @half_twists <= most_halves
+
 pub Name is Json
+
+pub fn Name.new(takeoff: Takeoff, half_somersaults: Count, half_twists: Count) -> Name {
+  proved require half_somersaults <= most_halves and half_twists <= most_halves
+
+  Name { takeoff, half_somersaults, half_twists }
+}
 
 // The whole number of half turns that's nearest to `angle`. A tie goes to the higher number.
 pub fn nearest_halves(angle: Int) -> Int {
@@ -38,14 +51,10 @@ pub fn name_of(flight: Flight) -> Name {
   // She's never given, or denied, more than a quarter of a turn.
   claim (flight.somersault - result.half_somersaults * 180_000).abs() <= 90_000
   claim (flight.twist.abs() - result.half_twists * 180_000).abs() <= 90_000
-  claim result.half_somersaults <= most_halves and result.half_twists <= most_halves
 
   (takeoff, half_somersaults) = (flight.launch.takeoff, nearest_halves(flight.somersault))
-  Name {
-    takeoff: if half_somersaults == 0 { as_jump(takeoff) } else { takeoff },
-    half_somersaults,
-    half_twists: nearest_halves(flight.twist.abs()),
-  }
+  named_for = if half_somersaults == 0 { as_jump(takeoff) } else { takeoff }
+  Name(named_for, half_somersaults, nearest_halves(flight.twist.abs()))
 }
 
 // No diver knows a reverse or an inward jump.
@@ -77,8 +86,8 @@ pub fn Name.difficulty(self) -> Int {
 // Nobody loses difficulty by fitting in another half somersault or half twist.
 pub proof fn more_turning_is_worth_more(less: Name, more: Name) {
   require less.takeoff == more.takeoff and less != more
-  require less.half_somersaults <= more.half_somersaults <= most_halves
-  require less.half_twists <= more.half_twists <= most_halves
+  require less.half_somersaults <= more.half_somersaults
+  require less.half_twists <= more.half_twists
 
   claim less.difficulty() < more.difficulty()
 }
