@@ -1,5 +1,5 @@
 import test_tabs { open_tab }
-import ./helpers { dive, open_on_ledge, text_of }
+import ./helpers { dive, open_on_ledge, plain_dive, text_of }
 
 with test_tabs
 
@@ -37,4 +37,13 @@ test "a tuck adds somersaults, and a twist adds twists" {
   tab = open_on_ledge()
   dive(tab, key, time)
   expect text_of(tab, ".announcement h2") == title
+}
+
+test "a flop gives its angle, and only an upright entry says which end went in first" {
+  set_time_limit(120s)
+  tab = open_on_ledge()
+  plain_dive(tab, "Forward", 2)
+  expect text_of(tab, ".verdict") == "Belly flop! 79° short."
+  plain_dive(tab, "Inward", 4)
+  expect text_of(tab, ".verdict") == "A rip entry Head first, 1° over."
 }
