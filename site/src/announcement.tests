@@ -1,5 +1,7 @@
 import test_tabs { open_tab }
 import ./helpers { dive, open_on_ledge, plain_dive, text_of }
+import ./rules/ledge { Launch }
+import ./rules/shape { Shape }
 
 with test_tabs
 
@@ -46,4 +48,26 @@ test "a flop gives its angle, and only an upright entry says which end went in f
   expect text_of(tab, ".verdict") == "Belly flop! 79° short."
   plain_dive(tab, "Inward", 4)
   expect text_of(tab, ".verdict") == "A rip entry Head first, 1° over."
+}
+
+test "any entry gives its angle, and says which end led unless it's flat or a cannonball" (
+  launch: Launch,
+  moves: List<(u8, Shape)>,
+  last: Shape,
+) {
+  var fall = Fall(launch)
+  for (ms, shape) in moves { fall.play_until(fall.flight.ms + Int(ms), shape) }
+  fall.play_until(9000, last)
+  (entry, words) = (entry_of(fall.flight), remarks(fall).lower_ascii())
+
+  side = if entry.lean < 0 { "short" } else { "over" }
+  angle = if entry.lean == 0 { "dead upright" } else { "{entry.lean.abs()}° {side}" }
+  is_head_down = 90_000 <= fall.flight.somersault % 360_000 < 270_000
+  if entry.lean.abs() >= 55 or entry.fold >= 800 {
+    expect words.starts_with("{angle}.") and not words.contains("first")
+  } else {
+    expect words.starts_with("{if is_head_down { "head" } else { "feet" }} first, {angle}.")
+  }
+
+  expect words.contains("she opened") == (fall.opening is not none)
 }
