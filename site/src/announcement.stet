@@ -3,6 +3,7 @@ import ./game
 import ./playback
 import ./rules/contest { difficulty_text, points_text }
 import ./rules/fall { Fall, height_text }
+import ./rules/flight { Flight }
 import ./rules/judging { entry_of, verdict_of }
 import ./rules/naming { in_halves, name_of }
 
@@ -51,18 +52,24 @@ view Result(fall: Fall) {
 }
 
 fn remarks(fall: Fall) -> Text {
-  lean = entry_of(fall.flight).lean
-  end = if name_of(fall.flight).is_head_first() { "Head first" } else { "Feet first" }
+  entry = entry_words(fall.flight)
+  match fall.opening {
+    some(moment) => "{entry}. She opened {height_text(moment)} above the water."
+    none => "{entry}."
+  }
+}
+
+fn entry_words(flight: Flight) -> Text {
+  lean = entry_of(flight).lean
   angle = if lean == 0 {
-    "dead upright"
+    "Dead upright"
   } else if lean < 0 {
     "{-lean}° short"
   } else {
     "{lean}° over"
   }
 
-  match fall.opening {
-    some(moment) => "{end}, {angle}. She opened {height_text(moment)} above the water."
-    none => "{end}, {angle}."
-  }
+  if not verdict_of(flight).is_end_first { return angle }
+  end = if name_of(flight).is_head_first() { "Head first" } else { "Feet first" }
+  "{end}, {angle.lower_ascii()}"
 }

@@ -23,8 +23,7 @@ test "a diver who's left alone gets the name and the marks of what she did" {
   expect text_of(tab, ".announcement h2") == "Forward Somersault"
   expect text_of(tab, ".marks li") == "0 | 1½ | 2½ | 2½ | 3"
   expect text_of(tab, ".marks del") == "0 | 3"
-  expect text_of(tab, ".verdict strong") == "Flat on her back!"
-  expect text_of(tab, ".verdict").ends_with("Feet first, 57° short.")
+  expect text_of(tab, ".verdict") == "Flat on her back! 57° short."
 }
 
 // The page plays at 0.36 of real time. A tuck adds 429 degrees a second, and a twist is 669.

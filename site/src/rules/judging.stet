@@ -100,17 +100,18 @@ pub proof fn a_worse_entry_is_never_awarded_more(better: Entry, worse: Entry) {
   prove every judge: Judge { judge.mark(worse) <= judge.mark(better) }
 }
 
-pub table Verdict | title: Str {
-  rip             | "A rip entry"
-  clean           | "A clean entry"
-  short           | "Short of upright"
-  over            | "Gone over"
-  twisted         | "Still twisting"
-  folded          | "Still folded"
-  cannonball      | "Cannonball!"
-  belly_flop      | "Belly flop!"
-  back_slap       | "Flat on her back!"
-  side_slap       | "Flat on her side!"
+// A flat entry or a cannonball goes in neither head first nor feet first.
+pub table Verdict | title: Str          | is_end_first: Bool {
+  rip             | "A rip entry"       | true
+  clean           | "A clean entry"     | true
+  short           | "Short of upright"  | true
+  over            | "Gone over"         | true
+  twisted         | "Still twisting"    | true
+  folded          | "Still folded"      | true
+  cannonball      | "Cannonball!"       | false
+  belly_flop      | "Belly flop!"       | false
+  back_slap       | "Flat on her back!" | false
+  side_slap       | "Flat on her side!" | false
 }
 
 // The one thing that everybody on the quay saw.
