@@ -213,3 +213,13 @@ test "a reverse or inward takeoff turns her its own way, but is only named for i
   expect text_of(tab, ".announcement h2") == "Back Jump, ½ Twist"
   expect text_of(tab, ".number-line").lower_ascii() == "no. 5201 · difficulty 1.4"
 }
+
+test "a half or one takes the singular, in the hint and on the sheet" {
+  set_time_limit(120s)
+  tab = open_on_ledge()
+  step_up_for(tab, "Forward", 2)
+  expect text_of(tab, ".spin-hint").contains("between ½ and 1 somersault,")
+  plain_dive(tab, "Back", 9)
+  plain_dive(tab, "Forward", 5)
+  expect text_of(tab, ".sheet small") == "1 mark × 1.8 | ½ mark × 1.3"
+}
