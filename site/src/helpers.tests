@@ -56,3 +56,10 @@ pub fn plain_dive(tab: BrowserTab, takeoff: Str, spin: Int) {
   step_up_for(tab, takeoff, spin)
   dive(tab, "up", 0s)
 }
+
+// The noun is in the text after a number, and is singular just if that's a half or one.
+pub fn expect_agreement(text: Str, noun: Str) {
+  words = text.replace(",", "").words().list()
+  at = words.find_where(word => word.starts_with(noun)) else panic("{text} has no {noun}")
+  expect words[at] == (if words[at - 1] is "½" | "1" { "{noun}" } else { "{noun}s" })
+}

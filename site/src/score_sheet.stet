@@ -29,13 +29,12 @@ pub view ScoreSheet(contest: Contest) {
 view Scored(round: Round) {
   <span class="dive" class.repeat={round.is_repeat()}>
     <span class="title">{round.name.title()}</span>
-    <small>
-      if round.is_repeat() {
-        "A repeat, so no difficulty"
-      } else {
-        "{in_halves(round.award)} marks × {difficulty_text(round.difficulty)}"
-      }
-    </small>
+    <small>{working(round)}</small>
   </span>
   <span class="points">{points_text(round.points())}</span>
+}
+
+fn working(round: Round) -> Text {
+  if round.is_repeat() { return "A repeat, so no difficulty" }
+  "{in_halves(round.award)} marks × {difficulty_text(round.difficulty)}"
 }
