@@ -2,7 +2,7 @@
 import ./game
 import ./rules/flight { Flight }
 import ./rules/ledge { Launch, Takeoff }
-import ./rules/naming { in_halves, name_of }
+import ./rules/naming { halves_of, in_halves, name_of }
 import ./rules/shape { Shape, stretch, tuck }
 import ./rules/steering { landing_in }
 
@@ -35,10 +35,11 @@ fn spin_hint(launch: Launch) -> Text {
     return "With no spin, nothing that she does in the air can turn her."
   }
 
-  (least, most) = (somersaults_in(launch, stretch), somersaults_in(launch, tuck))
-  "At spin {launch.spin} she can turn between {least} and {most} somersaults, by how long she tucks."
+  least = in_halves(half_somersaults_in(launch, stretch))
+  most = halves_of(half_somersaults_in(launch, tuck), "somersault")
+  "At spin {launch.spin} she can turn between {least} and {most}, by how long she tucks."
 }
 
-fn somersaults_in(launch: Launch, shape: Shape) -> Text {
-  in_halves(name_of(landing_in(Flight(launch), shape)).half_somersaults)
+fn half_somersaults_in(launch: Launch, shape: Shape) -> Int {
+  name_of(landing_in(Flight(launch), shape)).half_somersaults
 }

@@ -2,7 +2,7 @@
 import ./rules/contest {
   Contest, Medal, Round, difficulty_text, medal_for, points_text, round_count,
 }
-import ./rules/naming { in_halves }
+import ./rules/naming { halves_of }
 
 pub view ScoreSheet(contest: Contest) {
   live medal = medal_for(contest.ledge, contest.total())
@@ -36,5 +36,5 @@ view Scored(round: Round) {
 
 fn working(round: Round) -> Text {
   if round.is_repeat() { return "A repeat, so no difficulty" }
-  "{in_halves(round.award)} marks × {difficulty_text(round.difficulty)}"
+  "{halves_of(round.award, "mark")} × {difficulty_text(round.difficulty)}"
 }

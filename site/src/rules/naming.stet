@@ -104,15 +104,10 @@ pub fn Name.title(self) -> Text {
     0 => "Jump"
     1 => "Dive"
     2 => "Somersault"
-    else => "{in_halves(@half_somersaults)} Somersaults"
+    else => halves_of(@half_somersaults, "Somersault")
   }
 
-  twisting = match @half_twists {
-    0 => ""
-    1 | 2 => ", {in_halves(@half_twists)} Twist"
-    else => ", {in_halves(@half_twists)} Twists"
-  }
-
+  twisting = if @half_twists == 0 { "" } else { ", {halves_of(@half_twists, "Twist")}" }
   "{@takeoff.title} {turning}{twisting}"
 }
 
@@ -131,6 +126,12 @@ fn as_digit(count: Int) -> Text {
 // Writes 5 halves as "2½".
 pub fn in_halves(halves: Int) -> Text {
   if halves == 1 { "½" } else if halves % 2 == 1 { "{halves / 2}½" } else { "{halves / 2}" }
+}
+
+// Writes 5 halves as "2½ marks". A half or one takes the singular.
+pub fn halves_of(halves: Int, noun: Str) -> Text {
+  ending = if halves is 1 | 2 { "" } else { "s" }
+  "{in_halves(halves)} {noun}{ending}"
 }
 
 const birds: List<Text> = [
