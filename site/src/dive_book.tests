@@ -20,8 +20,8 @@ test "the book lists the hardest dive first, and outlasts a reload" {
   expect text_of(tab, ".masthead .badge") == "2"
   tab.click("Dive book")
   expect text_of(tab, ".dive-book td")
-    == "Inward Dive | 401 | the Plain Swan | 1.7 | 30.0 | "
-      + "Forward Dive | 101 | the Plain Swan | 1.3 | 22.0"
+    == "Inward Dive | 401 | the Plain Swan | 1.7 | 30 | "
+      + "Forward Dive | 101 | the Plain Swan | 1.3 | 22"
 }
 
 test "two tabs that dive at once both write in the book" {
@@ -130,7 +130,7 @@ test "a Reverse Jump that was saved stays as it is, beside the Forward Jump that
   set_time_limit(120s)
   tab = open_with_book(book_of("reverse", 0, 0, 57))
   expect not tab.is_visible(warning)
-  old_line = "Reverse Jump | 300 | the Plain Heron | 1.4 | 28.5"
+  old_line = "Reverse Jump | 300 | the Plain Heron | 1.4 | 28½"
   tab.click("Dive book")
   expect text_of(tab, ".dive-book td") == old_line
   tab.click("Close")
@@ -138,7 +138,7 @@ test "a Reverse Jump that was saved stays as it is, beside the Forward Jump that
   tab.reload()
   tab.click("Dive book")
   expect text_of(tab, ".dive-book td")
-    == "{old_line} | Forward Jump | 100 | the Plain Heron | 1.0 | 30.0"
+    == "{old_line} | Forward Jump | 100 | the Plain Heron | 1.0 | 30"
 }
 
 test "a book with a count that no fall can reach is warned about, and set aside" {
