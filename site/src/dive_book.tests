@@ -189,3 +189,17 @@ test "a book with 44 of each count opens" {
   expect text_of(tab, ".dive-book td").starts_with("Forward 22 Somersaults, 22 Twists | 51(44)(44)")
   expect not tab.is_visible(warning)
 }
+
+// As text, "10" would come before "9½", and "½" after them both.
+test "the book writes any marks with the half, and sorts them by value" {
+  set_time_limit(120s)
+  awards = [19, 60, 1, 57, 0, 20, 2, 5]
+  feats = List.filled_by(awards.size, i => feat_of("forward", i, 0, awards[i]))
+  tab = open_with_book("\{\"feats\":[{feats.join(",")}]}")
+  tab.click("Dive book")
+  marks = ".dive-book td:last-child"
+  tab.click("Best of 30")
+  expect text_of(tab, marks) == "0 | ½ | 1 | 2½ | 9½ | 10 | 28½ | 30"
+  tab.click("Best of 30")
+  expect text_of(tab, marks) == "30 | 28½ | 10 | 9½ | 2½ | 1 | ½ | 0"
+}
