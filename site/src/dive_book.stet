@@ -5,7 +5,8 @@ import storage
 import extra/data_table
 import widgets/dialog
 import ./rules/book { Book, Feat }
-import ./rules/contest { Contest }
+import ./rules/contest { Award, Contest }
+import ./rules/naming { in_halves }
 
 live saved = storage.slot("dive-book", Book())
 pub live book = @saved.value
@@ -43,7 +44,7 @@ pub view UnreadWarning() {
 
 type Tenths = Decimal(1)
 
-data Line { number: Text, title: Text, nickname: Text, difficulty: Tenths, marks: Tenths }
+data Line { number: Text, title: Text, nickname: Text, difficulty: Tenths, marks: Award }
 Line is fields.Fields
 
 fn line_for(feat: Feat) -> Line {
@@ -54,7 +55,7 @@ fn line_for(feat: Feat) -> Line {
     title: feat.name.title(),
     nickname: feat.name.nickname(),
     difficulty: Tenths.units(feat.name.difficulty()),
-    marks: Tenths.units(feat.best_award * 5),
+    marks: feat.best_award,
   }
 }
 
@@ -80,6 +81,10 @@ view Feats() {
   } else if @lines.is_empty() {
     <p>"Nothing yet. Each new dive that you do in a contest is written down here."</p>
   } else {
-    <data_table.Table table={@table} label="Dives" style.max-height="60dvh"/>
+    <data_table.Table table={@table} label="Dives" style.max-height="60dvh">
+      view cell(line, field) {
+        if field == "marks" { {in_halves(line.marks)} } else { {@table.cell_text(line, field)} }
+      }
+    </data_table.Table>
   }
 }
