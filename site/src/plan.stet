@@ -16,16 +16,18 @@ pub view Plan() {
         </button>
       }
     </div>
-    <label class="spin">
-      "Spin"
+    <div class="spin">
+      <label for="spin">"Spin"</label>
       <input
+        id="spin"
         type="range"
         min="0"
         max="10"
         value={game.spin}
         on.input={game.plan(game.takeoff, value)}
       />
-    </label>
+      <span class="spin-number">"{game.spin}"</span>
+    </div>
     <small class="spin-hint">{spin_hint(game.launch)}</small>
   </fieldset>
 }
