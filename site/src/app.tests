@@ -127,3 +127,16 @@ test "no key that she's played with scrolls her out of sight in midair" {
   tab.press_in("Sound", "space")
   expect tab.attribute("Sound", "aria-pressed") == "true"
 }
+
+test "on a phone, her height stays clear of the ruler's numbers as she falls" {
+  set_time_limit(120s)
+  tab = open_on_ledge("Moon Arch")
+  tab.resize(390, 700)
+  tab.click("Jump")
+  wait_for_takeoff(tab)
+  for _ in 0..50 {
+    height = tab.bounding_box(css(".height"))
+    expect not tab.bounding_boxes(css(".ruler text")).any(number => number.overlaps(height))
+    wait(100ms)
+  }
+}
