@@ -140,3 +140,18 @@ test "on a phone, her height stays clear of the ruler's numbers as she falls" {
     wait(100ms)
   }
 }
+
+// The ruler slides up past the dial, so the two are only ever apart if they're in separate columns.
+test "in any window, the dial's words are to the left of the ruler's, and clear of one another" {
+  set_time_limit(120s)
+  tab = open_on_ledge("Moon Arch")
+  for (width, height) in [(340, 640), (390, 700), (800, 380), (900, 700), (1280, 800)] {
+    tab.resize(width, height)
+    (words, numbers) =
+      (tab.bounding_boxes(css(".dial text")), tab.bounding_boxes(css(".ruler text")))
+    for i, word in words {
+      expect numbers.all(number => word.x + word.width + 2.0 <= number.x)
+      expect not words[..i].any(other => other.overlaps(word))
+    }
+  }
+}
