@@ -16,7 +16,7 @@ text {
 }
 
 text.active { fill: #ffe680 }
-text.height { fill: var(--ink); stroke: none; font-size: 36px; font-variant-numeric: tabular-nums; letter-spacing: 0; text-anchor: start; text-transform: none }
+text.height { fill: var(--ink); stroke: none; font-size: 36px; font-variant-numeric: tabular-nums; letter-spacing: 0; text-anchor: end; text-transform: none }
 
 .time-left { fill: none; stroke: white; stroke-width: 5 }
 .gate { fill: none; stroke: #ffd23f; stroke-width: 16; stroke-linecap: round }

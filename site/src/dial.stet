@@ -34,7 +34,8 @@ pub view Dial(fall: Fall, wanted: Shape) {
       transform="rotate(90) scale(1 -1)"
     />
     <path class="gate" d="{gate(0.0)}{gate(180.0)}"/>
-    <text class="height" x="250" y="-250">{height_text(fall.flight)}</text>
+    // It ends just short of the ruler's numbers, and grows away from them.
+    <text class="height" x="365" y="-250">{height_text(fall.flight)}</text>
   </g>
 }
 
