@@ -1,5 +1,5 @@
-import test_tabs { open_tab }
-import ./helpers { dive, open_on_ledge, plain_dive, text_of }
+import test_tabs { BoundingBox, BrowserTab, css, open_tab, wait }
+import ./helpers { dive, dive_holding, open_on_ledge, plain_dive, step_up_for, text_of }
 import ./rules/ledge { Launch }
 import ./rules/shape { Shape }
 
@@ -69,4 +69,42 @@ test "any entry gives its angle, and says which end led unless it's flat or a ca
   }
 
   expect words.contains("she opened") == (fall.opening is not none)
+}
+
+// Her name, her five marks, her points, and the button or the medal that comes with them.
+fn result_boxes(tab: BrowserTab) -> List<BoundingBox> {
+  boxes = tab.bounding_boxes(css(".announcement h2, .marks li, .earned, .stage .buttons"))
+  expect boxes.size == 8
+  boxes
+}
+
+fn expect_result_in_sight(tab: BrowserTab, width: Int, height: Int) {
+  for box in result_boxes(tab) + [tab.bounding_box(css(".pose:last-of-type"))] {
+    expect box.x >= 0.0 and box.x + box.width <= F64(width)
+    expect box.y >= 0.0 and box.y + box.height <= F64(height)
+  }
+}
+
+// Her entry is her last pose and the splash above the water.
+fn expect_nothing_covered(tab: BrowserTab) {
+  entry = tab.bounding_boxes(css(".pose:last-of-type, .picture .splash path:not(:first-child)"))
+  boxes = result_boxes(tab) + tab.bounding_boxes(css(".number-line, .nickname, .verdict"))
+  for i, box in boxes {
+    expect not entry.any(part => part.overlaps(box))
+    expect not boxes[..i].any(other => other.overlaps(box))
+  }
+}
+
+test "on a phone held sideways, the result is in sight with the next button or the medal" {
+  set_time_limit(240s)
+  tab = open_on_ledge("Moon Arch")
+  tab.resize(800, 380)
+  for round in 1..=5 {
+    step_up_for(tab, "Forward", 10)
+    dive_holding(tab, "down left")
+    wait(2s)
+    expect tab.is_visible(if round < 5 { "Next dive" } else { "New contest" })
+    expect_result_in_sight(tab, 800, 380)
+    expect_nothing_covered(tab)
+  }
 }
