@@ -1,5 +1,8 @@
 import test_tabs { BoundingBox, BrowserTab, css, open_tab, wait }
-import ./helpers { dive, dive_holding, open_on_ledge, plain_dive, step_up_for, text_of }
+import ./helpers {
+  dive, dive_holding, open_on_ledge, plain_dive, step_up_for, text_of, wait_for_landing,
+  wait_for_takeoff,
+}
 import ./rules/ledge { Launch }
 import ./rules/shape { Shape }
 
@@ -105,6 +108,59 @@ test "on a phone held sideways, the result is in sight with the next button or t
     wait(2s)
     expect tab.is_visible(if round < 5 { "Next dive" } else { "New contest" })
     expect_result_in_sight(tab, 800, 380)
+    expect_nothing_covered(tab)
+  }
+}
+
+// These are phones both ways up, a tablet, and small windows on each side of the layout's limits.
+// Each has a key that scrolls it in midair.
+const windows = [
+  (568, 320, "home"), (667, 280, "end"), (800, 380, "end"), (1100, 500, "home"), (375, 553, "home"),
+  (390, 700, "end"), (768, 1024, "home"), (640, 480, "end"), (900, 700, "home"), (961, 513, "end"),
+]
+
+// The Goat's Tooth sends her furthest across the picture, and this dive ends in a wide splash.
+fn jump_for_long_result(tab: BrowserTab) {
+  step_up_for(tab, "Forward", 7)
+  tab.click("Jump")
+  wait_for_takeoff(tab)
+  for key in ["down", "left"] {
+    tab.key_down(key)
+    wait(2s)
+    tab.key_up(key)
+  }
+}
+
+test "in any window, however it was scrolled, her entry and its result come into sight" {
+  set_time_limit(240s)
+  (width, height, key) = each(windows)
+  tab = open_on_ledge("Goat's Tooth")
+  tab.resize(width, height)
+  jump_for_long_result(tab)
+  tab.press(key)
+  wait_for_landing(tab)
+  wait(2s)
+  expect_result_in_sight(tab, width, height)
+  expect_nothing_covered(tab)
+
+  // The next dive begins with the whole picture in sight.
+  tab.click("Next dive")
+  stage = tab.bounding_box(css(".stage"))
+  expect stage.y >= -1.0 and stage.y + stage.height <= F64(height + 1)
+}
+
+test "in any window, the medal covers neither her entry nor its result" {
+  set_time_limit(240s)
+  tab = open_on_ledge("Goat's Tooth")
+  for _ in 0..5 {
+    jump_for_long_result(tab)
+    wait_for_landing(tab)
+  }
+
+  wait(2s)
+  expect tab.is_visible("New contest")
+  for (width, height, _) in windows {
+    tab.resize(width, height)
     expect_nothing_covered(tab)
   }
 }
