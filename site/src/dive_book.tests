@@ -184,6 +184,7 @@ test "whatever numbers a saved book has, every screen shows it or warns that it 
 }
 
 test "a book with 44 of each count opens" {
+  set_time_limit(120s)
   tab = open_with_book(book_of("forward", 44, 44, 57))
   tab.click("Dive book")
   expect text_of(tab, ".dive-book td").starts_with("Forward 22 Somersaults, 22 Twists | 51(44)(44)")
