@@ -41,8 +41,22 @@ h2 span { display: inline-block }
 @keyframes flip { from { opacity: 0; rotate: x 90deg } }
 
 @media (max-width: 60rem), (max-height: 32rem) {
-  .announcement { grid-area: result; width: auto; place-self: auto; padding: 0 1rem; color: inherit; text-align: center }
+  .announcement { grid-area: result; width: auto; place-self: auto; padding: 0 1rem; color: inherit; text-align: center; scroll-margin-bottom: 0.6rem }
   .number-line { padding-top: 0.8rem }
   .marks { justify-content: center }
   .announcement > .verdict { margin-right: auto }
+}
+
+/* On a phone held sideways there's no room below the picture, so it's back in the sky, and smaller.
+   It's as tall as the picture, so that scrolling to it shows them both, and stops short of the splash. */
+@media (max-height: 32rem) and (min-aspect-ratio: 3 / 2) {
+  .announcement { grid-area: stage; place-self: stretch end; width: calc(50% - 24dvh); padding: 0.5rem 0.75rem 0 0; color: var(--ink); text-align: end; scroll-margin: 0 }
+  .number-line { padding-top: 0; font-size: 0.68rem }
+  h2 { font-size: clamp(1.1rem, 2.9vw, 1.8rem) }
+  .nickname { font-size: 0.9rem }
+  .marks { justify-content: end; gap: 0.25rem; padding: 0.4rem 0 }
+  .marks li { width: 2.1rem; height: 2.2rem; font-size: 1.05rem }
+  .announcement > .verdict { margin-right: 0; font-size: 0.8rem; line-height: 1.25 }
+  .verdict strong { font-size: 0.95rem }
+  .announcement > .earned { margin-top: 0.4rem; font-size: 1rem }
 }

@@ -8,7 +8,7 @@ import ./rules/judging { entry_of, verdict_of }
 import ./rules/naming { in_halves, name_of }
 
 pub view Announcement() {
-  <section class="announcement" aria-label="The result" aria-live="polite">
+  <section id="result" class="announcement" aria-label="The result" aria-live="polite">
     if playback.phase == :landed { <Result fall={playback.fall}/> }
   </section>
 }
@@ -16,6 +16,11 @@ pub view Announcement() {
 view Result(fall: Fall) {
   live name = name_of(fall.flight)
   live title = @name.title()
+
+  // In a narrow window it's below the picture, and any small one may have been scrolled.
+  task come_into_sight {
+    if playback.performer == :player { Window.scroll_into_view("result") }
+  }
 
   <p class="number-line">
     if playback.performer == :coach { "The coach · " }

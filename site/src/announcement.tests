@@ -117,6 +117,7 @@ test "on a phone held sideways, the result is in sight with the next button or t
 const windows = [
   (568, 320, "home"), (667, 280, "end"), (800, 380, "end"), (1100, 500, "home"), (375, 553, "home"),
   (390, 700, "end"), (768, 1024, "home"), (640, 480, "end"), (900, 700, "home"), (961, 513, "end"),
+  (1024, 700, "home"), (1280, 673, "home"),
 ]
 
 // The Goat's Tooth sends her furthest across the picture, and this dive ends in a wide splash.

@@ -47,3 +47,14 @@
   .buttons.finale { inset: auto 0 0; flex-direction: row; align-items: center; justify-content: space-between; padding: 0.4rem 1rem; border-radius: 0; background: var(--card); box-shadow: none; text-align: start }
   .finale strong { font-size: 1.1rem; line-height: 1.1 }
 }
+
+/* On a phone held sideways the result takes the right of the picture, so this goes on the left. */
+@media (max-height: 32rem) and (min-aspect-ratio: 3 / 2) {
+  .buttons.next { inset: auto auto 3% 0.75rem }
+}
+
+/* So does the medal, there and wherever the panel or the strip leaves only a small picture. */
+@media (max-height: 32rem) and (min-aspect-ratio: 3 / 2), (60rem < width < 80rem), (width > 60rem) and (height <= 42rem) {
+  .buttons.finale { inset: auto auto 3% 0.75rem; flex-direction: column; align-items: stretch; padding: 0.6rem 0.9rem; border-radius: 14px; text-align: center }
+  .finale strong { font-size: 1.1rem }
+}

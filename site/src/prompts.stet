@@ -13,8 +13,8 @@ pub view Prompts() {
     some(contest) => {
       if playback.phase == :ready { <OnLedge round={contest.rounds.size + 1}/> }
       if playback.phase == :landed {
-        <div class="buttons">
-          <button class="primary" autofocus on.click={game.step_up()}>"Next dive"</button>
+        <div class="buttons next">
+          <button class="primary" autofocus on.click={next_dive()}>"Next dive"</button>
         </div>
       }
     }
@@ -49,6 +49,17 @@ fn jump() {
   Window.scroll_into_view("stage")
   controls.drop_pointer()
   game.jump()
+}
+
+// The result may have scrolled the top of the picture away.
+fn next_dive() {
+  Window.scroll_into_view("stage")
+  game.step_up()
+}
+
+fn new_contest() {
+  Window.scroll_into_view("stage")
+  game.start_contest()
 }
 
 // Says what the dive would be called if she opened now, and warns if it's a repeat.
@@ -88,6 +99,6 @@ view Finale(contest: Contest) {
       }
       <span>"{points_text(contest.total())} points"</span>
     </p>
-    <button class="primary" autofocus on.click={game.start_contest()}>"New contest"</button>
+    <button class="primary" autofocus on.click={new_contest()}>"New contest"</button>
   </div>
 }
