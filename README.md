@@ -39,9 +39,13 @@ hold for every ledge, takeoff and spin, and for any steering. No proof says what
 - Proved: she reaches for the fold and any twist that's asked for, and a tighter shape has less
   inertia. She never somersaults slower than in a stretch, and only twists the way that she's
   tilted. A diver who leaves with no spin never turns or twists.
-- Only tested: the sizes of the inertias and of each launch's momentum, how the pointer and the keys
-  ask for a shape, that the page passes it on to her, how fast she changes shape, that she squares
-  up, and that the needle's forecast is what she gets.
+- Only tested: the sizes of the inertias and of each launch's momentum, how the pointer asks for a
+  shape, that the page passes it on to her, how fast she changes shape, that she squares up, and
+  that the needle's forecast is what she gets.
+
+**The keys never ask for a shape that the pointer can't.**
+- Proved: whichever of ↓, ← and → are held, their shape is the pointer's at some place on the picture.
+- Only tested: which shape that is, and that the page steers her by it.
 
 **Changing shape never changes the path of her center.**
 - Proved: two divers who leave the same ledge are in the same place at every moment, and land
@@ -58,8 +62,11 @@ hold for every ledge, takeoff and spin, and for any steering. No proof says what
   the page doesn't swap one fall for another in midair.
 
 **The name comes from counted half somersaults and half twists.**
-- Proved: each count is within a quarter turn of how far she has turned, and the takeoff is the one
-  that she used. Twists to the left and to the right cancel out. No count can pass 44.
+- Proved: each count is within a quarter turn of how far she has turned. Twists to the left and to
+  the right cancel out. No count can pass 44.
+- Proved: from one half somersault on, the takeoff is the one that she used. With none, it's Forward
+  or Back, by the way that she faced. Two such jumps have one name just if they start facing the
+  same way and have the same twists.
 - Only tested, though for every name up to that limit: that the words and the dive number say those
   counts, and that no two dives share them.
 
@@ -92,11 +99,16 @@ hold for every ledge, takeoff and spin, and for any steering. No proof says what
   tries again after the next dive. A browser that's killed may lose its last minute, and two tabs
   that save within a few milliseconds may lose one of the two changes.
 
-Apart from playing a fall, the proofs only cover calls that return. So `stet prove` notes that two
-claims on the total say nothing about counts so large that the points overflow, which no fall can
-reach. The claim on when a round is recorded relies on Stet's experimental model of a page. The
-controls and the drawings are only tested. The sound is only tested not to break a dive, and nobody
-has listened to it.
+**No saved book crashes the page.**
+- Proved: for any book that's been read, working out a dive's line, finding and writing a ledge's
+  record and its medal, and noting another dive never panic. Play never makes a count above 44.
+- Only tested: that a book with a higher count, or any other damage, is refused as it's read, that a
+  book of every possible dive isn't, and that the page draws what it has read.
+
+Apart from playing a fall and using a book, the proofs only cover calls that return. The claim on
+when a round is recorded relies on Stet's experimental model of a page. The rest of the controls,
+the drawings and the layout are only tested. The sound is only tested not to break a dive, and
+nobody has listened to it.
 
 ## What the brief left open
 
@@ -111,8 +123,10 @@ has listened to it.
 - She may enter head first or feet first. Every fall ends as her center comes within a meter of the
   water.
 - The fall plays at 0.36 of real speed, and waits while the tab is hidden.
-- "Jump" and "Watch the coach" scroll the picture into sight. The medal and "New contest" appear once
-  the last dive's marks are up.
+- "Jump", "Watch the coach", "Next dive" and "New contest" scroll the picture into sight, and the
+  player's landing scrolls the result into sight. On a phone held sideways, the result is in the sky
+  beside her entry. The medal and "New contest" appear once the last dive's marks are up.
+- A flat entry or a cannonball gives its angle, and isn't called head first or feet first.
 - The browser keeps the dive book and the best contest from each ledge. A reload ends a contest.
 - A saved book with a count above 44, which no fall can reach, is one that can't be read.
 
