@@ -100,8 +100,8 @@ hold for every ledge, takeoff and spin, and for any steering. No proof says what
   that save within a few milliseconds may lose one of the two changes.
 
 **No saved book crashes the page.**
-- Proved: for any book that's been read, working out a dive's line, finding and writing a ledge's
-  record and its medal, and noting another dive never panic. Play never makes a count above 44.
+- Proved: once a book has been read, nothing panics in working out its lines, a ledge's best score
+  or its medal, or in noting another dive. Play never writes a count above 44.
 - Only tested: that a book with a higher count, or any other damage, is refused as it's read, that a
   book of every possible dive isn't, and that the page draws what it has read.
 

@@ -1,21 +1,17 @@
 import ./ledge { Launch }
 import ./shape { Shape, tuck }
 
-fn named(takeoff: Takeoff, half_somersaults: Count, half_twists: Count) -> Name {
-  Name { takeoff, half_somersaults, half_twists }
-}
-
 test "dives have the titles and numbers that the sport gives them" {
   (name, title, number) = each(
-    (named(:forward, 0, 0), "Forward Jump", "100"),
-    (named(:reverse, 1, 0), "Reverse Dive", "301"),
-    (named(:inward, 2, 0), "Inward Somersault", "402"),
-    (named(:forward, 7, 0), "Forward 3½ Somersaults", "107"),
-    (named(:forward, 11, 0), "Forward 5½ Somersaults", "1011"),
-    (named(:back, 1, 1), "Back Dive, ½ Twist", "5211"),
-    (named(:forward, 3, 2), "Forward 1½ Somersaults, 1 Twist", "5132"),
-    (named(:back, 5, 3), "Back 2½ Somersaults, 1½ Twists", "5253"),
-    (named(:inward, 4, 12), "Inward 2 Somersaults, 6 Twists", "544(12)"),
+    (Name(:forward, 0, 0), "Forward Jump", "100"),
+    (Name(:reverse, 1, 0), "Reverse Dive", "301"),
+    (Name(:inward, 2, 0), "Inward Somersault", "402"),
+    (Name(:forward, 7, 0), "Forward 3½ Somersaults", "107"),
+    (Name(:forward, 11, 0), "Forward 5½ Somersaults", "1011"),
+    (Name(:back, 1, 1), "Back Dive, ½ Twist", "5211"),
+    (Name(:forward, 3, 2), "Forward 1½ Somersaults, 1 Twist", "5132"),
+    (Name(:back, 5, 3), "Back 2½ Somersaults, 1½ Twists", "5253"),
+    (Name(:inward, 4, 12), "Inward 2 Somersaults, 6 Twists", "544(12)"),
   )
   expect name.title() == title and name.number() == number
 }
@@ -25,8 +21,8 @@ test "no two dives share a title or a number" {
   for takeoff in Takeoff.all {
     for somersaults in 0..=most_halves {
       for twists in 0..=most_halves {
-        titles.add(named(takeoff, somersaults, twists).title())
-        numbers.add(named(takeoff, somersaults, twists).number())
+        titles.add(Name(takeoff, somersaults, twists).title())
+        numbers.add(Name(takeoff, somersaults, twists).number())
       }
     }
   }
@@ -51,7 +47,7 @@ fn read_title(title: Str) -> Name {
     else => halves_in(words[1])
   }
 
-  named(takeoff, somersaults, twisting.map(text => halves_in(text.cut(' ').0)) else 0)
+  Name(takeoff, somersaults, twisting.map(text => halves_in(text.cut(' ').0)) else 0)
 }
 
 test "the title and the number of every dive that can be flown say its counts" {
@@ -59,7 +55,7 @@ test "the title and the number of every dive that can be flown say its counts" {
     each((Takeoff.forward, 1), (Takeoff.back, 2), (Takeoff.reverse, 3), (Takeoff.inward, 4))
   for somersaults in 0..=most_halves {
     for twists in 0..=most_halves {
-      name = named(takeoff, somersaults, twists)
+      name = Name(takeoff, somersaults, twists)
       expect read_title(name.title()) == name
       digits = if twists == 0 { "{group}0{somersaults}" } else { "5{group}{somersaults}{twists}" }
       expect name.number().replace("(", "").replace(")", "") == digits
@@ -70,12 +66,12 @@ test "the title and the number of every dive that can be flown say its counts" {
 expect [89_999, 90_000, 269_999, -90_001].map(angle => nearest_halves(angle)) == [0, 1, 1, -1]
 expect [170_000, 365_000].map(angle => past_half_turn(angle)) == [-10_000, 5000]
 
-expect named(:forward, 7, 0).difficulty() == 31
-expect named(:back, 5, 3).difficulty() == 36
-expect named(:inward, 1, 4).difficulty() == 26
+expect Name(:forward, 7, 0).difficulty() == 31
+expect Name(:back, 5, 3).difficulty() == 36
+expect Name(:inward, 1, 4).difficulty() == 26
 
-expect named(:back, 7, 4).nickname() == "the Braided Gannet"
-expect named(:back, 16, 12).nickname() == "the Impossible Phoenix"
+expect Name(:back, 7, 4).nickname() == "the Braided Gannet"
+expect Name(:back, 16, 12).nickname() == "the Impossible Phoenix"
 
 fn flown_in(shape: Shape) -> Name {
   var flight = Flight(Launch { ledge: :harbor, takeoff: :forward, spin: 7 })
@@ -84,6 +80,6 @@ fn flown_in(shape: Shape) -> Name {
 }
 
 // The fall lasts 1.77 seconds. A tuck turns 700 degrees a second, a stretch 200, and a twist 780.
-expect flown_in(tuck) == named(:forward, 7, 0)
-expect flown_in(Shape { tilt: 300 }) == named(:forward, 2, 8)
-expect flown_in(Shape { tilt: -300 }) == named(:forward, 2, 8)
+expect flown_in(tuck) == Name(:forward, 7, 0)
+expect flown_in(Shape { tilt: 300 }) == Name(:forward, 2, 8)
+expect flown_in(Shape { tilt: -300 }) == Name(:forward, 2, 8)
