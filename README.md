@@ -11,7 +11,8 @@ It's written in Stet, whose pages are experimental, and it has only been tried i
 
 ## How to dive
 
-Choose one of five ledges and start a contest. Set the takeoff and the spin, and press on her to jump.
+Choose one of five ledges, and practice or start a contest. Set the takeoff and the spin, and press on
+her to jump.
 
 | To | With a mouse or a finger | With the keys |
 |-|-|-|
@@ -25,6 +26,30 @@ yellow mark. If you open early, fold a little to nudge it on. She can never slow
 
 A mouse that's steering her is followed all over the window. With several fingers down, she obeys
 the one that moved last, and opens when they've all been lifted.
+
+## Practice
+
+"Practice" gives you as many dives as you like, with no points, repeats or medals.
+
+- **Pace.** Before any dive, choose the usual pace, half of it or a quarter. Practice starts at the
+  usual pace, which contests and "Watch the coach" always use. Every time shown is the fall's own.
+- **Looking back.** Once she has landed, the "Moment" slider reaches every millisecond of her fall,
+  and choosing a pose on the strip goes to its moment. The far end shows the result again.
+- **Diving on.** "Dive on from here" keeps the fall up to that moment, with its takeoff and spin. She
+  hangs still for a second, and then you steer. The result is that of the whole new fall.
+- **Advice.** After each of your dives, the coach tries letting go at every hundredth of a second.
+  Her tries copy your steering until it last asked for anything but a stretch, and tuck beyond that.
+  She picks the best-marked try with your dive's name. If none of those reaches 22½ marks, she also
+  weighs those with the same twists and a half somersault more or fewer. The earliest wins a tie. If
+  her pick beats your marks, she says when to let go, and the slider marks that moment.
+- **"Show me"** flies her pick in place of your fall. You can look through it, or dive on from it.
+
+Three rules must always hold:
+- Practice never changes the dive book or a record, and no contest's dive is slowed or wound back.
+- A fall that was slowed or wound back is just the fall that the same steering, at the same moments,
+  gives when flown straight through.
+- Following the coach's advice gives the very dive and marks that she promised, and more marks than
+  you had.
 
 ## The rules, and how each is checked
 
