@@ -2,7 +2,7 @@
 import ./flight { Flight, follows }
 import ./ledge { Launch, center_height }
 import ./shape { Shape }
-import ./steering { obeys, steer }
+import ./steering { obeys, steer, steered }
 
 pub const frame_count = 12
 
@@ -16,6 +16,8 @@ pub type Fall {
   pub readonly frames: List<Flight>,
   // The moment when she came out of a fold, if she has stayed open since.
   pub readonly opening: Flight? = none,
+  // The shape that was asked for in each millisecond so far.
+  pub readonly steering: List<Shape> = [],
   // How she was in each millisecond so far. Only the proofs keep this.
   moments: ProofOnly<List<Flight>>,
 }
@@ -24,6 +26,9 @@ pub type Fall {
   claim @moments[0] == Flight(@flight.launch) and @moments[@flight.ms] == @flight
   claim every ms in 1..@moments.size { follows(@moments[ms - 1], @moments[ms]) }
   claim every ms, moment in @moments { moment.ms == ms and moment.launch == @flight.launch }
+  // Nothing but her takeoff and her steering decides how it goes.
+  claim @steering.size == @flight.ms
+  claim every ms, wanted in @steering { @moments[ms + 1] == steered(@moments[ms], wanted) }
   // It lasts as long as any other fall from that ledge.
   claim @duration == @flight.launch.ledge.fall_time() and @flight.ms <= @duration
   // Each pose is that fall at its own time, and every pose that's due has been taken.
@@ -43,6 +48,7 @@ pub Fall is Equal {
       and @duration == other.duration
       and @frames == other.frames
       and @opening == other.opening
+      and @steering == other.steering
   }
 }
 
@@ -62,6 +68,8 @@ pub fn Fall.new(launch: Launch) -> Fall {
 pub fn Fall.play_until(edit self, ms: Int, wanted: Shape) {
   claim @flight.launch == old @flight.launch
   claim @flight.ms == max(old @flight.ms, min(ms, old @duration))
+  claim @steering[..old @flight.ms] == old @steering
+  claim every at in old @flight.ms..@flight.ms { @steering[at] == wanted }
   claim every at in old @moments.size..@moments.size {
     obeys(@moments[at - 1].shape, @moments[at].shape, wanted)
   }
@@ -72,6 +80,7 @@ pub fn Fall.play_until(edit self, ms: Int, wanted: Shape) {
   while @flight.ms < min(ms, @duration) {
     was_open = is_open(@flight)
     steer(edit @flight, wanted)
+    @steering.push(wanted)
     @moments = proof_only(@moments + [@flight])
     if is_open(@flight) != was_open {
       @opening = if was_open { none } else { copy @flight }
@@ -80,6 +89,37 @@ pub fn Fall.play_until(edit self, ms: Int, wanted: Shape) {
     // No shape can change how long she falls, so the time of each frame is known from the start.
     if @flight.ms == @duration * @frames.size / (frame_count - 1) { @frames.push(@flight) }
   }
+}
+
+// Plays the fall on until `ms` after the takeoff, steered as `model` was at the same moments.
+pub fn Fall.follow(edit self, model: Fall, ms: Int) {
+  require model.flight.launch == @flight.launch
+
+  claim @flight.launch == old @flight.launch
+  claim @flight.ms == max(old @flight.ms, min(ms, model.flight.ms))
+  claim @steering[..old @flight.ms] == old @steering
+  claim every at in old @flight.ms..@flight.ms { @steering[at] == model.steering[at] }
+  claim terminates
+  claim never panics
+
+  while @flight.ms < min(ms, model.flight.ms) {
+    @play_until(@flight.ms + 1, model.steering[@flight.ms])
+  }
+}
+
+// The fall as it was `ms` after the takeoff. Nothing in a Fall is ever undone, so this is a new
+// one, flown again from the ledge.
+pub fn Fall.wound_back(self, ms: Int) -> Fall {
+  require 0 <= ms <= @flight.ms
+
+  claim result.flight.launch == @flight.launch and result.steering == @steering[..ms]
+  claim result.flight == @moments[ms]
+  claim terminates
+  claim never panics
+
+  var earlier = Fall(@flight.launch)
+  earlier.follow(self, ms)
+  earlier
 }
 
 // Two divers leave the same ledge, and each does whatever she likes. Their centers are in the same

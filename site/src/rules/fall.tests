@@ -82,3 +82,39 @@ test "the opening is the last time that she came out of a fold" {
   expect fall.opening.map(flight => height_text(flight)) == "8.1 m"
   expect height_text(fall.frames[0]) == "10.0 m" and height_text(fall.flight) == "0.0 m"
 }
+
+test "a fall that's wound back is just as it was at the time" (
+  start: Launch,
+  moves: List<(u8, Shape)>,
+) {
+  var fall = Fall(start), earlier: List<Fall> = [Fall(start)]
+  for (ms, shape) in moves {
+    fall.play_until(fall.flight.ms + Int(ms), shape)
+    earlier.push(fall)
+  }
+
+  fall.play_until(9000, tuck)
+  for was in earlier + [fall] { expect fall.wound_back(was.flight.ms) == was }
+}
+
+// Each move winds back a little, and then plays on. `asked` is the steering that's left at the end.
+test "a fall that's wound back again and again is the one that its steering gives straight through" (
+  start: Launch,
+  moves: List<(u8, u8, Shape)>,
+) {
+  var fall = Fall(start), asked = List<Shape>()
+  for (back, on, shape) in moves {
+    kept = max(0, fall.flight.ms - Int(back))
+    fall = fall.wound_back(kept)
+    fall.play_until(kept + 3 * Int(on), shape)
+    asked.truncate(kept)
+    asked.grow_by(fall.flight.ms - kept, shape)
+  }
+
+  var straight = Fall(start)
+  for ms, shape in asked { straight.play_until(ms + 1, shape) }
+  expect fall == straight and fall.steering == asked
+  fall.play_until(9000, stretch)
+  straight.play_until(9000, stretch)
+  expect fall == straight
+}

@@ -68,6 +68,15 @@ pub fn steer(edit flight: Flight, wanted: Shape) {
   flight.step(Shape { fold: wanted.fold, tilt })
 }
 
+// How she is after another millisecond of being asked for `wanted`.
+pub fn steered(flight: Flight, wanted: Shape) -> Flight {
+  claim never panics
+
+  var next = copy flight
+  steer(edit next, wanted)
+  next
+}
+
 // She reached for the fold that was asked for, and for the tilt too if there was one.
 pub spec fn obeys(before: Shape, after: Shape, wanted: Shape) -> Bool {
   reached = before.toward(wanted)
