@@ -11,11 +11,12 @@ import ./sound { SoundButton }
 import ./stage { Stage }
 import ./strip { Strip }
 
-// Only the player's jump is scored, and not until its playback has ended.
-claim never uses Contest.record except [game.jump]
+// Only the player's jump in a contest is scored, and not until its playback has ended.
+claim never uses Contest.record except [game.compete]
 claim before Contest.record() { playback.perform returned _ }
 
-// Nothing else on the page can write over the dive book.
+// Nothing else on the page can write over the dive book, so practice can't.
+claim never uses note_latest except [game.compete]
 claim never uses Storage.set except [note_latest]
 
 view Page() {
@@ -28,7 +29,7 @@ view Page() {
   >
     <header class="masthead">
       <h1>"Opening " <em>"Above"</em> " the Water"</h1>
-      <BookButton disabled={game.jump.running}/>
+      <BookButton disabled={game.is_diving}/>
       <SoundButton/>
     </header>
     <Stage/>
@@ -44,5 +45,5 @@ fn steer_by_key(event: KeyEvent) {
   if event.ctrl or event.meta or event.alt { return }
   steers = controls.hold_key(event.key)
   is_stray_space = event.key == " " and event.target_is_self
-  if (steers or is_stray_space) and game.jump.running { event.prevent_default() }
+  if (steers or is_stray_space) and game.is_diving { event.prevent_default() }
 }

@@ -1,24 +1,26 @@
-// The contest, and what the player chooses in it.
+// The contest, and what the player chooses in it or in practice.
 import ./dive_book
 import ./playback
+import ./practice
 import ./rules/coach
 import ./rules/contest { Contest }
 import ./rules/judging { entry_of }
 import ./rules/ledge { Launch, Ledge, Spin, Takeoff }
 import ./rules/naming { name_of }
 
-// This is none while the player is choosing a ledge.
+// This is none while the player is choosing a ledge or practicing.
 pub var contest: Contest? = none
 
 pub var takeoff = Takeoff.forward
 pub var spin: Spin = 6
 
 pub live launch = Launch { ledge: playback.ledge, takeoff: @takeoff, spin: @spin }
-pub live can_jump = @contest is not none and playback.phase == :ready
+pub live can_jump = (@contest is not none or practice.is_on) and playback.phase == :ready
+pub live is_diving = compete.running or practice.dive.running
 
 // Only the player dives in a contest, and only from its ledge.
 tested claim if @contest is some(contest) {
-  playback.performer == :player and playback.ledge == contest.ledge
+  playback.performer == :player and playback.ledge == contest.ledge and not practice.is_on
 }
 
 // Once she has landed, the latest round is the dive that's on the stage.
@@ -29,10 +31,11 @@ tested claim if @contest is some(contest) and playback.phase == :landed {
     and round.award == entry_of(flight).award()
 }
 
-// Ends any contest, and shows the coach's dive from that ledge.
+// Ends any contest or practice, and shows the coach's dive from that ledge.
 pub fn visit(ledge: Ledge) {
   watch_coach.stop()
-  jump.stop()
+  compete.stop()
+  practice.end()
   @contest = none
   playback.show_showpiece(ledge)
 }
@@ -51,6 +54,12 @@ pub fn start_contest() {
   step_up()
 }
 
+pub fn start_practice() {
+  watch_coach.stop()
+  practice.begin()
+  step_up()
+}
+
 pub fn step_up() { playback.stand(:player, @launch) }
 
 pub fn plan(chosen_takeoff: Takeoff, chosen_spin: Spin) {
@@ -58,10 +67,14 @@ pub fn plan(chosen_takeoff: Takeoff, chosen_spin: Spin) {
   if @can_jump { step_up() }
 }
 
-pub action jump() {
+pub fn jump() {
+  if not @can_jump { return }
+  if practice.is_on { practice.dive() } else { compete() }
+}
+
+pub action compete() {
   skip if running
 
-  if not @can_jump { return }
   await playback.perform()
   flight = playback.fall.flight
   if edit @contest is some(contest) { contest.record(name_of(flight), entry_of(flight).award()) }

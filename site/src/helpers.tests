@@ -12,6 +12,14 @@ pub fn open_on_ledge(ledge: Str? = none) -> BrowserTab {
   tab
 }
 
+pub fn open_practice(ledge: Str? = none) -> BrowserTab {
+  tab = open_tab("/")
+  tab.set_frame_rate(10)
+  if ledge is some(title) { tab.click(title) }
+  tab.click("Practice")
+  tab
+}
+
 pub fn wait_for_takeoff(tab: BrowserTab) {
   expect becomes_true(2s, () => tab.count(css(".needle")) == 1)
 }

@@ -5,6 +5,8 @@ import ./dive_book { UnreadWarning }
 import ./game
 import ./lobby { Lobby }
 import ./plan { Plan }
+import ./playback
+import ./practice
 import ./rules/contest { Contest }
 import ./score_sheet { ScoreSheet }
 
@@ -12,19 +14,28 @@ pub view Panel() {
   <aside class="panel">
     <UnreadWarning/>
     if game.contest is some(contest) {
-      <header>
-        <h2>"{contest.ledge.title}, {contest.ledge.meters} m"</h2>
-        <button class="ghost small" disabled={game.jump.running} on.click={await leave(contest)}>
-          <Icon name={icons.arrow_left}/>"Ledges"
-        </button>
-      </header>
+      <Heading><LedgesButton disabled={game.is_diving} on.click={await leave(contest)}/></Heading>
       <Plan/>
       <ScoreSheet contest={contest}/>
+    } else if practice.is_on {
+      <Heading><LedgesButton on.click={game.visit(playback.ledge)}/></Heading>
+      <Plan/>
     } else {
       <Lobby/>
     }
     <HowTo/>
   </aside>
+}
+
+view Heading(children: view()) {
+  <header>
+    <h2>"{playback.ledge.title}, {playback.ledge.meters} m"</h2>
+    children()
+  </header>
+}
+
+view LedgesButton(...button) {
+  <button class="ghost small" ...><Icon name={icons.arrow_left}/>"Ledges"</button>
 }
 
 fn leave(take contest: Contest) {

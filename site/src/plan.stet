@@ -7,7 +7,7 @@ import ./rules/shape { Shape, stretch, tuck }
 import ./rules/steering { landing_in }
 
 pub view Plan() {
-  <fieldset class="plan" disabled={game.jump.running}>
+  <fieldset class="plan" disabled={game.is_diving}>
     <legend>"Takeoff"</legend>
     <div class="segmented">
       for takeoff in Takeoff.all {

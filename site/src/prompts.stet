@@ -3,34 +3,39 @@ import icons { Icon }
 import ./controls
 import ./game
 import ./playback
+import ./practice
 import ./rules/contest { Contest, medal_for, points_text, round_count }
 import ./rules/naming { Name }
 
 pub view Prompts() {
   match game.contest {
+    none if practice.is_on => <BetweenDives label="Practice"/>
     none => <BeforeContest/>
     some(contest) if contest.is_over() => <AfterContest contest={contest}/>
-    some(contest) => {
-      if playback.phase == :ready { <OnLedge round={contest.rounds.size + 1}/> }
-      if playback.phase == :landed {
-        <div class="buttons next">
-          <button class="primary" autofocus on.click={next_dive()}>"Next dive"</button>
-        </div>
-      }
-    }
+    some(contest) => <BetweenDives label="Dive {contest.rounds.size + 1} of {round_count}"/>
+  }
+}
+
+view BetweenDives(label: Str) {
+  if game.can_jump { <OnLedge label={label}/> }
+  if playback.phase == :landed {
+    <div class="buttons next">
+      <button class="primary" autofocus on.click={next_dive()}>"Next dive"</button>
+    </div>
   }
 }
 
 view BeforeContest() {
-  <div class="buttons">
+  <div class="buttons choices">
     <button on.click={watch_coach()}><Icon name={icons.play}/>"Watch the coach"</button>
+    <button on.click={start_practice()}>"Practice"</button>
     <button class="primary" autofocus on.click={game.start_contest()}>"Start a contest"</button>
   </div>
 }
 
-view OnLedge(round: Int) {
+view OnLedge(label: Str) {
   <p class="banner">
-    <small>"Dive {round} of {round_count}"</small>
+    <small>{label}</small>
     <strong>"Press on her to jump, then pull to steer"</strong>
   </p>
   <div class="buttons middle">
@@ -38,11 +43,16 @@ view OnLedge(round: Int) {
   </div>
 }
 
-// In a small window these two buttons can be pressed with her scrolled out of sight. A press on her
+// In a small window these buttons can be pressed with her scrolled out of sight. A press on her
 // doesn't scroll, since that would slide the dial out from under the pointer.
 fn watch_coach() {
   Window.scroll_into_view("stage")
   game.watch_coach()
+}
+
+fn start_practice() {
+  Window.scroll_into_view("stage")
+  game.start_practice()
 }
 
 fn jump() {

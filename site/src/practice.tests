@@ -1,0 +1,79 @@
+import test_tabs { css, open_tab, wait }
+import ./helpers {
+  dive_holding, open_on_ledge, open_practice, plain_dive, step_up_for, text_of, wait_for_landing,
+  wait_for_takeoff,
+}
+import ./rules/ledge { Ledge }
+
+with test_tabs
+
+test "practice has no points, repeats or medals, and leaves the book empty" {
+  set_time_limit(120s)
+  tab = open_practice()
+  for _ in 0..6 {
+    step_up_for(tab, "Forward", 0)
+    tab.click("Jump")
+    wait_for_takeoff(tab)
+    expect text_of(tab, ".outlook:not(.repeat) strong") == "Forward Jump"
+    wait_for_landing(tab)
+    wait(2s)
+    expect text_of(tab, ".announcement h2") == "Forward Jump"
+    expect text_of(tab, ".marks li") == "10 | 10 | 10 | 10 | 10"
+    expect tab.count(css(".earned, .medal, .sheet")) == 0
+  }
+
+  expect text_of(tab, ".masthead .badge") == "0" and tab.stored(:local, "dive-book") is none
+
+  tab.click("Ledges")
+  tab.click("Start a contest")
+  plain_dive(tab, "Forward", 0)
+  expect text_of(tab, ".earned") == "30.00 points" and text_of(tab, ".masthead .badge") == "1"
+}
+
+test "a better dive in practice changes nothing in a book that has it" {
+  set_time_limit(120s)
+  tab = open_on_ledge()
+  for _ in 0..5 { plain_dive(tab, "Forward", 3) }
+  book = tab.stored(:local, "dive-book") else panic("the contest wasn't saved")
+  tab.click("Ledges")
+  tab.click("Practice")
+  plain_dive(tab, "Forward", 4)
+  expect text_of(tab, ".announcement h2") == "Forward Dive"
+  tab.click("Ledges")
+  expect tab.stored(:local, "dive-book") == book
+}
+
+test "every ledge can be practiced, and its strip saved" {
+  set_time_limit(120s)
+  ledge = each(Ledge.all)
+  tab = open_practice(ledge.title)
+  expect text_of(tab, ".height") == "{ledge.meters}.0 m"
+  step_up_for(tab, "Back", 0)
+  dive_holding(tab, "down")
+  tab.click("Save the strip")
+  expect tab.downloads()[0].text().contains("No. 200, from the {ledge.title}")
+}
+
+test "practice can be left in midair, and that dive never lands in the next contest" {
+  set_time_limit(120s)
+  tab = open_practice()
+  tab.click("Jump")
+  wait_for_takeoff(tab)
+  expect tab.is_disabled("Spin") and tab.is_disabled("Back")
+  tab.click("Ledges")
+  tab.click("Start a contest")
+  wait(10s)
+  expect text_of(tab, ".height") == "10.0 m" and text_of(tab, ".total output") == "0.00"
+}
+
+test "in any window, the three ways to begin are side by side, and clear of her entry" {
+  set_time_limit(120s)
+  tab = open_tab("/")
+  for (width, height) in [(320, 640), (390, 700), (450, 700), (568, 320), (961, 513), (1280, 800)] {
+    tab.resize(width, height)
+    buttons = tab.bounding_boxes(css(".stage button"))
+    entry = tab.bounding_box(css(".pose:last-of-type"))
+    expect buttons.size == 3 and not tab.overflows_horizontally(css(".stage .buttons"))
+    expect buttons.all(button => button.y == buttons[0].y and not button.overlaps(entry))
+  }
+}
