@@ -11,9 +11,10 @@ import ./sound { SoundButton }
 import ./stage { Stage }
 import ./strip { Strip }
 
-// Only the player's jump in a contest is scored, and not until its playback has ended.
+// Only the player's jump in a contest is scored, and not until it has been played to the end
+// at the usual pace.
 claim never uses Contest.record except [game.compete]
-claim before Contest.record() { playback.perform returned _ }
+claim before Contest.record() { last playback.perform(pace) returned _ and pace == :usual }
 
 // Nothing else on the page can write over the dive book, so practice can't.
 claim never uses note_latest except [game.compete]

@@ -45,7 +45,7 @@ pub action watch_coach() {
 
   playback.stand(:coach, coach.launch_from(playback.ledge))
   await sleep(700ms)
-  await playback.perform()
+  await playback.perform(:usual)
 }
 
 pub fn start_contest() {
@@ -75,7 +75,7 @@ pub fn jump() {
 pub action compete() {
   skip if running
 
-  await playback.perform()
+  await playback.perform(:usual)
   flight = playback.fall.flight
   if edit @contest is some(contest) { contest.record(name_of(flight), entry_of(flight).award()) }
   if @contest is some(contest) { dive_book.note_latest(contest) }

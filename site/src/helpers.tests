@@ -35,6 +35,13 @@ pub fn point_at_dial(tab: BrowserTab, x: F64, y: F64) {
 
 pub fn text_of(tab: BrowserTab, selector: Str) -> Text { tab.texts(css(selector)).join(" | ") }
 
+// The outline of her first piece in each of the strip's twelve poses.
+pub fn poses_on_strip(tab: BrowserTab) -> List<Text> {
+  List.filled_by(12, i => {
+    tab.attribute(css(".strip li:nth-child({i + 1}) path:first-child"), "d") else panic("no pose")
+  })
+}
+
 // Jumps, holds a key from the takeoff for `time`, and then stretches until she has landed.
 pub fn dive(tab: BrowserTab, key: Str, time: Duration) {
   tab.click("Jump")

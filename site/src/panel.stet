@@ -4,7 +4,7 @@ import widgets/dialog
 import ./dive_book { UnreadWarning }
 import ./game
 import ./lobby { Lobby }
-import ./plan { Plan }
+import ./plan { PaceChoice, Plan }
 import ./playback
 import ./practice
 import ./rules/contest { Contest }
@@ -20,6 +20,7 @@ pub view Panel() {
     } else if practice.is_on {
       <Heading><LedgesButton on.click={game.visit(playback.ledge)}/></Heading>
       <Plan/>
+      <PaceChoice/>
     } else {
       <Lobby/>
     }

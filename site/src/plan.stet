@@ -1,5 +1,7 @@
-// The takeoff and the spin for the next dive.
+// The takeoff and the spin for the next dive, and its pace in practice.
 import ./game
+import ./playback { Pace }
+import ./practice
 import ./rules/flight { Flight }
 import ./rules/ledge { Launch, Takeoff }
 import ./rules/naming { halves_of, in_halves, name_of }
@@ -29,6 +31,19 @@ pub view Plan() {
       <span class="spin-number">"{game.spin}"</span>
     </div>
     <small class="spin-hint">{spin_hint(game.launch)}</small>
+  </fieldset>
+}
+
+pub view PaceChoice() {
+  <fieldset class="plan" disabled={game.is_diving}>
+    <legend>"Pace"</legend>
+    <div class="segmented">
+      for pace in Pace.all {
+        <button aria-pressed={pace == practice.pace} on.click={practice.set_pace(pace)}>
+          {pace.title}
+        </button>
+      }
+    </div>
   </fieldset>
 }
 

@@ -5,8 +5,12 @@ import ./rules/coach
 import ./rules/fall { Fall }
 import ./rules/ledge { Launch, Ledge }
 
-// A real fall is over too soon to steer, so it's played at this fraction of its speed.
-const pace = 0.36
+// A real fall is over too soon to steer, so it's played at a fraction of its speed.
+pub table Pace | title: Str | speed: F64 {
+  usual        | "Usual"    | 0.36
+  half         | "Half"     | 0.18
+  quarter      | "Quarter"  | 0.09
+}
 
 const wind_up_ms = 900.0
 const plunge_ms = 800.0
@@ -47,20 +51,20 @@ pub fn stand(who: Performer, launch: Launch) {
 }
 
 // Plays the dive through, from her crouch until the splash is at its height.
-pub fn perform() {
+pub fn perform(pace: Pace) {
   var clock = Stopwatch {}
   await play_phase(:winding_up, wind_up_ms, edit clock)
-  await play_fall(edit clock)
+  await play_fall(pace, edit clock)
   await play_phase(:plunging, plunge_ms, edit clock)
   @phase = :landed
 }
 
-fn play_fall(edit clock: Stopwatch) {
+fn play_fall(pace: Pace, edit clock: Stopwatch) {
   @phase = :falling
   clock.elapsed = 0.0
   while not @fall.flight.has_landed() {
     clock.note(await Window.next_frame())
-    ms = (clock.elapsed * pace).to_int_clamped()
+    ms = (clock.elapsed * pace.speed).to_int_clamped()
     match @performer {
       :player => @fall.play_until(ms, controls.wanted)
       :coach => coach.play_until(edit @fall, ms)

@@ -1,9 +1,12 @@
 // Practice, in which no dive is scored or written down.
-import ./playback
+import ./playback { Pace }
 
 pub var is_on = false
+pub var pace = Pace.usual
 
-pub fn begin() { @is_on = true }
+pub fn begin() { (@is_on, @pace) = (true, :usual) }
+
+pub fn set_pace(chosen: Pace) { @pace = chosen }
 
 pub fn end() {
   dive.stop()
@@ -13,5 +16,5 @@ pub fn end() {
 pub action dive() {
   skip if running
 
-  await playback.perform()
+  await playback.perform(@pace)
 }

@@ -1,7 +1,7 @@
-import test_tabs { css, open_tab, wait }
+import test_tabs { BrowserTab, css, open_tab, wait }
 import ./helpers {
-  dive_holding, open_on_ledge, open_practice, plain_dive, step_up_for, text_of, wait_for_landing,
-  wait_for_takeoff,
+  dive_holding, open_on_ledge, open_practice, plain_dive, poses_on_strip, step_up_for, text_of,
+  wait_for_landing, wait_for_takeoff,
 }
 import ./rules/ledge { Ledge }
 
@@ -76,4 +76,48 @@ test "in any window, the three ways to begin are side by side, and clear of her 
     expect buttons.size == 3 and not tab.overflows_horizontally(css(".stage .buttons"))
     expect buttons.all(button => button.y == buttons[0].y and not button.overlaps(entry))
   }
+}
+
+// Waits for the takeoff, and returns how long she's in the air, to the next tenth of a second.
+fn time_the_fall(tab: BrowserTab) -> Duration {
+  wait_for_takeoff(tab)
+  var time = 0s
+  while tab.count(css(".picture .splash")) == 0 and time < 30s {
+    wait(100ms)
+    time += 100ms
+  }
+
+  wait_for_landing(tab)
+  time
+}
+
+// The fall's own 1.767 seconds take 4.908, 9.817 and 19.633.
+test "a slower pace plays the same fall for longer, and only in practice" {
+  set_time_limit(120s)
+  tab = open_practice()
+  var strips = Set<List<Text>>()
+  for (pace, time) in [("Usual", 5s), ("Half", 9.9s), ("Quarter", 19.7s)] {
+    step_up_for(tab, "Inward", 4)
+    tab.click(pace)
+    tab.click("Jump")
+    expect tab.is_disabled("Half") and time_the_fall(tab) == time
+    expect text_of(tab, ".announcement h2") == "Inward Dive"
+    expect text_of(tab, ".verdict") == "A rip entry Head first, 1° over."
+    expect text_of(tab, ".marks li:not(:has(del))") == "10 | 10 | 10"
+    strips.add(poses_on_strip(tab))
+  }
+
+  expect strips.size == 1
+
+  tab.click("Ledges")
+  tab.click("Watch the coach")
+  expect time_the_fall(tab) == 5s
+  tab.click("Start a contest")
+  expect not tab.is_visible("Quarter")
+  tab.click("Jump")
+  expect time_the_fall(tab) == 5s
+  tab.click("Ledges")
+  tab.click("Leave")
+  tab.click("Practice")
+  expect tab.attribute("Usual", "aria-pressed") == "true"
 }
