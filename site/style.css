@@ -12,10 +12,14 @@
 body { background: var(--paper) }
 
 .app {
+  --review-height: 0px;
   display: grid;
-  grid-template: "stage masthead" auto "stage panel" minmax(0, 1fr) "strip panel" auto / minmax(0, 1fr) 22rem;
+  grid-template: "stage masthead" auto "stage panel" minmax(0, 1fr) "review panel" auto "strip panel" auto / minmax(0, 1fr) 22rem;
   height: 100dvh;
 }
+
+/* The bar under the picture keeps one height, so that the picture never changes size in a dive. */
+.app.practicing { --review-height: 3rem }
 
 .masthead { grid-area: masthead; display: flex; flex-wrap: wrap; gap: 0.3rem 0.15rem; padding: 1rem 0.5rem 0.3rem 0.6rem }
 .masthead h1 { flex: 1 0 100%; margin: 0; padding-left: 0.65rem; font-size: 1.9rem; font-weight: 600; line-height: 1 }
@@ -31,7 +35,7 @@ body { background: var(--paper) }
 .gold { --metal: #ffcb2e }
 
 @media (max-width: 60rem), (max-height: 32rem) {
-  .app { grid-template: "masthead" auto "stage" min(112vw, 88dvh) "result" auto "strip" auto "panel" auto / minmax(0, 1fr); height: auto }
+  .app { grid-template: "masthead" auto "stage" min(112vw, 88dvh, 100dvh - var(--review-height) - 2px) "review" auto "result" auto "strip" auto "panel" auto / minmax(0, 1fr); height: auto }
   .masthead { align-items: center; padding: 0.4rem 0.5rem 0.4rem 1rem }
   .masthead h1 { flex: 1; padding: 0; font-size: 1.3rem }
 }

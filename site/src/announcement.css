@@ -10,6 +10,9 @@
   pointer-events: none;
 }
 
+/* It's still drawn while the player looks back, so that its marks don't have to come up again. */
+.announcement.set-aside { visibility: hidden; height: 0; overflow: hidden }
+
 .announcement > * { margin: 0; animation: rise 0.5s 0.35s backwards }
 .number-line { font-size: 0.78rem; font-weight: 700; letter-spacing: 0.09em; text-transform: uppercase }
 h2 { padding: 0.15em 0; color: inherit; font-family: var(--font-heading); font-size: clamp(1.5rem, min(2.6vw, 5.4vh), 3rem); font-weight: 600; line-height: 1.05; text-wrap: balance }
@@ -50,7 +53,7 @@ h2 span { display: inline-block }
 /* On a phone held sideways there's no room below the picture, so it's back in the sky, and smaller.
    It's as tall as the picture, so that scrolling to it shows them both, and stops short of the splash. */
 @media (max-height: 32rem) and (min-aspect-ratio: 3 / 2) {
-  .announcement { grid-area: stage; place-self: stretch end; width: calc(50% - 24dvh); padding: 0.5rem 0.75rem 0 0; color: var(--ink); text-align: end; scroll-margin: 0 }
+  .announcement { grid-area: stage; place-self: stretch end; width: calc(50% - 24dvh); padding: 0.5rem 0.75rem 0 0; color: var(--ink); text-align: end; scroll-margin: 0 0 var(--review-height) }
   .number-line { padding-top: 0; font-size: 0.68rem }
   h2 { font-size: clamp(1.1rem, 2.9vw, 1.8rem) }
   .nickname { font-size: 0.9rem }

@@ -8,7 +8,7 @@ import ./rules/judging { entry_of, verdict_of }
 import ./rules/naming { in_halves, name_of }
 
 pub view Announcement() {
-  <section id="result" class="announcement" aria-label="The result" aria-live="polite">
+  <section id="result" class="announcement" class.set-aside={playback.is_looking_back} aria-label="The result" aria-live="polite">
     if playback.phase == :landed { <Result fall={playback.fall}/> }
   </section>
 }

@@ -6,6 +6,8 @@ import ./dive_book { BookButton, note_latest }
 import ./game
 import ./panel { Panel }
 import ./playback
+import ./practice
+import ./review { Review }
 import ./rules/contest { Contest }
 import ./sound { SoundButton }
 import ./stage { Stage }
@@ -23,6 +25,7 @@ claim never uses Storage.set except [note_latest]
 view Page() {
   <main
     class="app at-{playback.ledge.name}"
+    class.practicing={practice.is_on}
     on.keydown={steer_by_key(event)}
     on.keyup={controls.release_key(event.key)}
     on.pointermove={controls.follow_pointer(event)}
@@ -34,6 +37,7 @@ view Page() {
       <SoundButton/>
     </header>
     <Stage/>
+    if practice.is_on { <Review/> }
     <Announcement/>
     <Strip/>
     <Panel/>

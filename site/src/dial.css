@@ -1,4 +1,5 @@
-.dial { --dial: #0560b0; animation: appear 0.5s 0.4s backwards }
+.dial { --dial: #0560b0 }
+.fading-in { animation: appear 0.5s 0.4s backwards }
 .face { fill: var(--dial); fill-opacity: 0.2 }
 .zone { fill: var(--dial); fill-opacity: 0.14; stroke: white; stroke-opacity: 0.55; stroke-width: 1.5; transition: fill-opacity 0.15s }
 .zone.active { fill-opacity: 0.5 }
@@ -16,7 +17,8 @@ text {
 }
 
 text.active { fill: #ffe680 }
-text.height { fill: var(--ink); stroke: none; font-size: 36px; font-variant-numeric: tabular-nums; letter-spacing: 0; text-anchor: end; text-transform: none }
+text.height, text.time { fill: var(--ink); stroke: none; font-size: 36px; font-variant-numeric: tabular-nums; letter-spacing: 0; text-anchor: end; text-transform: none }
+text.time { text-anchor: start }
 
 .time-left { fill: none; stroke: white; stroke-width: 5 }
 .gate { fill: none; stroke: #ffd23f; stroke-width: 16; stroke-linecap: round }
@@ -30,5 +32,5 @@ text.height { fill: var(--ink); stroke: none; font-size: 36px; font-variant-nume
 
 @media (max-width: 60rem), (max-height: 32rem) {
   text { font-size: 29px; letter-spacing: 0.05em }
-  text.height { font-size: 44px }
+  text.height, text.time { font-size: 44px }
 }

@@ -1,7 +1,7 @@
 // The dial round her, which shows where to pull and how she would land.
 import ./art/geometry { Point, heading }
 import ./controls { dial_radius }
-import ./rules/fall { Fall, height_text }
+import ./rules/fall { Fall, height_text, time_text }
 import ./rules/flight { Flight, degree }
 import ./rules/judging { entry_of }
 import ./rules/shape { Shape }
@@ -12,10 +12,10 @@ const upright_enough = 8
 
 const inner = dial_radius * tuck_radius
 
-pub view Dial(fall: Fall, wanted: Shape) {
+pub view Dial(fall: Fall, wanted: Shape, is_timed: Bool, fades_in: Bool) {
   live is_twisting = wanted.tilt != 0
 
-  <g class="dial">
+  <g class="dial" class.fading-in={fades_in}>
     <circle class="face" r={dial_radius}/>
     <circle class="zone" class.active={wanted.fold >= 800} r={inner}/>
     <path class="zone" class.active={wanted.tilt > 0} d={wedge()}/>
@@ -36,6 +36,7 @@ pub view Dial(fall: Fall, wanted: Shape) {
     <path class="gate" d="{gate(0.0)}{gate(180.0)}"/>
     // It ends just short of the ruler's numbers, and grows away from them.
     <text class="height" x="365" y="-250">{height_text(fall.flight)}</text>
+    if is_timed { <text class="time" x="-365" y="-250">{time_text(fall.flight)}</text> }
   </g>
 }
 

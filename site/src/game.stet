@@ -23,6 +23,8 @@ tested claim if @contest is some(contest) {
   playback.performer == :player and playback.ledge == contest.ledge and not practice.is_on
 }
 
+tested claim if playback.is_looking_back { practice.is_on }
+
 // Once she has landed, the latest round is the dive that's on the stage.
 tested claim if @contest is some(contest) and playback.phase == :landed {
   flight = playback.fall.flight

@@ -72,6 +72,14 @@ pub fn plain_dive(tab: BrowserTab, takeoff: Str, spin: Int) {
   dive(tab, "up", 0s)
 }
 
+// The dive that several of the practice tests begin with. It's a cannonball with no marks.
+pub fn practice_cannonball() -> BrowserTab {
+  tab = open_practice()
+  step_up_for(tab, "Forward", 8)
+  dive_holding(tab, "down")
+  tab
+}
+
 // The noun is in the text after a number, and is singular just if that's a half or one.
 pub fn expect_agreement(text: Str, noun: Str) {
   words = text.replace(",", "").words().list()

@@ -29,8 +29,18 @@ pub var progress = 1.0
 // This is 0 when the camera is close to her, and 1 when it takes in the whole fall.
 var zoom = 1.0
 
+// The millisecond before the entry that the player is looking back at, if there is one.
+var moment: Int? = none
+
+pub live is_looking_back = @moment is not none
+pub live is_in_air = @phase == :falling or @is_looking_back
+
+// As much of the fall as the picture shows.
+pub live shown = if @moment is some(ms) { @fall.wound_back(ms) } else { @fall }
+
 pub live ledge = @fall.flight.launch.ledge
-pub live camera = following(@fall.flight.center()).toward(@wide_view, @zoom)
+pub live camera = following(@shown.flight.center()).toward(@wide_view, @shown_zoom)
+live shown_zoom = if @is_looking_back { 0.0 } else { @zoom }
 live wide_view = taking_in(@ledge)
 
 // She doesn't move before her takeoff, and there's no splash until she's in the water.
@@ -40,15 +50,27 @@ tested claim match @phase {
   :plunging | :landed => @fall.flight.has_landed()
 }
 
+tested claim if @is_looking_back { @phase == :landed and not @shown.flight.has_landed() }
+
 pub fn show_showpiece(place: Ledge) {
+  stop_looking_back()
   @fall = coach.showpiece(place)
   (@performer, @phase, @progress, @zoom) = (:coach, :landed, 1.0, 1.0)
 }
 
 pub fn stand(who: Performer, launch: Launch) {
+  stop_looking_back()
   @fall = Fall(launch)
   (@performer, @phase, @progress) = (who, :ready, 0.0)
 }
+
+// Shows her as she was `ms` after the takeoff. The last millisecond is the entry, with its result.
+pub fn look_at(ms: Int) {
+  @moment = if ms < @fall.duration { ms } else { none }
+}
+
+// The camera moves on from where it is.
+fn stop_looking_back() { (@zoom, @moment) = (@shown_zoom, none) }
 
 // Plays the dive through, from her crouch until the splash is at its height.
 pub fn perform(pace: Pace) {

@@ -12,6 +12,7 @@ import ./dial { Dial, Needle, Tether }
 import ./game
 import ./playback
 import ./poses { Afterimages, Poses }
+import ./practice
 import ./prompts { Outlook, Prompts }
 import ./rules/flight { Flight }
 import ./rules/naming { name_of }
@@ -19,11 +20,7 @@ import ./rules/steering { forecast }
 
 pub view Stage() {
   live is_steering = playback.phase is :ready | :winding_up | :falling
-  live landing = if playback.phase == :falling {
-    some(forecast(playback.fall.flight))
-  } else {
-    none
-  }
+  live landing = if playback.is_in_air { some(forecast(playback.shown.flight)) } else { none }
 
   <section
     id="stage"
@@ -46,7 +43,7 @@ pub view Stage() {
       <g class="world" transform={playback.camera.transform()}><Venue ledge={playback.ledge}/></g>
       if playback.phase == :plunging { <Plunge/> }
       <NearSea camera={playback.camera}/>
-      if @is_steering { <Steering landing={@landing}/> } else { <Landing/> }
+      if @is_steering or playback.is_in_air { <Steering landing={@landing}/> } else { <Landing/> }
     </svg>
     if @landing is some(landing) { <Outlook name={name_of(landing)}/> }
     <Prompts/>
@@ -59,13 +56,13 @@ fn press(event: PointerEvent) {
 }
 
 view Steering(landing: Flight?) {
-  live is_players = playback.performer == :player
-  live wanted = if @is_players { controls.wanted } else { playback.fall.flight.shape }
+  live is_players = playback.performer == :player and not playback.is_looking_back
+  live wanted = if @is_players { controls.wanted } else { playback.shown.flight.shape }
 
   <Ruler ledge={playback.ledge} camera={playback.camera}/>
-  <Dial fall={playback.fall} wanted={@wanted}/>
+  <Dial fall={playback.shown} wanted={@wanted} is_timed={practice.is_on} fades_in={landing is none}/>
   if landing is some(flight) {
-    <Afterimages frames={playback.fall.frames} camera={playback.camera}/>
+    <Afterimages frames={playback.shown.frames} camera={playback.camera}/>
     <Needle forecast={flight}/>
   }
   if @is_players and controls.pointer is some(pointer) { <Tether pointer={pointer}/> }
@@ -73,10 +70,10 @@ view Steering(landing: Flight?) {
 }
 
 view Performer() {
-  live flight = playback.fall.flight
+  live flight = playback.shown.flight
   live center = in_world(@flight.center())
 
-  if playback.phase == :falling {
+  if playback.is_in_air {
     <Figure body={in_flight(@flight)} center={@center}/>
   } else {
     // On the ledge it's her toes that stay put, and not her center.

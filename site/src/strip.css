@@ -19,6 +19,8 @@ li::before {
 li:hover::before { background-color: #20507a }
 li > svg { position: absolute; top: 0; width: 100%; height: calc(100% - var(--label)); border-radius: 3px }
 li > small { position: absolute; inset: auto 0 0; color: var(--muted-foreground); font-size: 0.72rem; text-align: center; white-space: nowrap }
+li > button { position: absolute; inset: 0; width: 100%; height: 100%; border-radius: 3px; cursor: pointer }
+li:has([aria-current=true])::before { box-shadow: inset 0 0 0 2px #ffd23f }
 li > * { animation: develop 0.4s calc(var(--order) * 70ms) backwards }
 .water { fill: #14859a }
 

@@ -5,7 +5,9 @@ import ./art/diver { Pose }
 import ./art/printing { file_name, strip_file }
 import ./art/splash { Spray, splash_of }
 import ./playback
-import ./rules/fall { frame_count, height_text }
+import ./practice
+import ./review
+import ./rules/fall { frame_count, height_text, time_text }
 
 // The plate that the pointer is on, whose pose stands out on the stage.
 pub var studied: Int? = none
@@ -27,6 +29,14 @@ pub view Strip() {
           if @is_printed and playback.fall.frames.get(i) is some(frame) {
             <svg viewBox="-120 -130 240 260" aria-hidden="true"><Pose frame={frame}/></svg>
             <small>{height_text(frame)}</small>
+            if practice.is_on {
+              <button
+                class="plain"
+                aria-label="Pose {i + 1}, at {time_text(frame)}"
+                aria-current={frame.ms == playback.shown.flight.ms}
+                on.click={review.go_to(frame.ms)}
+              ></button>
+            }
           }
         </li>
       }

@@ -151,3 +151,8 @@ pub fn height_text(flight: Flight) -> Text {
   tenths = max(0, flight.center().up - center_height + 50) / 100
   "{tenths / 10}.{tenths % 10} m"
 }
+
+// How long she has been falling, such as "0.963 s".
+pub fn time_text(flight: Flight) -> Text {
+  "{flight.ms / 1000}.{(flight.ms % 1000).zero_pad(3)} s"
+}

@@ -1,0 +1,5 @@
+.review { grid-area: review; display: grid; align-items: center; height: var(--review-height); padding: 0 0.75rem; border-bottom: 1px solid var(--border) }
+.waiting { margin: 0; color: var(--muted-foreground); font: italic 0.95rem var(--font-heading); text-align: center }
+.moment { display: flex; align-items: center; gap: 0.6rem }
+.moment input { flex: 1; min-width: 0 }
+.time { font-weight: 600; font-variant-numeric: tabular-nums; white-space: nowrap }
