@@ -16,7 +16,7 @@ pub var spin: Spin = 6
 
 pub live launch = Launch { ledge: playback.ledge, takeoff: @takeoff, spin: @spin }
 pub live can_jump = (@contest is not none or practice.is_on) and playback.phase == :ready
-pub live is_diving = compete.running or practice.dive.running
+pub live is_diving = compete.running or practice.is_diving
 
 // Only the player dives in a contest, and only from its ledge.
 tested claim if @contest is some(contest) {

@@ -80,6 +80,15 @@ pub fn practice_cannonball() -> BrowserTab {
   tab
 }
 
+// Winds the fall back to `ms`, and holds keys such as "down left", or none, until she has landed.
+pub fn dive_on_from(tab: BrowserTab, ms: Int, keys: Str = "") {
+  tab.type("Moment", "{ms}")
+  tab.click("Dive on from here")
+  for key in keys.words() { tab.key_down(key) }
+  wait_for_landing(tab)
+  for key in keys.words() { tab.key_up(key) }
+}
+
 // The noun is in the text after a number, and is singular just if that's a half or one.
 pub fn expect_agreement(text: Str, noun: Str) {
   words = text.replace(",", "").words().list()

@@ -13,17 +13,18 @@ pub table Pace | title: Str | speed: F64 {
 }
 
 const wind_up_ms = 900.0
+const hang_ms = 1000.0
 const plunge_ms = 800.0
 const zoom_ms = 1000.0
 
-pub type Phase = ready | winding_up | falling | plunging | landed
+pub type Phase = ready | winding_up | hanging | falling | plunging | landed
 pub type Performer = player | coach
 
 pub var fall = coach.showpiece(:harbor)
 pub var performer = Performer.coach
 pub var phase = Phase.landed
 
-// This runs from 0 to 1 while she winds up, and again while she plunges.
+// This runs from 0 to 1 while she winds up or hangs still, and again while she plunges.
 pub var progress = 1.0
 
 // This is 0 when the camera is close to her, and 1 when it takes in the whole fall.
@@ -33,7 +34,7 @@ var zoom = 1.0
 var moment: Int? = none
 
 pub live is_looking_back = @moment is not none
-pub live is_in_air = @phase == :falling or @is_looking_back
+pub live is_in_air = @phase is :hanging | :falling or @is_looking_back
 
 // As much of the fall as the picture shows.
 pub live shown = if @moment is some(ms) { @fall.wound_back(ms) } else { @fall }
@@ -46,6 +47,7 @@ live wide_view = taking_in(@ledge)
 // She doesn't move before her takeoff, and there's no splash until she's in the water.
 tested claim match @phase {
   :ready | :winding_up => @fall.flight.ms == 0
+  :hanging => not @fall.flight.has_landed()
   :falling => true
   :plunging | :landed => @fall.flight.has_landed()
 }
@@ -76,6 +78,19 @@ fn stop_looking_back() { (@zoom, @moment) = (@shown_zoom, none) }
 pub fn perform(pace: Pace) {
   var clock = Stopwatch {}
   await play_phase(:winding_up, wind_up_ms, edit clock)
+  await play_to_the_end(pace, edit clock)
+}
+
+// Drops the fall after the moment that's being looked at, and has the player steer the rest anew.
+pub fn dive_on(pace: Pace) {
+  (@fall, @performer) = (@shown, :player)
+  stop_looking_back()
+  var clock = Stopwatch {}
+  await play_phase(:hanging, hang_ms, edit clock)
+  await play_to_the_end(pace, edit clock)
+}
+
+fn play_to_the_end(pace: Pace, edit clock: Stopwatch) {
   await play_fall(pace, edit clock)
   await play_phase(:plunging, plunge_ms, edit clock)
   @phase = :landed
@@ -83,10 +98,11 @@ pub fn perform(pace: Pace) {
 
 fn play_fall(pace: Pace, edit clock: Stopwatch) {
   @phase = :falling
+  start = copy @fall.flight.ms
   clock.elapsed = 0.0
   while not @fall.flight.has_landed() {
     clock.note(await Window.next_frame())
-    ms = (clock.elapsed * pace.speed).to_int_clamped()
+    ms = start + (clock.elapsed * pace.speed).to_int_clamped()
     match @performer {
       :player => @fall.play_until(ms, controls.wanted)
       :coach => coach.play_until(edit @fall, ms)

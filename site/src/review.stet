@@ -1,11 +1,18 @@
-// The bar under the picture in practice, where a fall is looked back through.
+// The bar under the picture in practice, where a fall is looked back through and dived on from.
+import ./controls
 import ./playback
+import ./practice
 import ./rules/fall { time_text }
 
 pub view Review() {
   <section class="review" aria-label="Looking back">
     if playback.phase == :landed {
       <Slider/>
+      <button class="small dive-on" disabled={not playback.is_looking_back} on.click={dive_on()}>
+        "Dive on from here"
+      </button>
+    } else if playback.phase == :hanging {
+      <p class="waiting" role="status">"Take hold of her."</p>
     } else {
       <p class="waiting">"Once she has landed, you can look back through her fall here."</p>
     }
@@ -25,9 +32,22 @@ view Slider() {
       value={@flight.ms}
       aria-valuetext={time_text(@flight)}
       on.input={go_to(value)}
+      on.keydown={keep_still_for_tuck(event)}
     />
     <span class="time">{time_text(@flight)}</span>
   </div>
+}
+
+// ↓ can be held ready for diving on, so only the sideways arrows move the slider.
+fn keep_still_for_tuck(event: KeyEvent) {
+  if event.key is "ArrowDown" | "ArrowUp" { event.prevent_default() }
+}
+
+// A mouse that crossed the picture on its way to the button hasn't taken hold of her.
+fn dive_on() {
+  Window.scroll_into_view("stage")
+  controls.drop_pointer()
+  practice.dive_on()
 }
 
 // The result or the strip may have scrolled the top of the picture away.

@@ -19,7 +19,7 @@ import ./rules/naming { name_of }
 import ./rules/steering { forecast }
 
 pub view Stage() {
-  live is_steering = playback.phase is :ready | :winding_up | :falling
+  live is_steering = playback.phase is :ready | :winding_up | :hanging | :falling
   live landing = if playback.is_in_air { some(forecast(playback.shown.flight)) } else { none }
 
   <section
