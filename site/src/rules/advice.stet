@@ -1,0 +1,121 @@
+// The coach's advice on a practice dive: when to let go, for a better entry.
+import ./fall { Fall, height_text }
+import ./flight { Flight }
+import ./judging { entry_of }
+import ./naming { Name, halves_of, name_of }
+import ./shape { Shape, stretch, tuck }
+
+// She tries letting go at every hundredth of a second.
+const try_every = 10
+
+// A dive that can reach 22½ marks is worth mending. This is in halves.
+const worth_mending = 45
+
+// What came of letting go `ms` after the takeoff.
+data Try { ms: Int, name: Name, award: Int }
+
+// The player's dive, and the coach's tries so far. She makes them one at a time, so that the page
+// can go on in between.
+pub type Lesson { pub readonly dive: Fall, tries: List<Try> = [] }
+  claim @dive.flight.has_landed() and 10 * @tries.size < @dive.duration + 10
+  claim every i, made in @tries { made == try_at(@dive, 10 * i) }
+
+pub fn Lesson.new(take dive: Fall) -> Lesson {
+  require dive.flight.has_landed()
+
+  Lesson { dive }
+}
+
+pub fn Lesson.is_done(self) -> Bool { @tries.size * try_every >= @dive.duration }
+
+pub fn Lesson.try_next(edit self) {
+  claim identical(@dive, old @dive)
+  claim old @is_done() or @tries.size == old @tries.size + 1
+
+  if not @is_done() { @tries.push(try_at(@dive, @tries.size * try_every)) }
+}
+
+// `fall` is her pick, from the ledge to the water, and `letting_go` is the moment that she names.
+pub data Advice { fall: Fall, letting_go: Flight, tucks_on: Bool }
+
+// This is none if she can't better the dive.
+pub fn Lesson.advice(self) -> Advice? {
+  require @is_done()
+
+  claim if result is some(advice) {
+    does_as_told(advice.fall, @dive, advice.letting_go.ms)
+      and entry_of(advice.fall.flight).award() > entry_of(@dive.flight).award()
+  }
+
+  best = try pick(@tries, name_of(@dive.flight))
+  if best.award <= entry_of(@dive.flight).award() { return none }
+  fall = attempt(@dive, best.ms)
+  letting_go = fall.wound_back(best.ms).flight
+  Advice { fall, letting_go, tucks_on: best.ms > steered_until(@dive) }
+}
+
+pub fn Advice.words(self) -> Text {
+  (ms, entry) = (@letting_go.ms, @fall.flight)
+  order = if @tucks_on { "Tuck until" } else { "Let go at" }
+  moment = "{ms / 1000}.{(ms % 1000 / 10).zero_pad(2)} s ({height_text(@letting_go)})"
+  "{order} {moment} for {name_of(entry).title()}, {halves_of(entry_of(entry).award(), "mark")}."
+}
+
+// `fall` has the takeoff of `dive`, and its steering until that last asked for anything but a
+// stretch, and then a tuck. From `ms` on, it has a stretch all the way to the water.
+spec fn does_as_told(fall: Fall, dive: Fall, ms: Int) -> Bool {
+  fall.flight.launch == dive.flight.launch
+    and fall.flight.has_landed()
+    and every at, wanted in fall.steering {
+      if at >= ms {
+        wanted == stretch
+      } else if any later in at..dive.steering.size { dive.steering[later] != stretch } {
+        wanted == dive.steering[at]
+      } else {
+        wanted == tuck
+      }
+    }
+}
+
+// The moment after which the player asked for nothing but a stretch.
+fn steered_until(dive: Fall) -> Int {
+  match dive.steering.find_last_where(wanted => wanted != stretch) {
+    some(last) => last + 1
+    none => 0
+  }
+}
+
+fn attempt(dive: Fall, let_go_at: Int) -> Fall {
+  require let_go_at >= 0
+
+  claim does_as_told(result, dive, let_go_at)
+
+  var fall = dive.wound_back(min(let_go_at, steered_until(dive)))
+  fall.play_until(let_go_at, tuck)
+  fall.play_until(fall.duration, stretch)
+  fall
+}
+
+fn try_at(dive: Fall, ms: Int) -> Try {
+  entry = attempt(dive, ms).flight
+  Try { ms, name: name_of(entry), award: entry_of(entry).award() }
+}
+
+// The best-marked of the tries that she weighs for a dive called `name`, and the first in a tie.
+fn pick(tries: [Try], name: Name) -> Try? {
+  can_be_mended = tries.any(made => made.name == name and made.award >= worth_mending)
+  var best: Try? = none
+  for made in tries {
+    is_weighed = made.name == name or (not can_be_mended and is_next_to(made.name, name))
+    if is_weighed and made.award > (best?.award else -1) { best = made }
+  }
+
+  best
+}
+
+// The takeoffs aren't compared, since a Reverse Dive with a half somersault fewer is a Forward
+// Jump.
+fn is_next_to(one: Name, other: Name) -> Bool {
+  one.half_twists == other.half_twists
+    and (one.half_somersaults - other.half_somersaults).abs() == 1
+}
