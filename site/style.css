@@ -19,7 +19,7 @@ body { background: var(--paper) }
 }
 
 /* The bar under the picture keeps one height, so that the picture never changes size in a dive. */
-.app.practicing { --review-height: 3rem }
+.app.practicing { --review-height: 5rem }
 
 .masthead { grid-area: masthead; display: flex; flex-wrap: wrap; gap: 0.3rem 0.15rem; padding: 1rem 0.5rem 0.3rem 0.6rem }
 .masthead h1 { flex: 1 0 100%; margin: 0; padding-left: 0.65rem; font-size: 1.9rem; font-weight: 600; line-height: 1 }

@@ -1,11 +1,12 @@
 // The dive's name and its marks, once she has landed.
 import ./game
 import ./playback
+import ./practice
 import ./rules/contest { difficulty_text, points_text }
 import ./rules/fall { Fall, height_text }
 import ./rules/flight { Flight }
 import ./rules/judging { entry_of, verdict_of }
-import ./rules/naming { in_halves, name_of }
+import ./rules/naming { halves_of, in_halves, name_of }
 
 pub view Announcement() {
   <section id="result" class="announcement" class.set-aside={playback.is_looking_back} aria-label="The result" aria-live="polite">
@@ -45,6 +46,7 @@ view Result(fall: Fall) {
     }
   </ol>
   <p class="verdict"><strong>{verdict_of(fall.flight).title}</strong> " {remarks(fall)}"</p>
+  if practice.is_on { <p class="award">{halves_of(entry_of(fall.flight).award(), "mark")}</p> }
   if game.contest is some(contest) and contest.rounds.last() is some(round) {
     <p class="earned" class.repeat={round.is_repeat()}>
       if round.is_repeat() {

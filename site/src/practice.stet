@@ -1,8 +1,23 @@
 // Practice, in which no dive is scored or written down.
 import ./playback { Pace }
+import ./rules/advice { Lesson }
+
+// The page gets a turn after this many of the coach's tries.
+const tries_at_once = 4
 
 pub var is_on = false
 pub var pace = Pace.usual
+
+// The coach's lesson on the player's latest dive, once she has finished it.
+var lesson: Lesson? = none
+
+pub live has_answer = @lesson is not none
+pub live advice = if @lesson is some(lesson) { lesson.advice() } else { none }
+
+// She never advises on any fall but the one that's on the stage.
+tested claim if @lesson is some(lesson) {
+  @is_on and playback.performer == :player and lesson.dive == playback.fall
+}
 
 pub live is_diving = dive.running or dive_on.running
 
@@ -26,4 +41,21 @@ pub action dive_on() {
   skip if running
 
   if playback.is_looking_back { await playback.dive_on(@pace) }
+}
+
+live is_lesson_due = @is_on and playback.performer == :player and playback.fall.flight.has_landed()
+
+// She starts at the entry, so she has usually finished by the time that the result is up.
+task give_lesson {
+  restart on @is_lesson_due
+
+  @lesson = none
+  if not @is_lesson_due { return }
+  var so_far = Lesson(playback.fall)
+  while not so_far.is_done() {
+    await sleep(1ms)
+    for _ in 0..tries_at_once { so_far.try_next() }
+  }
+
+  @lesson = so_far
 }

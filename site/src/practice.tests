@@ -19,6 +19,7 @@ test "practice has no points, repeats or medals, and leaves the book empty" {
     wait(2s)
     expect text_of(tab, ".announcement h2") == "Forward Jump"
     expect text_of(tab, ".marks li") == "10 | 10 | 10 | 10 | 10"
+    expect text_of(tab, ".advice") == "I can't better that."
     expect tab.count(css(".earned, .medal, .sheet")) == 0
   }
 
@@ -28,6 +29,7 @@ test "practice has no points, repeats or medals, and leaves the book empty" {
   tab.click("Start a contest")
   plain_dive(tab, "Forward", 0)
   expect text_of(tab, ".earned") == "30.00 points" and text_of(tab, ".masthead .badge") == "1"
+  expect tab.count(css(".advice, .award")) == 0
 }
 
 test "a better dive in practice changes nothing in a book that has it" {

@@ -11,6 +11,7 @@ pub view Review() {
       <button class="small dive-on" disabled={not playback.is_looking_back} on.click={dive_on()}>
         "Dive on from here"
       </button>
+      <p class="advice" role="status">{coachs_words()}</p>
     } else if playback.phase == :hanging {
       <p class="waiting" role="status">"Take hold of her."</p>
     } else {
@@ -19,23 +20,43 @@ pub view Review() {
   </section>
 }
 
+fn coachs_words() -> Text {
+  if not practice.has_answer { return "The coach is thinking…" }
+  practice.advice.map(advice => advice.words()) else "I can't better that."
+}
+
 view Slider() {
   live flight = playback.shown.flight
 
   <div class="moment">
     <label for="moment">"Moment"</label>
-    <input
-      id="moment"
-      type="range"
-      min="0"
-      max={playback.fall.duration}
-      value={@flight.ms}
-      aria-valuetext={time_text(@flight)}
-      on.input={go_to(value)}
-      on.keydown={keep_still_for_tuck(event)}
-    />
+    <div class="track">
+      <input
+        id="moment"
+        type="range"
+        min="0"
+        max={playback.fall.duration}
+        value={@flight.ms}
+        list="stops"
+        aria-valuetext={time_text(@flight)}
+        on.input={go_to(value)}
+        on.keydown={keep_still_for_tuck(event)}
+      />
+      if practice.advice is some(advice) {
+        <Mark ms={advice.letting_go.ms} duration={playback.fall.duration}/>
+      }
+    </div>
     <span class="time">{time_text(@flight)}</span>
   </div>
+}
+
+// A pixel is several milliseconds, so a drag catches on the coach's moment, and on both ends in
+// case that's close to one.
+view Mark(ms: Int, duration: Int) {
+  <span class="mark" style.--share="{F64(ms) / F64(duration)}"></span>
+  <datalist id="stops">
+    for i, stop in [0, ms, duration] key i { <option value="{stop}"></option> }
+  </datalist>
 }
 
 // ↓ can be held ready for diving on, so only the sideways arrows move the slider.

@@ -21,6 +21,7 @@ test "the keys alone look back at a pose or a millisecond, and looking changes n
   expect text_of(tab, ".announcement h2") == "Forward 4 Somersaults"
   expect text_of(tab, ".verdict strong") == "Cannonball!"
   expect text_of(tab, ".marks li:not(:has(del))") == "0 | 0 | 0"
+  expect text_of(tab, ".advice") == "Let go at 1.55 s (2.9 m) for Forward 3½ Somersaults, 30 marks."
   (screen, poses) = (tab.screen(), poses_on_strip(tab))
 
   for _ in 0..12 {
@@ -93,6 +94,8 @@ test "diving on keeps the fall so far, with its own takeoff and spin, and the re
   dive_on_from(tab, 1000)
   expect text_of(tab, ".announcement h2") == "Forward 2½ Somersaults"
   expect text_of(tab, ".verdict").ends_with("42° over. She opened 7.3 m above the water.")
+  expect text_of(tab, ".award") == "13 marks"
+  expect text_of(tab, ".advice") == "Let go at 0.92 s (8.6 m) for Forward 2½ Somersaults, 30 marks."
   tab.click("Save the strip")
   plates = tab.downloads()[0].text().lines().filter(line => line.starts_with("<g "))
   for i, pose in poses_on_strip(tab) {
@@ -102,6 +105,7 @@ test "diving on keeps the fall so far, with its own takeoff and spin, and the re
   dive_on_from(tab, 920)
   expect text_of(tab, ".announcement h2") == "Forward 2½ Somersaults"
   expect text_of(tab, ".marks li:not(:has(del))") == "10 | 10 | 10"
+  expect text_of(tab, ".advice") == "I can't better that." and tab.count(css(".mark")) == 0
 
   // A back takeoff at spin 2 turns her by 95.9 degrees.
   tab.click("Next dive")
@@ -167,8 +171,15 @@ test "down steers her and doesn't move the slider, even if it's held before she 
   expect text_of(tab, ".dial .time") == "0.600 s"
   wait_for_landing(tab)
   tab.key_repeat("down")
+  tab.key_up("down")
   expect text_of(tab, ".announcement h2") == "Forward 3 Somersaults, 1½ Twists"
   expect text_of(tab, ".marks li:not(:has(del))") == "0 | 0 | 0" and tab.value("Moment") == "1767"
+  expect text_of(tab, ".advice")
+    == "Let go at 1.52 s (3.2 m) for Forward 2½ Somersaults, 1½ Twists, 30 marks."
+
+  dive_on_from(tab, 1520)
+  expect text_of(tab, ".announcement h2") == "Forward 2½ Somersaults, 1½ Twists"
+  expect text_of(tab, ".award") == "30 marks"
 }
 
 test "the mouse can take hold as she hangs, but doesn't by having been over the picture" {
@@ -182,4 +193,30 @@ test "the mouse can take hold as she hangs, but doesn't by having been over the 
   if takes_hold { point_at_dial(tab, 0.0, 0.0) }
   wait_for_landing(tab)
   expect text_of(tab, ".announcement h2") == title
+}
+
+test "a diver who was never steered is told how long to tuck" {
+  set_time_limit(120s)
+  tab = open_practice()
+  plain_dive(tab, "Forward", 6)
+  expect text_of(tab, ".announcement h2") == "Forward Somersault"
+  expect text_of(tab, ".award") == "6½ marks"
+  expect text_of(tab, ".advice") == "Tuck until 0.19 s (10.4 m) for Forward Somersault, 30 marks."
+  plain_dive(tab, "Forward", 5)
+  expect text_of(tab, ".announcement h2") == "Forward Dive" and text_of(tab, ".award") == "½ mark"
+  expect text_of(tab, ".verdict").ends_with("72° over.")
+  expect text_of(tab, ".advice") == "Tuck until 0.35 s (10.4 m) for Forward Somersault, 30 marks."
+}
+
+test "the slider's mark is over the coach's moment, and a press near it goes just there" {
+  set_time_limit(120s)
+  tab = practice_cannonball()
+  (slider, mark) = (tab.bounding_box("Moment"), tab.bounding_box(css(".mark")))
+  for (aside, is_caught) in [(-9.0, false), (-3.0, true), (40.0, false), (3.0, true)] {
+    tab.point_at("Moment", mark.x + mark.width / 2.0 + aside - slider.x, slider.height / 2.0)
+    tab.pointer_down()
+    tab.pointer_up()
+    expect (tab.value("Moment") == "1550") == is_caught
+    tab.press("home")
+  }
 }
