@@ -20,7 +20,7 @@ view Result(fall: Fall) {
 
   // In a narrow window it's below the picture, and any small one may have been scrolled.
   task come_into_sight {
-    if playback.performer == :player { Window.scroll_into_view("result") }
+    if playback.performer == :player or practice.is_on { Window.scroll_into_view("result") }
   }
 
   <p class="number-line">

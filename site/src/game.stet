@@ -15,7 +15,11 @@ pub var takeoff = Takeoff.forward
 pub var spin: Spin = 6
 
 pub live launch = Launch { ledge: playback.ledge, takeoff: @takeoff, spin: @spin }
-pub live can_jump = (@contest is not none or practice.is_on) and playback.phase == :ready
+
+pub live can_jump = (@contest is not none or practice.is_on)
+  and playback.phase == :ready
+  and playback.performer == :player
+
 pub live is_diving = compete.running or practice.is_diving
 
 // Only the player dives in a contest, and only from its ledge.
@@ -45,9 +49,7 @@ pub fn visit(ledge: Ledge) {
 pub action watch_coach() {
   restart if running
 
-  playback.stand(:coach, coach.launch_from(playback.ledge))
-  await sleep(700ms)
-  await playback.perform(:usual)
+  await playback.demonstrate(coach.showpiece(playback.ledge), :usual)
 }
 
 pub fn start_contest() {

@@ -24,6 +24,9 @@ pub var fall = coach.showpiece(:harbor)
 pub var performer = Performer.coach
 pub var phase = Phase.landed
 
+// The whole of the fall that the coach flies, when it's her turn.
+var model = coach.showpiece(:harbor)
+
 // This runs from 0 to 1 while she winds up or hangs still, and again while she plunges.
 pub var progress = 1.0
 
@@ -81,6 +84,14 @@ pub fn perform(pace: Pace) {
   await play_to_the_end(pace, edit clock)
 }
 
+// Has the coach fly `dive` from the ledge, after a pause in which the camera finds her.
+pub fn demonstrate(take dive: Fall, pace: Pace) {
+  stand(:coach, dive.flight.launch)
+  @model = dive
+  await sleep(700ms)
+  await perform(pace)
+}
+
 // Drops the fall after the moment that's being looked at, and has the player steer the rest anew.
 pub fn dive_on(pace: Pace) {
   (@fall, @performer) = (@shown, :player)
@@ -105,7 +116,7 @@ fn play_fall(pace: Pace, edit clock: Stopwatch) {
     ms = start + (clock.elapsed * pace.speed).to_int_clamped()
     match @performer {
       :player => @fall.play_until(ms, controls.wanted)
-      :coach => coach.play_until(edit @fall, ms)
+      :coach => @fall.follow(@model, ms)
     }
   }
 }

@@ -19,7 +19,7 @@ tested claim if @lesson is some(lesson) {
   @is_on and playback.performer == :player and lesson.dive == playback.fall
 }
 
-pub live is_diving = dive.running or dive_on.running
+pub live is_diving = dive.running or dive_on.running or show_me.running
 
 pub fn begin() { (@is_on, @pace) = (true, :usual) }
 
@@ -28,6 +28,7 @@ pub fn set_pace(chosen: Pace) { @pace = chosen }
 pub fn end() {
   dive.stop()
   dive_on.stop()
+  show_me.stop()
   @is_on = false
 }
 
@@ -41,6 +42,12 @@ pub action dive_on() {
   skip if running
 
   if playback.is_looking_back { await playback.dive_on(@pace) }
+}
+
+pub action show_me() {
+  skip if running
+
+  if @advice is some(advice) { await playback.demonstrate(advice.fall, @pace) }
 }
 
 live is_lesson_due = @is_on and playback.performer == :player and playback.fall.flight.has_landed()

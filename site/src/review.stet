@@ -1,4 +1,5 @@
 // The bar under the picture in practice, where a fall is looked back through and dived on from.
+import icons { Icon }
 import ./controls
 import ./playback
 import ./practice
@@ -12,6 +13,13 @@ pub view Review() {
         "Dive on from here"
       </button>
       <p class="advice" role="status">{coachs_words()}</p>
+      if practice.advice is not none {
+        <button class="small show-me" on.click={show_me()}>
+          <Icon name={icons.play}/>"Show me"
+        </button>
+      }
+    } else if playback.performer == :coach {
+      <p class="waiting" role="status">"The coach is showing you."</p>
     } else if playback.phase == :hanging {
       <p class="waiting" role="status">"Take hold of her."</p>
     } else {
@@ -21,6 +29,7 @@ pub view Review() {
 }
 
 fn coachs_words() -> Text {
+  if playback.performer == :coach { return "This is the coach's dive." }
   if not practice.has_answer { return "The coach is thinking…" }
   practice.advice.map(advice => advice.words()) else "I can't better that."
 }
@@ -69,6 +78,11 @@ fn dive_on() {
   Window.scroll_into_view("stage")
   controls.drop_pointer()
   practice.dive_on()
+}
+
+fn show_me() {
+  Window.scroll_into_view("stage")
+  practice.show_me()
 }
 
 // The result or the strip may have scrolled the top of the picture away.

@@ -220,3 +220,44 @@ test "the slider's mark is over the coach's moment, and a press near it goes jus
     tab.press("home")
   }
 }
+
+test "the coach shows her pick whatever is pressed, and it can be dived on from" {
+  set_time_limit(120s)
+  tab = practice_cannonball()
+  dive_on_from(tab, 1200)
+  expect text_of(tab, ".announcement h2") == "Forward 3 Somersaults"
+  expect text_of(tab, ".verdict").contains("22° short.") and text_of(tab, ".award") == "21½ marks"
+  expect text_of(tab, ".advice") == "Tuck until 1.24 s (6.2 m) for Forward 3 Somersaults, 30 marks."
+
+  tab.click("Back")
+  tab.click("Show me")
+  expect tab.is_visible("The coach is showing you.") and not tab.is_visible("Jump")
+  tab.click(css(".picture"))
+  tab.key_down("left")
+  wait_for_landing(tab)
+  tab.key_up("left")
+  expect text_of(tab, ".number-line").lower_ascii().starts_with("the coach · no. 106 ")
+  expect text_of(tab, ".marks li") == "10 | 10 | 10 | 10 | 10"
+  expect text_of(tab, ".verdict").ends_with("She opened 5.1 m above the water.")
+  expect text_of(tab, ".advice") == "This is the coach's dive." and not tab.is_visible("Show me")
+  expect tab.stored(:local, "dive-book") is none
+
+  dive_on_from(tab, 1200)
+  expect text_of(tab, ".number-line").lower_ascii().starts_with("no. 106 ")
+  expect text_of(tab, ".award") == "21½ marks" and tab.is_visible("Show me")
+}
+
+test "the coach shows her pick at the pace that's chosen, and stops if practice is left" {
+  set_time_limit(120s)
+  tab = practice_cannonball()
+  tab.click("Half")
+  tab.type("Moment", "1000")
+  tab.click("Show me")
+  wait_for_takeoff(tab)
+  wait(2s)
+  expect text_of(tab, ".dial .time") == "0.360 s" and tab.is_disabled("Usual")
+  tab.click("Ledges")
+  tab.click("Start a contest")
+  wait(15s)
+  expect text_of(tab, ".height") == "10.0 m" and tab.is_visible("Jump")
+}

@@ -14,21 +14,11 @@ table routine_for(ledge: Ledge) -> Routine {
   :arch       => Routine { takeoff: :inward, spin: 10, tuck_at: 1300, open_at: 2515 }
 }
 
-pub fn launch_from(ledge: Ledge) -> Launch {
-  routine = routine_for(ledge)
-  Launch { ledge, takeoff: routine.takeoff, spin: routine.spin }
-}
-
-// Plays her showpiece on until `ms` after the takeoff.
-pub fn play_until(edit fall: Fall, ms: Int) {
-  routine = routine_for(fall.flight.launch.ledge)
-  fall.play_until(min(ms, routine.tuck_at), Shape { tilt: steepest })
-  fall.play_until(min(ms, routine.open_at), tuck)
-  fall.play_until(ms, stretch)
-}
-
 pub fn showpiece(ledge: Ledge) -> Fall {
-  var fall = Fall(launch_from(ledge))
-  play_until(edit fall, ledge.fall_time())
+  routine = routine_for(ledge)
+  var fall = Fall(Launch { ledge, takeoff: routine.takeoff, spin: routine.spin })
+  fall.play_until(routine.tuck_at, Shape { tilt: steepest })
+  fall.play_until(routine.open_at, tuck)
+  fall.play_until(fall.duration, stretch)
   fall
 }

@@ -15,7 +15,8 @@ test "the coach's showpieces all earn tens" {
 }
 
 test "a showpiece is the same when it's played a frame at a time" {
-  var fall = Fall(launch_from(:pine))
-  for ms in 0..4000 by 7 { play_until(edit fall, ms) }
-  expect fall == showpiece(:pine)
+  model = showpiece(:pine)
+  var fall = Fall(model.flight.launch)
+  for ms in 0..4000 by 7 { fall.follow(model, ms) }
+  expect fall == model
 }
