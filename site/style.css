@@ -40,6 +40,10 @@ body { background: var(--paper) }
   .masthead h1 { flex: 1; padding: 0; font-size: 1.3rem }
 }
 
+@media (max-width: 34rem) {
+  .app.practicing { --review-height: 7.25rem }
+}
+
 @media (prefers-reduced-motion: reduce) {
   * { animation: none !important }
 }

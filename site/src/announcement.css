@@ -37,7 +37,8 @@ h2 span { display: inline-block }
 .marks li:has(del) { background: #fffaf0a0; box-shadow: none; font-weight: 400 }
 .announcement > .verdict { max-width: 19rem; margin-left: auto; font-size: 0.95rem; line-height: 1.4; text-wrap: balance }
 .verdict strong { display: block; font-size: 1.1rem }
-.announcement > :is(.earned, .award) { display: inline-block; margin-top: 0.6rem; padding: 0.15rem 0.9rem; border-radius: 1rem; background: #14314a; color: #ffe680; font: 600 1.2rem var(--font-heading); animation-delay: 1.3s }
+.award { white-space: nowrap }
+.announcement > .earned { display: inline-block; margin-top: 0.6rem; padding: 0.15rem 0.9rem; border-radius: 1rem; background: #14314a; color: #ffe680; font: 600 1.2rem var(--font-heading); animation-delay: 1.3s }
 .announcement > .earned.repeat { background: #9c1622; color: white }
 
 @keyframes rise { from { opacity: 0; translate: 0 0.6rem } }
@@ -48,6 +49,11 @@ h2 span { display: inline-block }
   .number-line { padding-top: 0.8rem }
   .marks { justify-content: center }
   .announcement > .verdict { margin-right: auto }
+}
+
+/* In a small window, the bar under the picture would bring her entry up into it. */
+@media (width > 60rem) and (32rem < height <= 38rem) {
+  .announcement.in-practice { zoom: 0.8 }
 }
 
 /* On a phone held sideways there's no room below the picture, so it's back in the sky, and smaller.
@@ -61,5 +67,5 @@ h2 span { display: inline-block }
   .marks li { width: 2.1rem; height: 2.2rem; font-size: 1.05rem }
   .announcement > .verdict { margin-right: 0; font-size: 0.8rem; line-height: 1.25 }
   .verdict strong { font-size: 0.95rem }
-  .announcement > :is(.earned, .award) { margin-top: 0.4rem; font-size: 1rem }
+  .announcement > .earned { margin-top: 0.4rem; font-size: 1rem }
 }

@@ -9,7 +9,14 @@ import ./rules/judging { entry_of, verdict_of }
 import ./rules/naming { halves_of, in_halves, name_of }
 
 pub view Announcement() {
-  <section id="result" class="announcement" class.set-aside={playback.is_looking_back} aria-label="The result" aria-live="polite">
+  <section
+    id="result"
+    class="announcement"
+    class.in-practice={practice.is_on}
+    class.set-aside={playback.is_looking_back}
+    aria-label="The result"
+    aria-live="polite"
+  >
     if playback.phase == :landed { <Result fall={playback.fall}/> }
   </section>
 }
@@ -45,8 +52,15 @@ view Result(fall: Fall) {
       </li>
     }
   </ol>
-  <p class="verdict"><strong>{verdict_of(fall.flight).title}</strong> " {remarks(fall)}"</p>
-  if practice.is_on { <p class="award">{halves_of(entry_of(fall.flight).award(), "mark")}</p> }
+  <p class="verdict">
+    <strong>
+      {verdict_of(fall.flight).title}
+      if practice.is_on {
+        " · " <span class="award">{halves_of(entry_of(fall.flight).award(), "mark")}</span>
+      }
+    </strong>
+    " {remarks(fall)}"
+  </p>
   if game.contest is some(contest) and contest.rounds.last() is some(round) {
     <p class="earned" class.repeat={round.is_repeat()}>
       if round.is_repeat() {

@@ -1,7 +1,7 @@
 import test_tabs { BoundingBox, BrowserTab, css, open_tab, wait }
 import ./helpers {
-  dive, dive_holding, open_on_ledge, plain_dive, step_up_for, text_of, wait_for_landing,
-  wait_for_takeoff,
+  dive, dive_holding, expect_inside, open_on_ledge, open_practice, plain_dive, step_up_for, text_of,
+  wait_for_landing, wait_for_takeoff,
 }
 import ./rules/ledge { Launch }
 import ./rules/shape { Shape }
@@ -82,10 +82,7 @@ fn result_boxes(tab: BrowserTab) -> List<BoundingBox> {
 }
 
 fn expect_result_in_sight(tab: BrowserTab, width: Int, height: Int) {
-  for box in result_boxes(tab) + [tab.bounding_box(css(".pose:last-of-type"))] {
-    expect box.x >= 0.0 and box.x + box.width <= F64(width)
-    expect box.y >= 0.0 and box.y + box.height <= F64(height)
-  }
+  expect_inside(result_boxes(tab) + [tab.bounding_box(css(".pose:last-of-type"))], width, height)
 }
 
 // Her entry is her last pose and the splash above the water.
@@ -164,4 +161,30 @@ test "in any window, the medal covers neither her entry nor its result" {
     tab.resize(width, height)
     expect_nothing_covered(tab)
   }
+}
+
+fn expect_apart_and_in_sight(tab: BrowserTab, selector: Str, width: Int, height: Int) {
+  boxes = tab.bounding_boxes(css(selector))
+  expect_inside(boxes, width, height)
+  for i, box in boxes { expect not boxes[..i].any(other => other.overlaps(box)) }
+}
+
+test "in any window, a practice dive's result, advice and moments are in sight, and cover nothing" {
+  set_time_limit(240s)
+  (width, height, key) = each(windows)
+  tab = open_practice("Goat's Tooth")
+  tab.resize(width, height)
+  jump_for_long_result(tab)
+  tab.press(key)
+  wait_for_landing(tab)
+  wait(2s)
+  controls = ".review :is(input, button), .advice, .stage .buttons"
+  result = ".announcement :is(h2, li, p), .pose:last-of-type"
+  expect tab.count(css(controls)) == 5
+  expect_apart_and_in_sight(tab, "{controls}, {result}", width, height)
+
+  // On a phone the strip is some way below the picture.
+  tab.click(css(".strip li:nth-child(11) button"))
+  moment = ".diver, .outlook, .dial :is(.time, .height)"
+  expect_apart_and_in_sight(tab, "{controls}, {moment}", width, height)
 }

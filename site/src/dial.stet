@@ -36,7 +36,9 @@ pub view Dial(fall: Fall, wanted: Shape, is_timed: Bool, fades_in: Bool) {
     <path class="gate" d="{gate(0.0)}{gate(180.0)}"/>
     // It ends just short of the ruler's numbers, and grows away from them.
     <text class="height" x="365" y="-250">{height_text(fall.flight)}</text>
-    if is_timed { <text class="time" x="-365" y="-250">{time_text(fall.flight)}</text> }
+    if is_timed {
+      <text class="time" x="-365" y="-250">{time_text(fall.flight)}</text>
+    }
   </g>
 }
 

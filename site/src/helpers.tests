@@ -1,5 +1,5 @@
 // Steps that the page tests share.
-import test_tabs { BrowserTab, becomes_true, css, open_tab, wait }
+import test_tabs { BoundingBox, BrowserTab, becomes_true, css, open_tab, wait }
 
 pub const picture = ".picture"
 
@@ -87,6 +87,13 @@ pub fn dive_on_from(tab: BrowserTab, ms: Int, keys: Str = "") {
   for key in keys.words() { tab.key_down(key) }
   wait_for_landing(tab)
   for key in keys.words() { tab.key_up(key) }
+}
+
+pub fn expect_inside(boxes: [BoundingBox], width: Int, height: Int) {
+  for box in boxes {
+    expect box.x >= 0.0 and box.x + box.width <= F64(width)
+    expect box.y >= 0.0 and box.y + box.height <= F64(height)
+  }
 }
 
 // The noun is in the text after a number, and is singular just if that's a half or one.

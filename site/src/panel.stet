@@ -72,6 +72,26 @@ view HowTo() {
       <strong>"Pull out"</strong>
       " to the top or bottom, or let go of the keys, to stretch. Do it as the needle meets a yellow mark."
     </li>
-    <li><strong>"Five dives"</strong>" make a contest. Repeats score 0."</li>
+    if practice.is_on {
+      <li>
+        <strong>"Look back"</strong>
+        " with the Moment slider and "
+        <kbd>"←"</kbd>
+        " "
+        <kbd>"→"</kbd>
+        ", or choose a pose on the strip. Dive on from there, and she hangs still for a second while you take hold."
+      </li>
+      <li>
+        <strong>"The coach"</strong>
+        " says when you should have let go, marks it on the slider, and can show you. A slower pace gives you more time."
+      </li>
+    } else {
+      <li><strong>"Five dives"</strong>" make a contest. Repeats score 0."</li>
+    }
+    if game.contest is none {
+      <li>
+        <strong>"Practice"</strong>" has slow motion, rewinding and advice, and is never scored."
+      </li>
+    }
   </ul>
 }

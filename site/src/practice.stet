@@ -3,7 +3,7 @@ import ./playback { Pace }
 import ./rules/advice { Lesson }
 
 // The page gets a turn after this many of the coach's tries.
-const tries_at_once = 4
+const tries_at_once = 10
 
 pub var is_on = false
 pub var pace = Pace.usual

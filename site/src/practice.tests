@@ -104,7 +104,7 @@ test "a slower pace plays the same fall for longer, and only in practice" {
     tab.click("Jump")
     expect tab.is_disabled("Half") and time_the_fall(tab) == time
     expect text_of(tab, ".announcement h2") == "Inward Dive"
-    expect text_of(tab, ".verdict") == "A rip entry Head first, 1° over."
+    expect text_of(tab, ".verdict") == "A rip entry · 30 marks Head first, 1° over."
     expect text_of(tab, ".marks li:not(:has(del))") == "10 | 10 | 10"
     strips.add(poses_on_strip(tab))
   }
@@ -122,4 +122,13 @@ test "a slower pace plays the same fall for longer, and only in practice" {
   tab.click("Leave")
   tab.click("Practice")
   expect tab.attribute("Usual", "aria-pressed") == "true"
+}
+
+test "the help says what practice is, and in practice how to use it" {
+  tab = open_tab("/")
+  expect text_of(tab, ".how-to li").contains("Practice has slow motion, rewinding and advice")
+  tab.click("Practice")
+  help = text_of(tab, ".how-to li")
+  expect help.contains("Look back with the Moment slider") and help.contains("The coach says when")
+  expect not help.contains("Five dives")
 }

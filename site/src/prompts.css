@@ -68,3 +68,10 @@
   .buttons.finale { inset: auto auto 3% 0.75rem; flex-direction: column; align-items: stretch; padding: 0.6rem 0.9rem; border-radius: 14px; text-align: center }
   .finale strong { font-size: 1.1rem }
 }
+
+/* The bar under the picture can leave it very low. The banner then moves clear of her time and her
+   height, and "Next dive" clear of the result. */
+@container (height < 24rem) and (aspect-ratio > 3 / 2) {
+  .banner.in-practice { left: 0.75rem; translate: none; max-width: calc(50cqw - 38cqh - 0.75rem); padding-inline: 0.7rem; line-height: 1.25 }
+  .buttons.next.in-practice { inset: auto auto 3% 0.75rem }
+}

@@ -19,7 +19,7 @@ pub view Prompts() {
 view BetweenDives(label: Str) {
   if game.can_jump { <OnLedge label={label}/> }
   if playback.phase == :landed {
-    <div class="buttons next">
+    <div class="buttons next" class.in-practice={practice.is_on}>
       <button class="primary" autofocus on.click={next_dive()}>"Next dive"</button>
     </div>
   }
@@ -34,7 +34,7 @@ view BeforeContest() {
 }
 
 view OnLedge(label: Str) {
-  <p class="banner">
+  <p class="banner" class.in-practice={practice.is_on}>
     <small>{label}</small>
     <strong>"Press on her to jump, then pull to steer"</strong>
   </p>
@@ -76,7 +76,7 @@ fn new_contest() {
 pub view Outlook(name: Name) {
   live is_repeat = game.contest is some(contest) and contest.has_seen(name)
 
-  <p class="banner outlook" class.repeat={@is_repeat}>
+  <p class="banner outlook" class.repeat={@is_repeat} class.in-practice={practice.is_on}>
     <small>
       if @is_repeat { "Already done, so worth nothing" } else { "Open now for" }
     </small>

@@ -3,8 +3,9 @@ import ./art/body { in_flight }
 import ./art/diver { pieces_of }
 import ./art/printing { strip_file }
 import ./helpers {
-  dive_holding, dive_on_from, open_on_ledge, open_practice, plain_dive, poses_on_strip,
-  practice_cannonball, point_at_dial, step_up_for, text_of, wait_for_landing, wait_for_takeoff,
+  dive_holding, dive_on_from, expect_inside, open_on_ledge, open_practice, plain_dive,
+  poses_on_strip, practice_cannonball, point_at_dial, step_up_for, text_of, wait_for_landing,
+  wait_for_takeoff,
 }
 import ./rules/fall { Fall }
 import ./rules/ledge { Launch }
@@ -19,7 +20,7 @@ test "the keys alone look back at a pose or a millisecond, and looking changes n
   tab = practice_cannonball()
   wait(2s)
   expect text_of(tab, ".announcement h2") == "Forward 4 Somersaults"
-  expect text_of(tab, ".verdict strong") == "Cannonball!"
+  expect text_of(tab, ".verdict strong") == "Cannonball! · 0 marks"
   expect text_of(tab, ".marks li:not(:has(del))") == "0 | 0 | 0"
   expect text_of(tab, ".advice") == "Let go at 1.55 s (2.9 m) for Forward 3½ Somersaults, 30 marks."
   (screen, poses) = (tab.screen(), poses_on_strip(tab))
@@ -70,7 +71,7 @@ test "the next dive, or the way out, can be taken while looking back" {
   tab = practice_cannonball()
   tab.click("Pose 9, at 1.285 s")
   tab.click("Next dive")
-  expect text_of(tab, ".height") == "10.0 m" and not tab.is_visible("Moment")
+  expect text_of(tab, ".height") == "10.0 m" and not tab.is_visible(css("#moment"))
   dive_holding(tab, "down")
   expect tab.value("Moment") == "1767"
   tab.click("Pose 9, at 1.285 s")
@@ -82,7 +83,7 @@ test "a contest's dive can't be looked back through" {
   set_time_limit(120s)
   tab = open_on_ledge()
   plain_dive(tab, "Forward", 0)
-  expect not tab.is_visible("Moment") and tab.count(css(".strip li button")) == 0
+  expect not tab.is_visible(css("#moment")) and tab.count(css(".strip li button")) == 0
 }
 
 test "diving on keeps the fall so far, with its own takeoff and spin, and the result is of it all" {
@@ -127,7 +128,7 @@ test "she hangs still for a second at any pace, and then falls on at the pace th
     wait(100ms)
     expect drawing(tab) == tucked and text_of(tab, ".dial .time") == "1.000 s"
     expect tab.attribute(css(".diver"), "transform") == "translate(0.0 0.0) scale(1.1)"
-    expect tab.is_disabled("Half") and not tab.is_visible("Moment")
+    expect tab.is_disabled("Half") and not tab.is_visible(css("#moment"))
   }
 
   wait(1s)
@@ -260,4 +261,55 @@ test "the coach shows her pick at the pace that's chosen, and stops if practice 
   tab.click("Start a contest")
   wait(15s)
   expect text_of(tab, ".height") == "10.0 m" and tab.is_visible("Jump")
+}
+
+// At the slider's far end, she's the last of the poses.
+fn expect_her_in_sight_with_the_slider(tab: BrowserTab, width: Int, height: Int) {
+  her = tab.bounding_box(css(".diver, .pose:last-of-type"))
+  expect_inside(
+    [her, tab.bounding_box("Moment"), tab.bounding_box("Dive on from here")],
+    width,
+    height,
+  )
+  others = tab.bounding_boxes(css(".review, .banner, .stage button, .announcement > *"))
+  expect not others.any(other => other.overlaps(her))
+}
+
+test "on a phone either way up, she and the slider stay in sight as it's dragged from end to end" {
+  set_time_limit(240s)
+  (width, height) = each((390, 700), (800, 380))
+  tab = open_practice("Moon Arch")
+  tab.resize(width, height)
+  step_up_for(tab, "Forward", 10)
+  dive_holding(tab, "down")
+  wait(2s)
+  expect text_of(tab, ".announcement h2") == "Forward 9½ Somersaults"
+  expect text_of(tab, ".advice") == "Let go at 3.23 s (5.2 m) for Forward 9 Somersaults, 30 marks."
+  expect_her_in_sight_with_the_slider(tab, width, height)
+
+  slider = tab.bounding_box("Moment")
+  (start, length, y) = (4.0, slider.width - 8.0, slider.height / 2.0)
+  tab.finger_down("Moment", start + length, y)
+  for tenths in reverse 0..10 {
+    tab.finger_move("Moment", start + length * F64(tenths) / 10.0, y)
+    expect_her_in_sight_with_the_slider(tab, width, height)
+  }
+
+  tab.finger_up()
+  expect tab.value("Moment") == "0"
+  tab.point_at("Moment", start, y)
+  tab.pointer_down()
+  for tenths in 1..=10 {
+    tab.point_at("Moment", start + length * F64(tenths) / 10.0, y)
+    expect_her_in_sight_with_the_slider(tab, width, height)
+  }
+
+  tab.pointer_up()
+  expect tab.value("Moment") == "3405" and not tab.overflows_horizontally(css("html"))
+}
+
+test "no run of clicks and keys breaks practice" {
+  set_time_limit(120s)
+  tab = practice_cannonball()
+  tab.run_random_steps(60)
 }

@@ -60,7 +60,12 @@ view Steering(landing: Flight?) {
   live wanted = if @is_players { controls.wanted } else { playback.shown.flight.shape }
 
   <Ruler ledge={playback.ledge} camera={playback.camera}/>
-  <Dial fall={playback.shown} wanted={@wanted} is_timed={practice.is_on} fades_in={landing is none}/>
+  <Dial
+    fall={playback.shown}
+    wanted={@wanted}
+    is_timed={practice.is_on}
+    fades_in={landing is none}
+  />
   if landing is some(flight) {
     <Afterimages frames={playback.shown.frames} camera={playback.camera}/>
     <Needle forecast={flight}/>

@@ -153,6 +153,4 @@ pub fn height_text(flight: Flight) -> Text {
 }
 
 // How long she has been falling, such as "0.963 s".
-pub fn time_text(flight: Flight) -> Text {
-  "{flight.ms / 1000}.{(flight.ms % 1000).zero_pad(3)} s"
-}
+pub fn time_text(flight: Flight) -> Text { "{flight.ms / 1000}.{(flight.ms % 1000).zero_pad(3)} s" }
