@@ -16,7 +16,7 @@ import ./strip { Strip }
 // Only the player's jump in a contest is scored, and not until it has been played to the end
 // at the usual pace.
 claim never uses Contest.record except [game.compete]
-claim before Contest.record() { last playback.perform(pace) returned _ and pace == :usual }
+claim before Contest.record() { playback.perform(pace: :usual) returned _ }
 
 // Nothing else on the page can write over the dive book, so practice can't.
 claim never uses note_latest except [game.compete]

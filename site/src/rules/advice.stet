@@ -1,5 +1,6 @@
 // The coach's advice on a practice dive: when to let go, for a better entry.
-import ./fall { Fall, height_text }
+import ./contest { Award }
+import ./fall { Fall, height_text, the_same_steering_gives_the_same_fall }
 import ./flight { Flight }
 import ./judging { entry_of }
 import ./naming { Name, halves_of, name_of }
@@ -11,8 +12,8 @@ const try_every = 10
 // A dive that can reach 22½ marks is worth mending. This is in halves.
 const worth_mending = 45
 
-// What came of letting go `ms` after the takeoff.
-data Try { ms: Int, name: Name, award: Int }
+// What came of letting go at one moment.
+data Try { name: Name, award: Award }
 
 // The player's dive, and the coach's tries so far. She makes them one at a time, so that the page
 // can go on in between.
@@ -47,11 +48,28 @@ pub fn Lesson.advice(self) -> Advice? {
       and entry_of(advice.fall.flight).award() > entry_of(@dive.flight).award()
   }
 
+  // The moment that she names is a hundredth of a second in that fall, before the water.
+  claim if result is some(advice) {
+    moment = advice.letting_go
+    0 <= moment.ms < @dive.duration and moment.ms % 10 == 0 and moment.launch == @dive.flight.launch
+  }
+
+  // She says to tuck just if the player asked for nothing but a stretch from before that moment.
+  claim if result is some(advice) {
+    ms = advice.letting_go.ms
+    advice.tucks_on
+      == (ms > 0 and every at in ms - 1..@dive.duration { @dive.steering[at] == stretch })
+  }
+
+  // She never keeps quiet about a better try at the same dive, or offers a worse one.
+  spec offered = entry_of(result?.fall.flight else @dive.flight).award()
+  claim every made in @tries { made.name != name_of(@dive.flight) or made.award <= offered }
+
   best = try pick(@tries, name_of(@dive.flight))
-  if best.award <= entry_of(@dive.flight).award() { return none }
-  fall = attempt(@dive, best.ms)
-  letting_go = fall.wound_back(best.ms).flight
-  Advice { fall, letting_go, tucks_on: best.ms > steered_until(@dive) }
+  if @tries[best].award <= entry_of(@dive.flight).award() { return none }
+  ms = best * try_every
+  fall = attempt(@dive, ms)
+  Advice { fall, letting_go: fall.wound_back(ms).flight, tucks_on: ms > steered_until(@dive) }
 }
 
 pub fn Advice.words(self) -> Text {
@@ -59,6 +77,22 @@ pub fn Advice.words(self) -> Text {
   order = if @tucks_on { "Tuck until" } else { "Let go at" }
   moment = "{ms / 1000}.{(ms % 1000 / 10).zero_pad(2)} s ({height_text(@letting_go)})"
   "{order} {moment} for {name_of(entry).title()}, {halves_of(entry_of(entry).award(), "mark")}."
+}
+
+// Whoever does as she says gets her very fall, and so its name and its marks, which beat the
+// dive's.
+pub proof fn following_her_advice_keeps_her_promise(lesson: Lesson, follower: Fall) {
+  require lesson.is_done()
+
+  claim if lesson.advice() returns some(advice)
+      and does_as_told(follower, lesson.dive, advice.letting_go.ms) {
+    follower.flight == advice.fall.flight
+      and entry_of(follower.flight).award() > entry_of(lesson.dive.flight).award()
+  } by {
+    if lesson.advice() is some(advice) {
+      the_same_steering_gives_the_same_fall(follower, advice.fall)
+    }
+  }
 }
 
 // `fall` has the takeoff of `dive`, and its steering until that last asked for anything but a
@@ -85,10 +119,10 @@ fn steered_until(dive: Fall) -> Int {
   }
 }
 
-fn attempt(dive: Fall, let_go_at: Int) -> Fall {
-  require let_go_at >= 0
-
+fn attempt(dive: Fall, let_go_at: Size) -> Fall {
   claim does_as_told(result, dive, let_go_at)
+  claim terminates
+  claim never panics
 
   var fall = dive.wound_back(min(let_go_at, steered_until(dive)))
   fall.play_until(let_go_at, tuck)
@@ -96,21 +130,46 @@ fn attempt(dive: Fall, let_go_at: Int) -> Fall {
   fall
 }
 
-fn try_at(dive: Fall, ms: Int) -> Try {
+fn try_at(dive: Fall, ms: Size) -> Try {
+  claim terminates
+  claim never panics
+
   entry = attempt(dive, ms).flight
-  Try { ms, name: name_of(entry), award: entry_of(entry).award() }
+  Try { name: name_of(entry), award: entry_of(entry).award() }
 }
 
-// The best-marked of the tries that she weighs for a dive called `name`, and the first in a tie.
-fn pick(tries: [Try], name: Name) -> Try? {
+// Finds the best-marked of the tries that she weighs for a dive called `name`, the first in a tie.
+fn pick(tries: [Try], name: Name) -> Int? {
+  claim is_best(result, tries.size, tries, name)
+
   can_be_mended = tries.any(made => made.name == name and made.award >= worth_mending)
-  var best: Try? = none
-  for made in tries {
-    is_weighed = made.name == name or (not can_be_mended and is_next_to(made.name, name))
-    if is_weighed and made.award > (best?.award else -1) { best = made }
+  var best: Int? = none
+  for i, made in tries {
+    invariant is_best(best, i, tries, name)
+
+    counts = made.name == name or (not can_be_mended and is_next_to(made.name, name))
+    is_beaten = best is some(at) and tries[at].award >= made.award
+    if counts and not is_beaten { best = i }
   }
 
   best
+}
+
+// `best` is her pick among the first `count` tries.
+spec fn is_best(best: Int?, count: Int, tries: [Try], name: Name) -> Bool {
+  at = best else return every i in 0..count { not is_weighed(tries[i], tries, name) }
+  0 <= at < count and is_weighed(tries[at], tries, name) and every i in 0..count {
+    not is_weighed(tries[i], tries, name)
+      or tries[i].award < tries[at].award
+      or (tries[i].award == tries[at].award and i >= at)
+  }
+}
+
+spec fn is_weighed(made: Try, tries: [Try], name: Name) -> Bool {
+  made.name == name
+    or (made.name.half_twists == name.half_twists
+      and made.name.half_somersaults - name.half_somersaults is -1 | 1
+      and every other in tries { other.name != name or other.award < 45 })
 }
 
 // The takeoffs aren't compared, since a Reverse Dive with a half somersault fewer is a Forward

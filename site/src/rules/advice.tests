@@ -54,13 +54,13 @@ test "a jump and a dive are a half somersault apart, though their takeoffs have 
 test "22½ marks keep her to the same dive, and below that the earliest of the best wins" {
   (name, fewer) = (Name(:back, 4, 1), Name(:back, 3, 1))
   others: List<Try> = [
-    Try { ms: 0, name: Name(:back, 2, 1), award: 60 },
-    Try { ms: 10, name: Name(:back, 3, 0), award: 60 },
-    Try { ms: 20, name: fewer, award: 50 },
-    Try { ms: 30, name: Name(:back, 5, 1), award: 50 },
+    Try { name: Name(:back, 2, 1), award: 60 },
+    Try { name: Name(:back, 3, 0), award: 60 },
+    Try { name: fewer, award: 50 },
+    Try { name: Name(:back, 5, 1), award: 50 },
   ]
-  expect pick(others + [Try { ms: 40, name, award: 45 }], name)?.ms == 40
-  expect pick(others + [Try { ms: 40, name, award: 44 }], name)?.ms == 20
+  expect pick(others + [Try { name, award: 45 }], name) == 4
+  expect pick(others + [Try { name, award: 44 }], name) == 2
   expect pick(others[..2], name) is none
 }
 

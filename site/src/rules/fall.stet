@@ -36,10 +36,22 @@ pub type Fall {
   claim every i, frame in @frames { frame.ms == @duration * i / 11 }
   claim every frame in @frames { frame.ms <= @flight.ms and frame == @moments[frame.ms] }
   claim if @opening is some(moment) { moment.ms <= @flight.ms and moment == @moments[moment.ms] }
+  claim is_last_opening(@opening, @moments)
   // What she has done can't be undone.
   claim every method {
     @moments.size >= old @moments.size and @moments[..old @moments.size] == old @moments
   }
+
+// She was folded just before `opening`, and has been open since. If there's none, she's folded now
+// or never was.
+spec fn is_last_opening(opening: Flight?, moments: [Flight]) -> Bool {
+  match opening {
+    some(moment) => moment.ms >= 1
+      and not is_open(moments[moment.ms - 1])
+      and every ms in moment.ms..moments.size { is_open(moments[ms]) }
+    none => not is_open(moments[moments.size - 1]) or every moment in moments { is_open(moment) }
+  }
+}
 
 // Code can't compare `moments`, so this compares all the rest.
 pub Fall is Equal {
@@ -103,6 +115,8 @@ pub fn Fall.follow(edit self, model: Fall, ms: Int) {
   claim never panics
 
   while @flight.ms < min(ms, model.flight.ms) {
+    decreases model.flight.ms - @flight.ms
+
     @play_until(@flight.ms + 1, model.steering[@flight.ms])
   }
 }
@@ -119,7 +133,33 @@ pub fn Fall.wound_back(self, ms: Int) -> Fall {
 
   var earlier = Fall(@flight.launch)
   earlier.follow(self, ms)
+  proof alike_until(earlier, self, ms)
   earlier
+}
+
+// It makes no difference how a fall was played: in what steps, or how often it was wound back.
+pub proof fn the_same_steering_gives_the_same_fall(one: Fall, other: Fall) {
+  require one.flight.launch == other.flight.launch and one.steering == other.steering
+
+  claim one.flight == other.flight and one.frames == other.frames and one.opening == other.opening
+
+  alike_until(one, other, one.flight.ms)
+  prove one.frames.size == other.frames.size by {
+    prove every i in 0..one.frames.size { one.duration * i / 11 <= one.flight.ms }
+    prove every i in 0..other.frames.size { one.duration * i / 11 <= one.flight.ms }
+  }
+
+  prove every i in 0..one.frames.size { one.frames[i] == other.frames[i] }
+}
+
+proof fn alike_until(one: Fall, other: Fall, ms: Int) {
+  require one.flight.launch == other.flight.launch
+    and 0 <= ms <= min(one.flight.ms, other.flight.ms)
+  require every at in 0..ms { one.steering[at] == other.steering[at] }
+
+  claim every at in 0..=ms { one.moments[at] == other.moments[at] }
+
+  if ms > 0 { alike_until(one, other, ms - 1) }
 }
 
 // Two divers leave the same ledge, and each does whatever she likes. Their centers are in the same
