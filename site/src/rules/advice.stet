@@ -140,13 +140,11 @@ fn try_at(dive: Fall, ms: Size) -> Try {
 
 // Finds the best-marked of the tries that she weighs for a dive called `name`, the first in a tie.
 fn pick(tries: [Try], name: Name) -> Int? {
-  claim is_best(result, tries.size, tries, name)
+  claim is_best(result, tries, name)
 
   can_be_mended = tries.any(made => made.name == name and made.award >= worth_mending)
   var best: Int? = none
   for i, made in tries {
-    invariant is_best(best, i, tries, name)
-
     counts = made.name == name or (not can_be_mended and is_next_to(made.name, name))
     is_beaten = best is some(at) and tries[at].award >= made.award
     if counts and not is_beaten { best = i }
@@ -155,10 +153,9 @@ fn pick(tries: [Try], name: Name) -> Int? {
   best
 }
 
-// `best` is her pick among the first `count` tries.
-spec fn is_best(best: Int?, count: Int, tries: [Try], name: Name) -> Bool {
-  at = best else return every i in 0..count { not is_weighed(tries[i], tries, name) }
-  0 <= at < count and is_weighed(tries[at], tries, name) and every i in 0..count {
+spec fn is_best(best: Int?, tries: [Try], name: Name) -> Bool {
+  at = best else return every i in 0..tries.size { not is_weighed(tries[i], tries, name) }
+  0 <= at < tries.size and is_weighed(tries[at], tries, name) and every i in 0..tries.size {
     not is_weighed(tries[i], tries, name)
       or tries[i].award < tries[at].award
       or (tries[i].award == tries[at].award and i >= at)
