@@ -4,6 +4,7 @@ import icons { Icon }
 import storage
 import extra/data_table
 import widgets/dialog
+import ./practice
 import ./rules/book { Book, Feat }
 import ./rules/contest { Award, Contest }
 import ./rules/naming { in_halves }
@@ -37,7 +38,9 @@ pub view BookButton(disabled: Bool) {
 pub view UnreadWarning() {
   if @saved.is_unreadable {
     <p class="alert warning" role="alert">
-      "Your saved dive book can’t be read. Your next dive will set it aside and begin a new one."
+      "Your saved dive book can’t be read. Your next dive "
+      if practice.is_on { "in a contest " }
+      "will set it aside and begin a new one."
     </p>
   }
 }

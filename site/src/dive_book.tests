@@ -100,6 +100,16 @@ test "a damaged book isn't passed off as an empty one" {
   expect text_of(tab, ".dive-book p") == warning
 }
 
+test "practice leaves a damaged book where it is, and the warning says what won't" {
+  set_time_limit(120s)
+  tab = open_with_book("[]")
+  tab.click("Ledges")
+  tab.click("Practice")
+  plain_dive(tab, "Back", 0)
+  expect tab.stored(:local, "dive-book") == "[]" and tab.stored(:local, "dive-book.unread") is none
+  expect text_of(tab, ".alert").contains("Your next dive in a contest will set it aside")
+}
+
 test "the page either shows a saved book or warns that it can't, until a new one is begun" {
   set_time_limit(120s)
   (text, is_readable) = each(
