@@ -34,7 +34,8 @@ the one that moved last, and opens when they've all been lifted.
 - **Pace.** Before any dive, choose the usual pace, half of it or a quarter. Practice starts at the
   usual pace, which contests and "Watch the coach" always use. Every time shown is the fall's own.
 - **Looking back.** Once she has landed, the "Moment" slider reaches every millisecond of her fall,
-  and choosing a pose on the strip goes to its moment. The far end shows the result again.
+  and choosing a pose on the strip goes to its moment. The far end shows the result again. ← and →
+  move the slider by a millisecond, and Tab and Enter choose a pose.
 - **Diving on.** "Dive on from here" keeps the fall up to that moment, with its takeoff and spin. She
   hangs still for a second, and then you steer. The result is that of the whole new fall.
 - **Advice.** After each of your dives, the coach tries letting go at every hundredth of a second.
@@ -43,13 +44,6 @@ the one that moved last, and opens when they've all been lifted.
   weighs those with the same twists and a half somersault more or fewer. The earliest wins a tie. If
   her pick beats your marks, she says when to let go, and the slider marks that moment.
 - **"Show me"** flies her pick in place of your fall. You can look through it, or dive on from it.
-
-Three rules must always hold:
-- Practice never changes the dive book or a record, and no contest's dive is slowed or wound back.
-- A fall that was slowed or wound back is just the fall that the same steering, at the same moments,
-  gives when flown straight through.
-- Following the coach's advice gives the very dive and marks that she promised, and more marks than
-  you had.
 
 ## The rules, and how each is checked
 
@@ -83,6 +77,7 @@ hold for every ledge, takeoff and spin, and for any steering. No proof says what
 - Proved: a fall is an unbroken run of milliseconds from the takeoff, and none is changed afterward.
   Once she has landed it has twelve poses. Each is that same fall at its own time, and they're
   evenly spaced from the takeoff to the entry.
+  Winding back makes a new fall, which is held to all the same rules.
 - Only tested: that the stage, the strip and the saved file show those poses, in order, and that
   the page doesn't swap one fall for another in midair.
 
@@ -107,7 +102,7 @@ hold for every ledge, takeoff and spin, and for any steering. No proof says what
   adds its marks times its difficulty to the total, and any later one adds nothing. The total wins
   bronze, silver and gold at 40%, 70% and 100% of the ledge's score for gold.
 - Proved: another half somersault or half twist always adds difficulty.
-- Proved: only the player's jump can record a round, and only once its playback has ended.
+- Proved: only the player's jump in a contest can record a round, and only once its playback has ended.
 - Only tested: the difficulty's own figures, that playback takes her all the way to the water, and
   that the page records each dive once, with the name and marks of the fall on the stage. The page
   tests check that name and those marks after every event.
@@ -118,11 +113,11 @@ hold for every ledge, takeoff and spin, and for any steering. No proof says what
   finished contest sets a record, and only for its own ledge.
 - Checked by the compiler: only `note_latest` in dive_book.stet can write to the browser's storage.
 - Only tested: that this one line changes the saved book and doesn't replace it, that it's called
-  after each dive, and that a book reads back as it was saved.
-- The browser can still lose dives. If a book can't be read, the page says so, and the next dive
-  sets it aside as "dive-book.unread" and begins a new one. If storage is full, the page says so and
-  tries again after the next dive. A browser that's killed may lose its last minute, and two tabs
-  that save within a few milliseconds may lose one of the two changes.
+  after each of a contest's dives, and that a book reads back as it was saved.
+- The browser can still lose dives. If a book can't be read, the page says so, and the next dive in
+  a contest sets it aside as "dive-book.unread" and begins a new one. If storage is full, the page
+  says so and tries again after the next such dive. A browser that's killed may lose its last minute,
+  and two tabs that save within a few milliseconds may lose one of the two changes.
 
 **No saved book crashes the page.**
 - Proved: once a book has been read, nothing panics in working out its lines, a ledge's best score
@@ -130,10 +125,36 @@ hold for every ledge, takeoff and spin, and for any steering. No proof says what
 - Only tested: that a book with a higher count, or any other damage, is refused as it's read, that a
   book of every possible dive isn't, and that the page draws what it has read.
 
-Apart from playing a fall and using a book, the proofs only cover calls that return. The claim on
-when a round is recorded relies on Stet's experimental model of a page. The rest of the controls,
-the drawings and the layout are only tested. The sound is only tested not to break a dive, and
-nobody has listened to it.
+**Practice never changes the dive book or a record, and no contest's dive is slowed or wound back.**
+- Checked by the compiler: only `compete` in game.stet can record a round or write in the book.
+- Proved: it records a round only after playing a fall through at the usual pace.
+- Only tested: that practice never calls it, how fast each pace is, and that a contest can't be
+  looked back through. The page tests check after every event that practice and a contest are never
+  on together, and that only practice looks back.
+
+**A fall that was slowed or wound back is the fall that its steering gives straight through.**
+- Proved: two falls with the same ledge, takeoff and spin, and the same steering in each millisecond,
+  have the same flight, poses and opening, however they were played.
+- Proved: winding back gives her just as she was at that moment, with the steering up to it. Playing
+  on keeps that steering, and adds only what's asked for.
+- Only tested: that the page shows that moment, dives on from it, and hangs for a second first.
+
+**The coach's advice is true.**
+- Proved: any fall that's steered as she says, from the same takeoff, ends just as her pick does, and
+  so has its name and marks. Those are more marks than the player had.
+- Proved: she has a try for every hundredth of a second, steered as "Practice" above says, and `pick`
+  chooses among them by that rule. She's never silent about a better try at the same dive, and never
+  offers a worse one. She tucks on just if the player had stopped steering before her moment.
+- Only tested: that she always passes on a better pick that has another name, for which her advice is
+  compared with a plain model. So are her words, the slider's mark, that "Show me" flies her pick,
+  and that the advice is for the fall on the stage.
+- Measured: the longest fall's 341 tries take about 0.2 s in all. She makes ten at a time, while the
+  splash plays, and the page goes on in between.
+
+Apart from playing or winding back a fall, and using a book, the proofs only cover calls that return.
+The claim on when a round is recorded relies on Stet's experimental model of a page. The rest of the
+controls, the drawings and the layout are only tested. The sound is only tested not to break a dive,
+and nobody has listened to it.
 
 ## What the brief left open
 
@@ -147,19 +168,31 @@ nobody has listened to it.
 - When you stop twisting, she squares up to the nearest half twist by herself, if there's time.
 - She may enter head first or feet first. Every fall ends as her center comes within a meter of the
   water.
-- The fall plays at 0.36 of real speed, and waits while the tab is hidden.
+- The usual pace is 0.36 of real speed, and the fall waits while the tab is hidden. A slower pace
+  slows only the fall, and not her crouch, the second's hang or the splash.
 - "Jump", "Watch the coach", "Next dive" and "New contest" scroll the picture into sight, and the
   player's landing scrolls the result into sight. On a phone held sideways, the result is in the sky
   beside her entry. The medal and "New contest" appear once the last dive's marks are up.
+- In practice, the slider and the advice are in a bar under the picture, and using them scrolls both
+  into sight. The advice stays up while you look back, and the result gives the sum of its marks.
+- ↑ and ↓ don't move the slider, so ↓ can be held ready for diving on. A drag catches on the coach's
+  mark, since a pixel is several milliseconds.
+- The coach gives no advice on her own dive. Once you dive on from it, it's yours, and her steering up
+  to there counts as your own. To her, a Forward Jump is a half somersault fewer than a Reverse Dive.
+- Practice can be left in midair.
 - A flat entry or a cannonball gives its angle, and isn't called head first or feet first.
 - The browser keeps the dive book and the best contest from each ledge. A reload ends a contest.
 - A saved book with a count above 44, which no fall can reach, is one that can't be read.
 
 ## The code
 
-In site/src, rules/ has the physics, naming and scoring, with no vars or views, and art/ has the
-drawings. The state is in game.stet, playback.stet and controls.stet, and the other files are views.
+In site/src, rules/ has the physics, naming, scoring and advice, with no vars or views, and art/ has
+the drawings. The state is in game.stet, practice.stet, playback.stet and controls.stet, and the
+other files are views.
 
 It uses Stet's look, icons and dialogs, and extra/data_table for the dive book. It leaves out
 widgets/shortcuts, since steering needs keys that are held and not commands. The score sheet is a
 list and not a data table, since it's five numbered slots that start blank and never change order.
+"Moment" is the browser's own slider, since widgets/range_slider has two thumbs. The strip's poses
+are plain buttons, without widgets/list_keys, since the arrows are for steering and for the slider.
+Diving on leaves out extra/undo, since it goes back to any millisecond and has nothing to redo.
