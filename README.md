@@ -27,9 +27,23 @@ yellow mark. If you open early, fold a little to nudge it on. She can never slow
 A mouse that's steering her is followed all over the window. With several fingers down, she obeys
 the one that moved last, and opens when they've all been lifted.
 
+## The coach's call
+
+Each ledge has a called dive, which is the one that "Watch the coach" shows there. If a contest's fifth
+dive has that name, 2.0 is added to its difficulty before that's multiplied by its marks, whatever the
+spin or the steering. Passing up the call costs nothing.
+
+- The score sheet's fifth line gives the call until that dive is scored. On the ledge for the fifth
+  dive the picture gives it too, with the coach's spin. You still choose the takeoff and the spin.
+- In that fall, "Open now for +2.0" shows whenever opening would give the called dive.
+- The sheet shows the working, as in "30 marks × (3.1 + 2.0)". The points, the total, the medal and
+  the ledge's record include the bonus. The difficulty in the result and in the dive book doesn't.
+- **Save it for last.** A repeat scores nothing, so if the called dive was one of the first four, it
+  can't earn the bonus as the fifth. The sheet and the picture then cross the call out, and say why.
+
 ## Practice
 
-"Practice" gives you as many dives as you like, with no points, repeats or medals.
+"Practice" gives you as many dives as you like, with no points, repeats, medals or call.
 
 - **Pace.** Before any dive, choose the usual pace, half of it or a quarter. Practice starts at the
   usual pace, which contests and "Watch the coach" always use. Every time shown is the fall's own.
@@ -42,7 +56,8 @@ the one that moved last, and opens when they've all been lifted.
   Her tries copy your steering until it last asked for anything but a stretch, and tuck beyond that.
   She picks the best-marked try with your dive's name. If none of those reaches 22½ marks, she also
   weighs those with the same twists and a half somersault more or fewer. The earliest wins a tie. If
-  her pick beats your marks, she says when to let go, and the slider marks that moment.
+  her pick beats your marks, she says when to let go, and the slider marks that moment. If her tuck
+  begins after the takeoff, she gives that moment too, to the millisecond.
 - **"Show me"** flies her pick in place of your fall. You can look through it, or dive on from it.
 
 ## The rules, and how each is checked
