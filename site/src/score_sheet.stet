@@ -36,5 +36,7 @@ view Scored(round: Round) {
 
 fn working(round: Round) -> Text {
   if round.is_repeat() { return "A repeat, so no difficulty" }
-  "{halves_of(round.award, "mark")} × {difficulty_text(round.difficulty)}"
+  (marks, difficulty) = (halves_of(round.award, "mark"), difficulty_text(round.difficulty))
+  if round.bonus == 0 { return "{marks} × {difficulty}" }
+  "{marks} × ({difficulty} + {difficulty_text(round.bonus)})"
 }

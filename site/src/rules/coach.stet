@@ -1,6 +1,7 @@
 // The coach has one showpiece for each ledge. She flies it by the same rules as the player.
 import ./fall { Fall }
 import ./ledge { Launch, Ledge, Spin, Takeoff }
+import ./naming { Name, name_of }
 import ./shape { Shape, steepest, stretch, tuck }
 
 // She twists until the first of these milliseconds, tucks until the second, and then stretches.
@@ -21,4 +22,12 @@ pub fn showpiece(ledge: Ledge) -> Fall {
   fall.play_until(routine.open_at, tuck)
   fall.play_until(fall.duration, stretch)
   fall
+}
+
+// The dive that she calls for the end of a contest, and the spin that she does it with.
+pub data Call { name: Name, spin: Spin }
+
+pub fn call_at(ledge: Ledge) -> Call {
+  flight = showpiece(ledge).flight
+  Call { name: name_of(flight), spin: flight.launch.spin }
 }

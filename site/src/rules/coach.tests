@@ -14,6 +14,8 @@ test "the coach's showpieces all earn tens" {
   expect entry_of(flight).award() == 60
 }
 
+expect Ledge.all.map(ledge => call_at(ledge).spin) == [9, 8, 8, 9, 10]
+
 test "a showpiece is the same when it's played a frame at a time" {
   model = showpiece(:pine)
   var fall = Fall(model.flight.launch)

@@ -1,22 +1,40 @@
 // A contest is five dives from one ledge. Points are in hundredths.
+import ./coach { Call, call_at, showpiece }
 import ./ledge { Ledge }
-import ./naming { Name }
+import ./naming { Name, name_of }
 
 pub const round_count = 5
+
+// Ending on the coach's call adds this many tenths to the dive's difficulty.
+pub const call_bonus = 20
 
 // The sum of the three marks that count, in half points.
 pub type Award = Int where 0 <= it <= 60
 
-// `difficulty` is what the dive earned, which is nothing for a repeat.
-pub data Round { name: Name, award: Award, difficulty: Int }
+// `difficulty` and `bonus` are what the dive earned, which is nothing for a repeat.
+pub data Round { name: Name, award: Award, difficulty: Int, bonus: Int = 0 }
 
 // Half points times tenths are twentieths of a point.
-pub fn Round.points(self) -> Int { @award * @difficulty * 5 }
+pub fn Round.points(self) -> Int { @award * (@difficulty + @bonus) * 5 }
 
 pub fn Round.is_repeat(self) -> Bool { @difficulty == 0 }
 
-pub type Contest { pub readonly ledge: Ledge, pub readonly rounds: List<Round> = [] }
+pub type Contest {
+  pub readonly ledge: Ledge,
+  pub readonly call: Call,
+  pub readonly rounds: List<Round> = [],
+}
   claim @rounds.size <= round_count
+  // The called dive is the one that the coach shows from this ledge.
+  claim @call.name == name_of(showpiece(@ledge).flight)
+  // Only the fifth dive can have a bonus, and only if it has the called name.
+  claim every i, round in @rounds {
+    round.bonus == 0 or (round.bonus == 20 and i == 4 and round.name == @call.name)
+  }
+  // A dive that's done again scores nothing, not even a bonus.
+  claim every later, round in @rounds {
+    every earlier in 0..later { @rounds[earlier].name != round.name or round.points() == 0 }
+  }
   // No dive earns its difficulty twice.
   claim every later, round in @rounds {
     every earlier in 0..later { @rounds[earlier].name != round.name or round.difficulty == 0 }
@@ -34,38 +52,47 @@ pub type Contest { pub readonly ledge: Ledge, pub readonly rounds: List<Round> =
 pub fn Contest.new(ledge: Ledge) -> Contest {
   claim result.ledge == ledge and result.rounds.is_empty()
 
-  Contest { ledge }
+  Contest { ledge, call: call_at(ledge) }
 }
 
 pub fn Contest.is_over(self) -> Bool { @rounds.size == round_count }
+
+pub fn Contest.has_one_dive_left(self) -> Bool { @rounds.size == round_count - 1 }
 
 pub fn Contest.has_seen(self, name: Name) -> Bool { @rounds.any(round => round.name == name) }
 
 pub fn Contest.total(self) -> Int { @rounds.sum(round => round.points()) }
 
+// What would be added to the next dive's difficulty, if it had this name.
+pub fn Contest.bonus_for(self, name: Name) -> Int {
+  if @has_one_dive_left() and name == @call.name and not @has_seen(name) { call_bonus } else { 0 }
+}
+
 // Adds a dive to the score sheet, unless that's full.
 pub fn Contest.record(edit self, name: Name, award: Award) {
   spec is_new = every round in old @rounds { round.name != name }
   spec earned = if is_new { name.difficulty() } else { 0 }
-  claim @ledge == old @ledge
+  spec extra = if is_new and old @rounds.size == 4 and name == old @call.name { 20 } else { 0 }
+  claim @ledge == old @ledge and @call == old @call
   claim if old @rounds.size == 5 {
     identical(self, old self)
   } else {
-    @rounds == old @rounds + [Round { name, award, difficulty: earned }]
+    @rounds == old @rounds + [Round { name, award, difficulty: earned, bonus: extra }]
   }
 
   // A repeat never changes the total, and no dive lowers it.
   claim if not is_new { @total() == old @total() }
   claim @total() >= old @total()
 
-  // A new dive adds its marks times its difficulty. Those are in halves and in tenths.
+  // A new dive adds its marks times its difficulty and any bonus. Those are in halves and in
+  // tenths.
   claim if is_new and old @rounds.size < 5 {
-    2 * 10 * (@total() - old @total()) == 100 * award * name.difficulty()
+    2 * 10 * (@total() - old @total()) == 100 * award * (name.difficulty() + extra)
   }
 
   if @is_over() { return }
   difficulty = if @has_seen(name) { 0 } else { name.difficulty() }
-  @rounds.push(Round { name, award, difficulty })
+  @rounds.push(Round { name, award, difficulty, bonus: @bonus_for(name) })
 }
 
 // Each medal takes a percentage of the ledge's `gold`.
