@@ -60,6 +60,22 @@ pub fn dive_holding(tab: BrowserTab, keys: Str) {
   for key in keys.words() { tab.key_up(key) }
 }
 
+// The dial's rim is drawn with the milliseconds that are left, and those of the whole fall.
+fn time_fallen(tab: BrowserTab) -> Int {
+  rim = tab.attribute(css(".time-left"), "stroke-dasharray") else panic("there's no dial")
+  [left, whole] = rim.words().list().filter_map(word => word.to_int()) else panic("a bad rim")
+  whole - left
+}
+
+// Lets her fall until just `ms` after the takeoff. The last frames are under a millisecond each.
+pub fn fall_until(tab: BrowserTab, ms: Int) {
+  while time_fallen(tab) < ms - 72 { wait(100ms) }
+  tab.set_frame_rate(500)
+  while time_fallen(tab) < ms { wait(2ms) }
+  tab.set_frame_rate(10)
+  expect time_fallen(tab) == ms
+}
+
 pub fn step_up_for(tab: BrowserTab, takeoff: Str, spin: Int) {
   if tab.is_visible("Next dive") { tab.click("Next dive") }
   tab.click(takeoff)

@@ -87,6 +87,10 @@ view HowTo() {
       </li>
     } else {
       <li><strong>"Five dives"</strong>" make a contest. Repeats score 0."</li>
+      <li>
+        <strong>"The coach’s call"</strong>
+        " is her own dive from this ledge. Save it for your fifth, and it adds 2.0 to the difficulty."
+      </li>
     }
     if game.contest is none {
       <li>

@@ -26,6 +26,7 @@
 
 .banner small { display: block; color: #ffe680; font-size: 0.72rem; font-weight: 700; letter-spacing: 0.09em; text-transform: uppercase }
 .banner strong { font: 600 clamp(1rem, 2vw, 1.4rem) var(--font-heading) }
+.banner .called { display: block; margin-top: 0.15rem; color: #ffe680 }
 .banner.repeat { background: #9c1622e0 }
 
 .finale {

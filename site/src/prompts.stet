@@ -1,10 +1,11 @@
 // The words and buttons that lie over the picture, and say what to do next.
 import icons { Icon }
+import ./call { CallNotice }
 import ./controls
 import ./game
 import ./playback
 import ./practice
-import ./rules/contest { Contest, medal_for, points_text, round_count }
+import ./rules/contest { Contest, difficulty_text, medal_for, points_text, round_count }
 import ./rules/naming { Name }
 
 pub view Prompts() {
@@ -37,6 +38,9 @@ view OnLedge(label: Str) {
   <p class="banner" class.in-practice={practice.is_on}>
     <small>{label}</small>
     <strong>"Press on her to jump, then pull to steer"</strong>
+    if game.contest is some(contest) and contest.has_one_dive_left() {
+      <span class="called"><CallNotice contest={contest} suggests_spin={true}/></span>
+    }
   </p>
   <div class="buttons middle">
     <button class="primary" autofocus on.click={jump()}>"Jump"</button>
@@ -72,13 +76,20 @@ fn new_contest() {
   game.start_contest()
 }
 
-// Says what the dive would be called if she opened now, and warns if it's a repeat.
+// Says what the dive would be called if she opened now, and whether it's a repeat or earns a bonus.
 pub view Outlook(name: Name) {
   live is_repeat = game.contest is some(contest) and contest.has_seen(name)
+  live bonus = if game.contest is some(contest) { contest.bonus_for(name) } else { 0 }
 
   <p class="banner outlook" class.repeat={@is_repeat} class.in-practice={practice.is_on}>
     <small>
-      if @is_repeat { "Already done, so worth nothing" } else { "Open now for" }
+      if @is_repeat {
+        "Already done, so worth nothing"
+      } else if @bonus > 0 {
+        "Open now for +{difficulty_text(@bonus)}"
+      } else {
+        "Open now for"
+      }
     </small>
     <strong>{name.title()}</strong>
   </p>

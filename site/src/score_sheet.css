@@ -6,6 +6,7 @@ ol li::before { counter-increment: round; content: counter(round); color: var(--
 .dive small { display: block; color: var(--muted-foreground) }
 .repeat .title { text-decoration: line-through }
 .repeat small { color: var(--primary-text) }
+.called { color: var(--primary-text) }
 .points { font-weight: 600; font-variant-numeric: tabular-nums }
 .total { display: flex; align-items: baseline; justify-content: space-between; margin: 0.3rem 0; font: 600 1.1rem var(--font-heading) }
 .total output { font-size: 1.7rem }

@@ -1,4 +1,5 @@
 // The five rounds of a contest, and what they add up to.
+import ./call { CallNotice }
 import ./rules/contest {
   Contest, Medal, Round, difficulty_text, medal_for, points_text, round_count,
 }
@@ -11,7 +12,11 @@ pub view ScoreSheet(contest: Contest) {
     <ol>
       for i in 0..round_count {
         <li>
-          if contest.rounds.get(i) is some(round) { <Scored round={round}/> }
+          if contest.rounds.get(i) is some(round) {
+            <Scored round={round}/>
+          } else if i == round_count - 1 {
+            <span class="called"><CallNotice contest={contest}/></span>
+          }
         </li>
       }
     </ol>
