@@ -153,6 +153,39 @@ test "practice has no call, even after leaving a contest at its fifth dive" {
   expect outlook(tab) == "open now for: Forward 3½ Somersaults"
 }
 
+// These are phones both ways up, a tablet, and small windows on each side of the layout's limits.
+const windows = [
+  (390, 700), (800, 380), (340, 640), (568, 320), (667, 280), (640, 480), (768, 1024), (961, 513),
+  (1024, 700), (1100, 500), (1280, 673),
+]
+
+test "in any window, the longest call is in sight and covers nothing, and its dive scores 246" {
+  set_time_limit(240s)
+  tab = after_the_easy_four("Moon Arch")
+  tab.resize(800, 380)
+  tab.click("Next dive")
+  expect tab.texts(css(".stage .call > *"))
+    == ["+2.0 for Inward 4½ Somersaults, 3½ Twists", "Try spin 10"]
+  for (width, height) in windows {
+    tab.resize(width, height)
+    banner = tab.bounding_box(css(".banner"))
+    others = tab.bounding_boxes(css(".diver, .dial text")) + [tab.bounding_box("Jump")]
+    expect_inside(tab.bounding_boxes(css(".stage .call > *")) + [banner], width, height)
+    expect not tab.overflows_horizontally(css(".banner"))
+    expect not others.any(other => other.overlaps(banner))
+  }
+
+  step_up_for(tab, "Inward", 10)
+  tab.click("Jump")
+  tab.key_down("right")
+  fall_until(tab, 1300)
+  tab.key_up("right")
+  tab.key_down("down")
+  let_go_at(tab, 2515)
+  expect text_of(tab, "{fifth_line} small") == "30 marks × (6.2 + 2.0)"
+  expect text_of(tab, ".earned") == "246.00 points"
+}
+
 test "the help explains the call, before a contest and in one" {
   tab = open_tab("/")
   words = "Save it for your fifth, and it adds 2.0 to the difficulty."

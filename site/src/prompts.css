@@ -26,6 +26,7 @@
 
 .banner small { display: block; color: #ffe680; font-size: 0.72rem; font-weight: 700; letter-spacing: 0.09em; text-transform: uppercase }
 .banner strong { font: 600 clamp(1rem, 2vw, 1.4rem) var(--font-heading) }
+.banner:has(.called) { padding-inline: 0.7rem; line-height: 1.2; text-wrap: balance }
 .banner .called { display: block; margin-top: 0.15rem; color: #ffe680 }
 .banner.repeat { background: #9c1622e0 }
 
@@ -75,4 +76,9 @@
 @container (height < 24rem) and (aspect-ratio > 3 / 2) {
   .banner.in-practice { left: 0.75rem; translate: none; max-width: calc(50cqw - 38cqh - 0.75rem); padding-inline: 0.7rem; line-height: 1.25 }
   .buttons.next.in-practice { inset: auto auto 3% 0.75rem }
+}
+
+/* The call makes the banner taller, so in a low picture it moves aside from the dial's words too. */
+@container (height < 30rem) and (aspect-ratio > 4 / 3) {
+  .banner:has(.called) { left: 0.75rem; translate: none; max-width: calc(50cqw - 31cqh - 0.75rem) }
 }
