@@ -209,6 +209,39 @@ test "a diver who was never steered is told how long to tuck" {
   expect text_of(tab, ".advice") == "Tuck until 0.35 s (10.4 m) for Forward Somersault, 30 marks."
 }
 
+test "a diver who steered is told when to begin the tuck, and can follow that to the marks" {
+  set_time_limit(120s)
+  tab = practice_cannonball()
+  dive_on_from(tab, 1193)
+  expect text_of(tab, ".announcement h2") == "Forward 3 Somersaults"
+  expect text_of(tab, ".award") == "20 marks"
+  expect text_of(tab, ".advice")
+    == "Tuck from 1.193 s until 1.24 s (6.2 m) for Forward 3 Somersaults, 30 marks."
+
+  dive_on_from(tab, 1193, "down")
+  dive_on_from(tab, 1240)
+  expect text_of(tab, ".announcement h2") == "Forward 3 Somersaults"
+  expect text_of(tab, ".award") == "30 marks"
+}
+
+test "in any window, long advice fits its bar, and covers none of the controls" {
+  set_time_limit(240s)
+  tab = open_practice("Moon Arch")
+  step_up_for(tab, "Reverse", 10)
+  dive_holding(tab, "right")
+  dive_on_from(tab, 1300, "down")
+  dive_on_from(tab, 2100)
+  expect text_of(tab, ".advice")
+    == "Tuck from 2.100 s until 2.23 s (29.4 m) for Reverse 4 Somersaults, 3½ Twists, 30 marks."
+  for (width, height) in [(320, 640), (340, 640), (390, 700), (568, 320), (800, 380), (961, 513)] {
+    tab.resize(width, height)
+    (bar, advice) = (tab.bounding_box(css(".review")), tab.bounding_box(css(".advice")))
+    expect bar.y <= advice.y and advice.y + advice.height <= bar.y + bar.height
+    expect not tab.bounding_boxes(css(".review :is(input, button)"))
+      .any(box => box.overlaps(advice))
+  }
+}
+
 test "the slider's mark is over the coach's moment, and a press near it goes just there" {
   set_time_limit(120s)
   tab = practice_cannonball()
@@ -228,7 +261,8 @@ test "the coach shows her pick whatever is pressed, and it can be dived on from"
   dive_on_from(tab, 1200)
   expect text_of(tab, ".announcement h2") == "Forward 3 Somersaults"
   expect text_of(tab, ".verdict").contains("22° short.") and text_of(tab, ".award") == "21½ marks"
-  expect text_of(tab, ".advice") == "Tuck until 1.24 s (6.2 m) for Forward 3 Somersaults, 30 marks."
+  expect text_of(tab, ".advice")
+    == "Tuck from 1.200 s until 1.24 s (6.2 m) for Forward 3 Somersaults, 30 marks."
 
   tab.click("Back")
   tab.click("Show me")

@@ -1,6 +1,6 @@
 // The coach's advice on a practice dive: when to let go, for a better entry.
 import ./contest { Award }
-import ./fall { Fall, height_text, the_same_steering_gives_the_same_fall }
+import ./fall { Fall, height_text, the_same_steering_gives_the_same_fall, time_text }
 import ./flight { Flight }
 import ./judging { entry_of }
 import ./naming { Name, halves_of, name_of }
@@ -37,7 +37,8 @@ pub fn Lesson.try_next(edit self) {
 }
 
 // `fall` is her pick, from the ledge to the water, and `letting_go` is the moment that she names.
-pub data Advice { fall: Fall, letting_go: Flight, tucks_on: Bool }
+// `tucking` is the moment when her own tuck takes over from the player's steering, if it does.
+pub data Advice { fall: Fall, letting_go: Flight, tucking: Flight? }
 
 // This is none if she can't better the dive.
 pub fn Lesson.advice(self) -> Advice? {
@@ -57,8 +58,18 @@ pub fn Lesson.advice(self) -> Advice? {
   // She says to tuck just if the player asked for nothing but a stretch from before that moment.
   claim if result is some(advice) {
     ms = advice.letting_go.ms
-    advice.tucks_on
+    (advice.tucking is not none)
       == (ms > 0 and every at in ms - 1..@dive.duration { @dive.steering[at] == stretch })
+  }
+
+  // Her pick is the player's steering up to the start of that tuck, and a tuck from there to her
+  // moment. It starts just where the player stopped steering.
+  claim if result is some(advice) and advice.tucking is some(start) {
+    0 <= start.ms < advice.letting_go.ms
+      and (start.ms == 0 or @dive.steering[start.ms - 1] != stretch)
+      and every at in start.ms..@dive.duration { @dive.steering[at] == stretch }
+      and every at in 0..start.ms { advice.fall.steering[at] == @dive.steering[at] }
+      and every at in start.ms..advice.letting_go.ms { advice.fall.steering[at] == tuck }
   }
 
   // She never keeps quiet about a better try at the same dive, or offers a worse one.
@@ -69,12 +80,19 @@ pub fn Lesson.advice(self) -> Advice? {
   if @tries[best].award <= entry_of(@dive.flight).award() { return none }
   ms = best * try_every
   fall = attempt(@dive, ms)
-  Advice { fall, letting_go: fall.wound_back(ms).flight, tucks_on: ms > steered_until(@dive) }
+  tuck_at = steered_until(@dive)
+  tucking = if tuck_at < ms { some(fall.wound_back(tuck_at).flight) } else { none }
+  Advice { fall, letting_go: fall.wound_back(ms).flight, tucking }
 }
 
 pub fn Advice.words(self) -> Text {
   (ms, entry) = (@letting_go.ms, @fall.flight)
-  order = if @tucks_on { "Tuck until" } else { "Let go at" }
+  order = match @tucking {
+    some(start) if start.ms > 0 => "Tuck from {time_text(start)} until"
+    some(_) => "Tuck until"
+    none => "Let go at"
+  }
+
   moment = "{ms / 1000}.{(ms % 1000 / 10).zero_pad(2)} s ({height_text(@letting_go)})"
   "{order} {moment} for {name_of(entry).title()}, {halves_of(entry_of(entry).award(), "mark")}."
 }

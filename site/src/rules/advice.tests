@@ -25,8 +25,13 @@ test "she says when to let go for the same dive, or how much longer to tuck" {
   expect words_for(:harbor, 8, [(1000, tuck)])
     == "Let go at 0.92 s (8.6 m) for Forward 2½ Somersaults, 30 marks."
   expect words_for(:harbor, 8, [(1200, tuck)])
-    == "Tuck until 1.24 s (6.2 m) for Forward 3 Somersaults, 30 marks."
+    == "Tuck from 1.200 s until 1.24 s (6.2 m) for Forward 3 Somersaults, 30 marks."
   expect words_for(:harbor, 6, []) == "Tuck until 0.19 s (10.4 m) for Forward Somersault, 30 marks."
+}
+
+test "she says when a tuck begins, if that's even a millisecond after the takeoff" {
+  expect words_for(:harbor, 6, [(1, tuck)])
+    == "Tuck from 0.001 s until 0.19 s (10.4 m) for Forward Somersault, 30 marks."
 }
 
 test "if no try mends the dive, she looks a half somersault either way" {
@@ -64,13 +69,13 @@ test "22½ marks keep her to the same dive, and below that the earliest of the b
   expect pick(others[..2], name) is none
 }
 
-// This is the ticket's rule in its own words, on bare flights. It gives the moment, whether she
-// tucks beyond the player's steering, and the entry.
-fn plain_advice(dive: Fall) -> (Int, Bool, Flight)? {
+// This is the ticket's rule in its own words, on bare flights. It gives the moment, where any
+// tuck beyond the player's steering begins, and the entry.
+fn plain_advice(dive: Fall) -> (Int, Int?, Flight)? {
   var copied = copy dive.steering
   while copied.last() == stretch { _ = copied.pop() }
 
-  var tries = List<(Int, Bool, Flight)>()
+  var tries = List<(Int, Int?, Flight)>()
   for let_go in 0..=dive.duration by 10 {
     var flight = Flight(dive.flight.launch)
     while not flight.has_landed() {
@@ -78,7 +83,7 @@ fn plain_advice(dive: Fall) -> (Int, Bool, Flight)? {
       steer(edit flight, wanted)
     }
 
-    tries.push((let_go, let_go > copied.size, flight))
+    tries.push((let_go, if let_go > copied.size { some(copied.size) } else { none }, flight))
   }
 
   name = name_of(dive.flight)
@@ -108,12 +113,12 @@ test "her advice on any dive is what the plain rule gives, and following it does
 
   dive.play_until(9000, stretch)
   advice = advice_on(dive)
-  expect advice.map(told => (told.letting_go.ms, told.tucks_on, told.fall.flight))
+  expect advice.map(told => (told.letting_go.ms, told.tucking?.ms, told.fall.flight))
     == plain_advice(dive)
 
-  // The player winds back to where she says, or to where they let go, and does just as she says.
+  // The player winds back to where she says to tuck or to let go, and does just as she says.
   told = advice else return
-  var again = dive.wound_back(if told.tucks_on { steered_until(dive) } else { told.letting_go.ms })
+  var again = dive.wound_back(told.tucking?.ms else told.letting_go.ms)
   again.play_until(told.letting_go.ms, tuck)
   again.play_until(9000, stretch)
   expect again == told.fall
