@@ -80,6 +80,7 @@ pub fn Lesson.advice(self) -> Advice? {
   if @tries[best].award <= entry_of(@dive.flight).award() { return none }
   ms = best * try_every
   fall = attempt(@dive, ms)
+  prove entry_of(fall.flight).award() == @tries[best].award
   tuck_at = steered_until(@dive)
   tucking = if tuck_at < ms { some(fall.wound_back(tuck_at).flight) } else { none }
   Advice { fall, letting_go: fall.wound_back(ms).flight, tucking }

@@ -16,6 +16,9 @@ table routine_for(ledge: Ledge) -> Routine {
 }
 
 pub fn showpiece(ledge: Ledge) -> Fall {
+  claim terminates
+  claim never panics
+
   routine = routine_for(ledge)
   var fall = Fall(Launch { ledge, takeoff: routine.takeoff, spin: routine.spin })
   fall.play_until(routine.tuck_at, Shape { tilt: steepest })

@@ -61,7 +61,12 @@ pub fn Contest.has_one_dive_left(self) -> Bool { @rounds.size == round_count - 1
 
 pub fn Contest.has_seen(self, name: Name) -> Bool { @rounds.any(round => round.name == name) }
 
-pub fn Contest.total(self) -> Int { @rounds.sum(round => round.points()) }
+pub fn Contest.total(self) -> Int {
+  // Nothing is added to the total that isn't in a round's points.
+  claim result == @rounds.map(round => round.points()).sum()
+
+  @rounds.sum(round => round.points())
+}
 
 // What would be added to the next dive's difficulty, if it had this name.
 pub fn Contest.bonus_for(self, name: Name) -> Int {
@@ -79,6 +84,9 @@ pub fn Contest.record(edit self, name: Name, award: Award) {
   } else {
     @rounds == old @rounds + [Round { name, award, difficulty: earned, bonus: extra }]
   }
+
+  // The bonus that's offered in the air is the one that's paid.
+  claim if old @rounds.size < 5 { @rounds[old @rounds.size].bonus == old @bonus_for(name) }
 
   // A repeat never changes the total, and no dive lowers it.
   claim if not is_new { @total() == old @total() }
