@@ -188,7 +188,7 @@ test "in any window, the longest call is in sight and covers nothing, and its di
 
 test "the help explains the call, before a contest and in one" {
   tab = open_tab("/")
-  words = "Save it for your fifth, and it adds 2.0 to the difficulty."
+  words = "Save it for your fifth, to add 2.0 to its difficulty."
   expect text_of(tab, ".how-to li").contains(words)
   tab.click("Start a contest")
   expect text_of(tab, ".how-to li").contains(words)

@@ -89,7 +89,7 @@ view HowTo() {
       <li><strong>"Five dives"</strong>" make a contest. Repeats score 0."</li>
       <li>
         <strong>"The coach’s call"</strong>
-        " is her own dive from this ledge. Save it for your fifth, and it adds 2.0 to the difficulty."
+        " is her dive from this ledge. Save it for your fifth, to add 2.0 to its difficulty."
       </li>
     }
     if game.contest is none {
