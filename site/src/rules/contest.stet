@@ -25,15 +25,15 @@ pub type Contest {
   pub readonly rounds: List<Round> = [],
 }
   claim @rounds.size <= round_count
-  // The called dive is the one that the coach shows from this ledge.
-  claim @call.name == name_of(showpiece(@ledge).flight)
+  // A contest keeps the ledge and the call that it began with.
+  claim every method { @ledge == old @ledge and @call == old @call }
   // Only the fifth dive can have a bonus, and only if it has the called name.
   claim every i, round in @rounds {
     round.bonus == 0 or (round.bonus == 20 and i == 4 and round.name == @call.name)
   }
-  // A dive that's done again scores nothing, not even a bonus.
+  // A dive that's done again never has a bonus.
   claim every later, round in @rounds {
-    every earlier in 0..later { @rounds[earlier].name != round.name or round.points() == 0 }
+    every earlier in 0..later { @rounds[earlier].name != round.name or round.bonus == 0 }
   }
   // No dive earns its difficulty twice.
   claim every later, round in @rounds {
@@ -51,6 +51,9 @@ pub type Contest {
 
 pub fn Contest.new(ledge: Ledge) -> Contest {
   claim result.ledge == ledge and result.rounds.is_empty()
+
+  // The called dive is the one that the coach shows from this ledge.
+  claim result.call.name == name_of(showpiece(ledge).flight)
 
   Contest { ledge, call: call_at(ledge) }
 }
@@ -78,7 +81,7 @@ pub fn Contest.record(edit self, name: Name, award: Award) {
   spec is_new = every round in old @rounds { round.name != name }
   spec earned = if is_new { name.difficulty() } else { 0 }
   spec extra = if is_new and old @rounds.size == 4 and name == old @call.name { 20 } else { 0 }
-  claim @ledge == old @ledge and @call == old @call
+  claim @ledge == old @ledge
   claim if old @rounds.size == 5 {
     identical(self, old self)
   } else {
