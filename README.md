@@ -114,13 +114,24 @@ hold for every ledge, takeoff and spin, and for any steering. No proof says what
 
 **A repeat in one contest never earns its difficulty twice.**
 - Proved: a contest has at most five rounds, and none is changed or taken back. A name's first round
-  adds its marks times its difficulty to the total, and any later one adds nothing. The total wins
-  bronze, silver and gold at 40%, 70% and 100% of the ledge's score for gold.
+  adds its marks times its difficulty and any bonus to the total, and any later one adds nothing. The
+  total wins bronze, silver and gold at 40%, 70% and 100% of the ledge's score for gold.
 - Proved: another half somersault or half twist always adds difficulty.
 - Proved: only the player's jump in a contest can record a round, and only once its playback has ended.
 - Only tested: the difficulty's own figures, that playback takes her all the way to the water, and
   that the page records each dive once, with the name and marks of the fall on the stage. The page
   tests check that name and those marks after every event.
+
+**Only a contest's fifth dive can earn the bonus, and only with the called name.**
+- Proved: a contest's call has the name of the coach's dive from its ledge, and never changes. A round
+  gets 2.0 just if it's the fifth, has that name and isn't a repeat, and otherwise no bonus.
+- Proved: the bonus that a contest offers for a name is the one that it then pays for that name.
+- Only tested: which dive and spin each ledge calls, where the call is shown, that "Open now for +2.0"
+  shows that offer for the needle's forecast, and that practice shows no call.
+
+**The total is always the sum of the points on the sheet.**
+- Proved: the total is the sum of the rounds' points, and the bonus is part of its round's.
+- Only tested: that the sheet, the result and the medal show those figures, and the sheet's working.
 
 **The dive book never loses a dive or lowers a best.**
 - Proved: no change to a book drops a dive, or lowers a dive's best marks or a ledge's record.
@@ -160,6 +171,7 @@ hold for every ledge, takeoff and spin, and for any steering. No proof says what
 - Proved: she has a try for every hundredth of a second, steered as "Practice" above says, and `pick`
   chooses among them by that rule. She's never silent about a better try at the same dive, and never
   offers a worse one. She tucks on just if the player had stopped steering before her moment.
+  That tuck begins at the very millisecond when they stopped, and lasts until her moment.
 - Only tested: that she always passes on a better pick that has another name, for which her advice is
   compared with a plain model. So are her words, the slider's mark, that "Show me" flies her pick,
   and that the advice is for the fall on the stage.
@@ -180,6 +192,8 @@ and nobody has listened to it.
   Jump that's already in a saved book stays there.
 - A dive scores the middle three of five marks, times its difficulty. So a repeat scores nothing,
   even if the first try was a flop. The page warns of one while she's still in the air.
+- That goes for the called dive too: as a repeat it scores nothing, and not its marks times 2.0. A
+  record from before there was a call stands until it's beaten.
 - When you stop twisting, she squares up to the nearest half twist by herself, if there's time.
 - She may enter head first or feet first. Every fall ends as her center comes within a meter of the
   water.
@@ -188,6 +202,7 @@ and nobody has listened to it.
 - "Jump", "Watch the coach", "Next dive" and "New contest" scroll the picture into sight, and the
   player's landing scrolls the result into sight. On a phone held sideways, the result is in the sky
   beside her entry. The medal and "New contest" appear once the last dive's marks are up.
+- In a low picture, the banner with the call is at the top left, clear of the dial's words.
 - In practice, the slider and the advice are in a bar under the picture, and using them scrolls both
   into sight. The advice stays up while you look back, and the result gives the sum of its marks.
 - ↑ and ↓ don't move the slider, so ↓ can be held ready for diving on. A drag catches on the coach's
