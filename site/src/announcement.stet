@@ -25,9 +25,13 @@ view Result(fall: Fall) {
   live name = name_of(fall.flight)
   live title = @name.title()
 
-  // In a narrow window it's below the picture, and any small one may have been scrolled.
+  // In a narrow window it's below the picture, and any small one may have been scrolled. Coming to
+  // it from the picture keeps her entry in sight, even if the page was scrolled past them both.
   task come_into_sight {
-    if playback.performer == :player or practice.is_on { Window.scroll_into_view("result") }
+    if playback.performer == :player or practice.is_on {
+      Window.scroll_into_view("stage")
+      Window.scroll_into_view("result")
+    }
   }
 
   <p class="number-line">
