@@ -62,8 +62,9 @@ spin or the steering. Passing up the call costs nothing.
 
 ## The rules, and how each is checked
 
-The proofs are about `Fall`, which is what the page plays, for the player and the coach alike. They
-hold for every ledge, takeoff and spin, and for any steering. No proof says what's drawn.
+The proofs are about the rules that the page plays by, for the player and the coach alike. They hold
+for every ledge, takeoff and spin, and for any steering. No proof says what's drawn, or what the
+browser saves.
 
 **Changing shape never changes her angular momentum.**
 - Proved: in every millisecond, how far she somersaults times the inertia of her shape is the
@@ -78,7 +79,7 @@ hold for every ledge, takeoff and spin, and for any steering. No proof says what
   that the needle's forecast is what she gets.
 
 **The keys never ask for a shape that the pointer can't.**
-- Proved: whichever of ↓, ← and → are held, their shape is the pointer's at some place on the picture.
+- Proved: whichever of ↓, ← and → are held, pointing somewhere on the picture asks for the same shape.
 - Only tested: which shape that is, and that the page steers her by it.
 
 **Changing shape never changes the path of her center.**
@@ -99,9 +100,9 @@ hold for every ledge, takeoff and spin, and for any steering. No proof says what
 **The name comes from counted half somersaults and half twists.**
 - Proved: each count is within a quarter turn of how far she has turned. Twists to the left and to
   the right cancel out. No count can pass 44.
-- Proved: from one half somersault on, the takeoff is the one that she used. With none, it's Forward
-  or Back, by the way that she faced. Two such jumps have one name just if they start facing the
-  same way and have the same twists.
+- Proved: a dive with at least a half somersault is named for the takeoff that she used. A jump, which
+  has none, is Forward or Back, by the way that she faced. Two jumps share a name if they start
+  facing the same way and have the same twists, and never otherwise.
 - Only tested, though for every name up to that limit: that the words and the dive number say those
   counts, and that no two dives share them.
 
@@ -117,46 +118,49 @@ hold for every ledge, takeoff and spin, and for any steering. No proof says what
   adds its marks times its difficulty and any bonus to the total, and any later one adds nothing. The
   total wins bronze, silver and gold at 40%, 70% and 100% of the ledge's score for gold.
 - Proved: another half somersault or half twist always adds difficulty.
-- Proved: only the player's jump in a contest can record a round, and only once its playback has ended.
-- Only tested: the difficulty's own figures, that playback takes her all the way to the water, and
-  that the page records each dive once, with the name and marks of the fall on the stage. The page
-  tests check that name and those marks after every event.
+- Proved: a round is recorded only after a fall's playback has ended.
+- Only tested: the difficulty's own figures, that playback takes her all the way to the water, that
+  the coach's dives are never scored, and that each of the player's is scored once, with the name and
+  marks of the fall on the stage. The page tests check that name and those marks after every event.
 
 **Only a contest's fifth dive can earn the bonus, and only with the called name.**
 - Proved: a contest's call has the name of the coach's dive from its ledge, and never changes. A round
-  gets 2.0 just if it's the fifth, has that name and isn't a repeat, and otherwise no bonus.
+  gets 2.0 if it's the fifth, has that name and isn't a repeat. No other round gets a bonus.
 - Proved: the bonus that a contest offers for a name is the one that it then pays for that name.
 - Only tested: which dive and spin each ledge calls, where the call is shown, that "Open now for +2.0"
-  shows that offer for the needle's forecast, and that practice shows no call.
+  shows when opening would earn the bonus, and that practice shows no call.
 
 **The total is always the sum of the points on the sheet.**
 - Proved: the total is the sum of the rounds' points, and the bonus is part of its round's.
 - Only tested: that the sheet, the result and the medal show those figures, and the sheet's working.
 
 **The dive book never loses a dive or lowers a best.**
-- Proved: no change to a book drops a dive, or lowers a dive's best marks or a ledge's record.
-  Noting a dive puts it in the book, once, and writes no marks but the ones that it earned. Only a
-  finished contest sets a record, and only for its own ledge.
+- Proved, of the book in the page's memory: no change drops a dive, or lowers a dive's best marks or a
+  ledge's record. Noting a dive puts it in the book, once, and writes no marks but the ones that it
+  earned. Only a finished contest sets a record, and only for its own ledge.
 - Checked by the compiler: only `note_latest` in dive_book.stet can write to the browser's storage.
-- Only tested: that this one line changes the saved book and doesn't replace it, that it's called
+- Only tested: that `note_latest` changes the saved book and doesn't replace it, that it's called
   after each of a contest's dives, and that a book reads back as it was saved.
 - The browser can still lose dives. If a book can't be read, the page says so, and the next dive in
   a contest sets it aside as "dive-book.unread" and begins a new one. If storage is full, the page
-  says so and tries again after the next such dive. A browser that's killed may lose its last minute,
-  and two tabs that save within a few milliseconds may lose one of the two changes.
+  says so, once, and tries again after the next such dive. A browser that's killed may lose its last
+  minute, and two tabs that save within a few milliseconds may lose one of the two changes.
+- A known bug loses dives too. If one tab's save is refused and another tab then saves, the first tab
+  saves nothing more, even when there's room. REVIEWS.md has the steps.
 
 **No saved book crashes the page.**
 - Proved: once a book has been read, nothing panics in working out its lines, a ledge's best score
   or its medal, or in noting another dive. Play never writes a count above 44.
-- Only tested: that a book with a higher count, or any other damage, is refused as it's read, that a
-  book of every possible dive isn't, and that the page draws what it has read.
+- Only tested: that a book that's cut short or has an impossible number is refused as it's read, that
+  a book of every possible dive isn't, and that the page draws what it has read.
+- Some damage goes unnoticed. A book whose list of dives is misnamed reads as having none.
 
 **Practice never changes the dive book or a record, and no contest's dive is slowed or wound back.**
 - Checked by the compiler: only `compete` in game.stet can record a round or write in the book.
-- Proved: it records a round only after playing a fall through at the usual pace.
-- Only tested: that practice never calls it, how fast each pace is, and that a contest can't be
-  looked back through. The page tests check after every event that practice and a contest are never
-  on together, and that only practice looks back.
+- Proved: a round is recorded only after a playback that was asked for at the usual pace.
+- Only tested: that practice never calls `compete`, that playback keeps to its pace, and that a contest
+  can't be looked back through. The page tests check after every event that practice and a contest are
+  never on together, and that only practice looks back.
 
 **A fall that was slowed or wound back is the fall that its steering gives straight through.**
 - Proved: two falls with the same ledge, takeoff and spin, and the same steering in each millisecond,
@@ -166,19 +170,22 @@ hold for every ledge, takeoff and spin, and for any steering. No proof says what
 - Only tested: that the page shows that moment, dives on from it, and hangs for a second first.
 
 **The coach's advice is true.**
-- Proved: any fall that's steered as she says, from the same takeoff, ends just as her pick does, and
-  so has its name and marks. Those are more marks than the player had.
-- Proved: she has a try for every hundredth of a second, steered as "Practice" above says, and `pick`
-  chooses among them by that rule. She's never silent about a better try at the same dive, and never
-  offers a worse one. She tucks on just if the player had stopped steering before her moment.
-  That tuck begins at the very millisecond when they stopped, and lasts until her moment.
-- Only tested: that she always passes on a better pick that has another name, for which her advice is
-  compared with a plain model. So are her words, the slider's mark, that "Show me" flies her pick,
-  and that the advice is for the fall on the stage.
+- Proved: following her advice exactly gives her pick, with its name and marks, and those beat the
+  player's. That means the same ledge, takeoff and spin, the player's own steering repeated to the
+  millisecond, any tuck that she adds, and letting go at her moment.
+- Proved: she adds a tuck if the player had stopped steering before her moment, and never otherwise.
+  It begins at the very millisecond when they stopped, and lasts until her moment.
+- Proved: her tries are a hundredth of a second apart, and are steered as "Practice" above says. If one
+  of them does the player's dive for more marks, she gives advice that's at least as good.
+- Proved: her way of choosing a try follows the rule in "Practice".
+- Only tested, against a plain model: that her tries go on all the way to the water, and that she
+  advises the very try that she chose, even if it has another name.
+- Only tested: her words, the slider's mark, that "Show me" flies her pick, and that the advice is for
+  the fall on the stage.
 - Measured: the longest fall's 341 tries take about 0.2 s in all. She makes ten at a time, while the
   splash plays, and the page goes on in between.
 
-Apart from playing or winding back a fall, and using a book, the proofs only cover calls that return.
+The proofs rule out a panic only in playing or winding back a fall, and in using a book.
 The claim on when a round is recorded relies on Stet's experimental model of a page. The rest of the
 controls, the drawings and the layout are only tested. The sound is only tested not to break a dive,
 and nobody has listened to it.
