@@ -1,5 +1,8 @@
+import json
 import test_tabs { BrowserTab, css, open_blank_tab, open_tab }
-import ./helpers { open_on_ledge, plain_dive, text_of }
+import ./helpers {
+  fall_until, open_on_ledge, plain_dive, step_up_for, text_of, wait_for_landing, wait_for_takeoff,
+}
 
 with test_tabs
 
@@ -89,6 +92,54 @@ test "a dive that a full store refused is saved with the next one" {
   plain_dive(tab, "Inward", 4)
   tab.reload()
   expect text_of(tab, ".masthead .badge") == "4"
+}
+
+fn saved_book(tab: BrowserTab) -> Book {
+  json.decode<Book>(tab.stored(:local, "dive-book") else return Book())
+}
+
+// The first tab's Forward Jump is refused, and then the second tab saves a Back Jump.
+fn tabs_after_a_refusal() -> (BrowserTab, BrowserTab) {
+  (one, other) = (open_on_ledge(), open_on_ledge())
+  one.set_storage_full(true)
+  plain_dive(one, "Forward", 0)
+  one.set_storage_full(false)
+  plain_dive(other, "Back", 0)
+  (one, other)
+}
+
+test "a tab whose dive was refused goes on saving after another tab has saved" {
+  set_time_limit(120s)
+  (one, other) = tabs_after_a_refusal()
+  one.click("Dismiss")
+  plain_dive(one, "Inward", 4)
+  expect saved_book(one).feats.map(feat => feat.name.title())
+    == ["Forward Jump", "Back Jump", "Inward Dive"]
+  for takeoff in ["Reverse", "Forward", "Back"] { plain_dive(one, takeoff, 4) }
+  expect text_of(one, ".total output") == "199.60"
+  for tab in [one, other] {
+    tab.reload()
+    expect text_of(tab, ".masthead .badge") == "6" and text_of(tab, ".best .score") == "199.60"
+  }
+}
+
+test "a refused dive is saved with all that another tab has saved since, and the notice goes" {
+  set_time_limit(120s)
+  (one, other) = tabs_after_a_refusal()
+  step_up_for(other, "Forward", 9)
+  other.click("Jump")
+  other.key_down("down")
+  wait_for_takeoff(other)
+  fall_until(other, 1310)
+  other.key_up("down")
+  wait_for_landing(other)
+  expect one.is_visible("Your changes couldn't be saved on this device.")
+  for takeoff in ["Inward", "Reverse", "Forward", "Back"] { plain_dive(one, takeoff, 4) }
+  expect not one.is_visible("Your changes couldn't be saved on this device.")
+  one.reload()
+  expect text_of(one, ".masthead .badge") == "7" and text_of(one, ".best .score") == "199.60"
+  expect saved_book(one).feats
+    .any(feat => feat.name.title() == "Forward 3½ Somersaults" and feat.best_award == 60)
 }
 
 const warning =
