@@ -1,8 +1,14 @@
 import json
-import test_tabs { BrowserTab, css, open_blank_tab, open_tab }
+import random
+import test_tabs { BrowserTab, css, open_blank_tab, open_tab, wait }
 import ./helpers {
   fall_until, open_on_ledge, plain_dive, step_up_for, text_of, wait_for_landing, wait_for_takeoff,
 }
+import ./rules/flight { Flight }
+import ./rules/judging { entry_of }
+import ./rules/ledge { Launch, Takeoff }
+import ./rules/naming { name_of }
+import ./rules/steering { forecast }
 
 with test_tabs
 
@@ -140,6 +146,49 @@ test "a refused dive is saved with all that another tab has saved since, and the
   expect text_of(one, ".masthead .badge") == "7" and text_of(one, ".best .score") == "199.60"
   expect saved_book(one).feats
     .any(feat => feat.name.title() == "Forward 3½ Somersaults" and feat.best_award == 60)
+}
+
+// A book as a plain table, of each dive's best marks and each ledge's record, by their titles.
+fn bests_in(book: Book) -> Map<Text, Int> {
+  var bests = Map.of(book.feats, feat => (feat.name.title(), Int(feat.best_award)))
+  for record in book.records { bests[record.ledge.title] = record.total }
+  bests
+}
+
+fn raise(edit bests: Map<Text, Int>, title: Str, score: Int) {
+  bests[title] = max(score, bests.get(title) else 0)
+}
+
+// Dives with no steering, and adds the dive to `earned`, with the total if it ends a contest.
+fn dive_and_tally(tab: BrowserTab, launch: Launch, edit earned: Map<Text, Int>) {
+  plain_dive(tab, launch.takeoff.title, launch.spin)
+  entry = forecast(Flight(launch))
+  raise(edit earned, name_of(entry).title(), entry_of(entry).award())
+  if tab.count(css(".sheet .points")) < 5 { return }
+  total = text_of(tab, ".total output").replace(".", "").to_int() else panic("a bad total")
+  raise(edit earned, launch.ledge.title, total)
+  wait(2s)
+  tab.click("New contest")
+}
+
+// There are few dives to choose from, so the tabs often do the same one for different marks.
+test "a dive that there's room for saves all that its tab has earned, and loses nothing else" {
+  set_time_limit(120s)
+  var rng = random.new(each(1..=4))
+  tabs = [open_on_ledge(), open_on_ledge()]
+  var earned = List.filled(2, Map<Text, Int>()), expected = Map<Text, Int>()
+  for _ in 0..24 {
+    (who, has_room) = (rng.below(2), rng.chance(0.5))
+    launch = Launch { ledge: :harbor, takeoff: Takeoff.all[rng.below(2)], spin: rng.below(8) }
+    tabs[who].set_storage_full(not has_room)
+    dive_and_tally(tabs[who], launch, edit earned[who])
+    if has_room {
+      for title, score in earned[who] { raise(edit expected, title, score) }
+    }
+
+    expect bests_in(saved_book(tabs[who])) == expected
+    tabs[who].set_storage_full(false)
+  }
 }
 
 const warning =
