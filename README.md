@@ -138,15 +138,17 @@ browser saves.
 - Proved, of the book in the page's memory: no change drops a dive, or lowers a dive's best marks or a
   ledge's record. Noting a dive puts it in the book, once, and writes no marks but the ones that it
   earned. Only a finished contest sets a record, and only for its own ledge.
+- Proved: a book that takes in another then has the dives of both, with the better marks and the
+  better record of the two, and no marks that neither had.
 - Checked by the compiler: only `note_latest` in dive_book.stet can write to the browser's storage.
-- Only tested: that `note_latest` changes the saved book and doesn't replace it, that it's called
-  after each of a contest's dives, and that a book reads back as it was saved.
-- The browser can still lose dives. If a book can't be read, the page says so, and the next dive in
-  a contest sets it aside as "dive-book.unread" and begins a new one. If storage is full, the page
-  says so, once, and tries again after the next such dive. A browser that's killed may lose its last
-  minute, and two tabs that save within a few milliseconds may lose one of the two changes.
-- A known bug loses dives too. If one tab's save is refused and another tab then saves, the first tab
-  saves nothing more, even when there's room. REVIEWS.md has the steps.
+- Only tested: that `note_latest` keeps what other tabs have saved, that it's called after each of a
+  contest's dives, and that a book reads back as it was saved.
+- Only tested: if storage is full, the page says so, once. A refused dive or record is saved with that
+  tab's next contest dive for which there's room, together with whatever other tabs have saved since.
+- The browser can still lose dives. A refused one is lost if its tab is closed or reloaded first. If a
+  book can't be read, the page says so, and the next dive in a contest sets it aside as
+  "dive-book.unread" and begins a new one. A browser that's killed may lose its last minute, and two
+  tabs that save within a few milliseconds may lose one of the two changes.
 
 **No saved book crashes the page.**
 - Proved: once a book has been read, nothing panics in working out its lines, a ledge's best score

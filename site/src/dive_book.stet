@@ -1,6 +1,7 @@
 // Keeps the dive book in the browser, and shows it.
 import fields
 import icons { Icon }
+import json
 import storage
 import extra/data_table
 import widgets/dialog
@@ -9,10 +10,27 @@ import ./rules/book { Book, Feat }
 import ./rules/contest { Award, Contest }
 import ./rules/naming { in_halves }
 
-live saved = storage.slot("dive-book", Book())
+const storage_key = "dive-book"
+
+live saved = storage.slot(storage_key, Book())
 pub live book = @saved.value
 
-pub fn note_latest(contest: Contest) { @saved.change(it => it.note_latest(contest)) }
+pub fn note_latest(contest: Contest) {
+  if not @saved.has_failed {
+    @saved.change(it => it.note_latest(contest))
+    return
+  }
+
+  // After a refused save the slot keeps this tab's dives, but stops following other tabs, and won't
+  // `change` what they've saved. So their book is read here, and the two are saved as one.
+  var whole = copy @book
+  if read_saved() is some(theirs) { whole.take_in(theirs) }
+  whole.note_latest(contest)
+  @saved.set(whole)
+}
+
+// This is none if there's no book, or one that can't be read. Saving sets such a book aside.
+fn read_saved() -> Book? { json.try_decode<Book>(try Storage.get(:local, storage_key)) }
 
 pub view BookButton(disabled: Bool) {
   var is_open = false

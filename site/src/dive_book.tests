@@ -148,6 +148,19 @@ test "a refused dive is saved with all that another tab has saved since, and the
     .any(feat => feat.name.title() == "Forward 3½ Somersaults" and feat.best_award == 60)
 }
 
+test "a refused dive is saved even if the book was removed or damaged meanwhile" {
+  set_time_limit(120s)
+  text: Text? = each(none, "[]")
+  tab = open_with_book(old_book)
+  tab.set_storage_full(true)
+  plain_dive(tab, "Back", 0)
+  tab.set_storage_full(false)
+  tab.store(:local, "dive-book", text)
+  plain_dive(tab, "Back", 0)
+  expect saved_book(tab).feats.size == 3 and saved_book(tab).record_at(:arch) == 70_000
+  expect tab.stored(:local, "dive-book.unread") == text
+}
+
 // A book as a plain table, of each dive's best marks and each ledge's record, by their titles.
 fn bests_in(book: Book) -> Map<Text, Int> {
   var bests = Map.of(book.feats, feat => (feat.name.title(), Int(feat.best_award)))

@@ -69,6 +69,38 @@ pub fn Book.note_latest(edit self, contest: Contest) {
   @note_contest(contest)
 }
 
+// Adds the dives and records of another book, keeping the better of any that both have.
+pub fn Book.take_in(edit self, other: Book) {
+  claim every theirs in other.feats {
+    any feat in @feats {
+      feat.name == theirs.name and feat.best_award >= theirs.best_award
+    }
+  }
+
+  // No marks are made up.
+  claim every feat in @feats { (old @feats).has(feat) or other.feats.has(feat) }
+  claim every ledge: Ledge {
+    @record_at(ledge) == better(old @record_at(ledge), other.record_at(ledge))
+  }
+
+  claim never panics
+
+  for done, ledge in Ledge.all {
+    invariant every place: Ledge {
+      theirs = if Int(place) < done { other.record_at(place) } else { none }
+      @record_at(place) == better(old @record_at(place), theirs)
+    }
+
+    if other.record_at(ledge) is some(total) { @note_total(ledge, total) }
+  }
+
+  for feat in other.feats { @note_dive(feat.name, feat.best_award) }
+}
+
+spec fn better(one: Int?, other: Int?) -> Int? {
+  if one is some(a) and other is some(b) { max(a, b) } else if one is none { other } else { one }
+}
+
 fn Book.note_dive(edit self, name: Name, award: Award) {
   claim identical(@records, old @records)
 
@@ -89,10 +121,17 @@ fn Book.note_contest(edit self, contest: Contest) {
     @record_at(contest.ledge) == max(contest.total(), old @record_at(contest.ledge) else 0)
   }
 
-  if not contest.is_over() { return }
-  total = max(contest.total(), @record_at(contest.ledge) else 0)
-  @records.retain(record => record.ledge != contest.ledge)
-  @records.push(Record { ledge: contest.ledge, total })
+  if contest.is_over() { @note_total(contest.ledge, contest.total()) }
+}
+
+fn Book.note_total(edit self, ledge: Ledge, total: Int) {
+  claim identical(@feats, old @feats)
+  claim every other: Ledge { other == ledge or @record_at(other) == old @record_at(other) }
+  claim @record_at(ledge) == max(total, old @record_at(ledge) else 0)
+
+  best = max(total, @record_at(ledge) else 0)
+  @records.retain(record => record.ledge != ledge)
+  @records.push(Record { ledge, total: best })
 }
 
 pub fn Book.record_at(self, ledge: Ledge) -> Int? {

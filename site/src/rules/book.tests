@@ -28,6 +28,21 @@ test "each ledge keeps its best finished contest" {
   expect book.record_at(:harbor) is none
 }
 
+test "a book that takes in another has each dive once, and the better marks and record of the two" {
+  var ours = Book {}, theirs = Book {}
+  for (halves, award) in [(1, 20), (2, 50), (3, 5)] { ours.note_dive(dive_of(halves), award) }
+  for (halves, award) in [(4, 0), (2, 30), (1, 40)] { theirs.note_dive(dive_of(halves), award) }
+  for (ledge, total) in [(Ledge.pine, 9), (:arch, 1), (:tooth, 4)] { ours.note_total(ledge, total) }
+  for (ledge, total) in [(Ledge.arch, 7), (:pine, 2), (:harbor, 0)] {
+    theirs.note_total(ledge, total)
+  }
+
+  ours.take_in(theirs)
+  expect ours.feats.map(feat => (feat.name.number(), feat.best_award))
+    == [("101", 40), ("102", 50), ("103", 5), ("104", 0)]
+  expect Ledge.all.map(ledge => ours.record_at(ledge)) == [0, none, 4, 9, 7]
+}
+
 type Halves = Int where 0 <= it <= 2
 type Step = dive(Halves, Award) | visit(Ledge) | reload
 
