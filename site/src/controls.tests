@@ -1,13 +1,10 @@
-import test_tabs { BrowserTab, css, open_blank_tab, wait }
+import test_tabs { BrowserTab, css, wait }
 import ./helpers {
-  dive_holding, open_on_ledge, picture, point_at_dial, step_up_for, text_of, wait_for_landing,
+  dive_holding, lit, open_on_ledge, open_on_touch_screen, picture, point_at_dial, step_up_for, text_of, wait_for_landing,
   wait_for_takeoff,
 }
 
 with test_tabs
-
-// The words that are lit on the dial.
-fn lit(tab: BrowserTab) -> Text { tab.texts(css(".dial text.active")).join(" ").lower_ascii() }
 
 test "the pointer tucks in the middle, twists at the sides and stretches at the rim" {
   tab = open_on_ledge()
@@ -40,14 +37,6 @@ test "the arrow keys steer while they're held" {
   expect lit(tab) == "twist" and tab.attribute(css(".dial text.active"), "x") == "-212"
   tab.key_down("right")
   expect lit(tab) == "stretch stretch"
-}
-
-fn open_on_touch_screen() -> BrowserTab {
-  tab = open_blank_tab()
-  tab.add_touch_screen()
-  tab.visit("/")
-  tab.click("Start a contest")
-  tab
 }
 
 test "she opens when a finger is lifted, or when its touch is canceled" {

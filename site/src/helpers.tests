@@ -1,5 +1,5 @@
 // Steps that the page tests share.
-import test_tabs { BoundingBox, BrowserTab, becomes_true, css, open_tab, wait }
+import test_tabs { BoundingBox, BrowserTab, becomes_true, css, open_blank_tab, open_tab, wait }
 
 pub const picture = ".picture"
 
@@ -20,6 +20,15 @@ pub fn open_practice(ledge: Str? = none) -> BrowserTab {
   tab
 }
 
+pub fn open_on_touch_screen(button: Str = "Start a contest") -> BrowserTab {
+  tab = open_blank_tab()
+  tab.add_touch_screen()
+  tab.visit("/")
+  tab.set_frame_rate(10)
+  tab.click(button)
+  tab
+}
+
 pub fn wait_for_takeoff(tab: BrowserTab) {
   expect becomes_true(2s, () => tab.count(css(".needle")) == 1)
 }
@@ -34,6 +43,9 @@ pub fn point_at_dial(tab: BrowserTab, x: F64, y: F64) {
 }
 
 pub fn text_of(tab: BrowserTab, selector: Str) -> Text { tab.texts(css(selector)).join(" | ") }
+
+// The words that are lit on the dial.
+pub fn lit(tab: BrowserTab) -> Text { tab.texts(css(".dial text.active")).join(" ").lower_ascii() }
 
 // The outline of her first piece in each of the strip's twelve poses.
 pub fn poses_on_strip(tab: BrowserTab) -> List<Text> {
@@ -70,6 +82,8 @@ fn time_fallen(tab: BrowserTab) -> Int {
 // Lets her fall until just `ms` after the takeoff. The last frames are under a millisecond each.
 pub fn fall_until(tab: BrowserTab, ms: Int) {
   while time_fallen(tab) < ms - 72 { wait(100ms) }
+  tab.set_frame_rate(100)
+  while time_fallen(tab) < ms - 8 { wait(10ms) }
   tab.set_frame_rate(500)
   while time_fallen(tab) < ms { wait(2ms) }
   tab.set_frame_rate(10)
