@@ -1,6 +1,7 @@
 import test_tabs { BrowserTab, css, wait }
+import ./art/geometry { Point, heading }
 import ./helpers {
-  expect_inside, fall_until, lit, open_on_touch_screen, picture, step_up_for, text_of,
+  dive_holding, expect_inside, fall_until, lit, open_on_touch_screen, picture, step_up_for, text_of,
   wait_for_landing, wait_for_takeoff,
 }
 
@@ -59,4 +60,76 @@ test "a finger jumps and steers from the dial, or steers from beside it, and doe
   start = put_finger(tab, -450.0, 0.0)
   tab.finger_move(css(picture), -450.0, -60.0)  // This is 20 pixels.
   expect lit(tab) == "twist" and scrolled(tab) == start
+}
+
+// These are her, the dial's zones and words, both sides of its rim, the ruler, the sky and the sea.
+fn places() -> List<Point> {
+  var all: List<Point> = [Point {}, Point { x: 450.0 }, Point { x: -1000.0, y: 400.0 }]
+  for degrees in [0.0, 135.0, 270.0] {
+    for radius in [240.0, 294.0, 312.0] { all.push(heading(degrees, radius)) }
+  }
+
+  all
+}
+
+// Slides a finger up from `place`, where it came down with the page scrolled by `start`. It has to
+// steer her or scroll the page, and never both. Returns whether it steered.
+fn swipe_steers(tab: BrowserTab, place: Point, start: F64) -> Bool {
+  tab.finger_move(css(picture), place.x, place.y - 150.0)
+  is_steering = tab.count(css(".tether")) == 1
+  expect if is_steering { scrolled(tab) == start } else { scrolled(tab) > start }
+  tab.finger_up()
+  is_steering
+}
+
+fn practice_on_a_phone() -> BrowserTab {
+  tab = open_on_touch_screen("Practice")
+  tab.resize(800, 380)
+  tab
+}
+
+fn start_practice_again(tab: BrowserTab) {
+  tab.click("Ledges")
+  tab.click("Practice")
+}
+
+test "on the ledge, a finger on the dial makes her jump and steers, and any other scrolls" {
+  set_time_limit(120s)
+  tab = practice_on_a_phone()
+  for place in places() {
+    is_on_dial = place.length() <= 300.0
+    expect swipe_steers(tab, place, put_finger(tab, place.x, place.y)) == is_on_dial
+    expect tab.is_visible("Jump") != is_on_dial
+    start_practice_again(tab)
+  }
+}
+
+test "once she has jumped or hangs, a finger anywhere on the picture steers and doesn't scroll" {
+  set_time_limit(120s)
+  phase = each(playback.Phase.winding_up, :falling, :hanging)
+  tab = practice_on_a_phone()
+  if phase == :hanging {
+    dive_holding(tab, "")
+    tab.type("Moment", "500")
+    tab.click("Dive on from here")
+  } else {
+    tab.click("Jump")
+  }
+
+  if phase == :falling { wait_for_takeoff(tab) }
+  for place in places() {
+    expect swipe_steers(tab, place, put_finger(tab, place.x, place.y))
+  }
+}
+
+test "a finger that has rested on the picture since before she jumped steers and doesn't scroll" {
+  set_time_limit(120s)
+  tab = practice_on_a_phone()
+  for place in places() {
+    start = put_finger(tab, place.x, place.y)
+    if tab.is_visible("Jump") { tab.press_in("Jump", "enter") }
+    wait_for_takeoff(tab)
+    expect swipe_steers(tab, place, start)
+    start_practice_again(tab)
+  }
 }
