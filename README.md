@@ -27,6 +27,10 @@ yellow mark. If you open early, fold a little to nudge it on. She can never slow
 A mouse that's steering her is followed all over the window. With several fingers down, she obeys
 the one that moved last, and opens when they've all been lifted.
 
+While she waits on the ledge, a touch on the dial jumps and steers in one movement, and a swipe that
+begins anywhere else on the picture scrolls the page. Once she has jumped, or hangs for diving on, a
+finger anywhere on the picture steers her and never scrolls.
+
 ## The coach's call
 
 Each ledge has a called dive, which is the one that "Watch the coach" shows there. If a contest's fifth

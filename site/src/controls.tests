@@ -1,7 +1,7 @@
 import test_tabs { BrowserTab, css, wait }
 import ./helpers {
-  dive_holding, lit, open_on_ledge, open_on_touch_screen, picture, point_at_dial, step_up_for, text_of, wait_for_landing,
-  wait_for_takeoff,
+  dive_holding, lit, open_on_ledge, open_on_touch_screen, picture, point_at_dial, step_up_for,
+  text_of, wait_for_landing, wait_for_takeoff,
 }
 
 with test_tabs

@@ -39,6 +39,9 @@ var moment: Int? = none
 pub live is_looking_back = @moment is not none
 pub live is_in_air = @phase is :hanging | :falling or @is_looking_back
 
+// The player has her, from the jump or the start of a hang until the water.
+pub live is_steered = @performer == :player and @phase is :winding_up | :hanging | :falling
+
 // As much of the fall as the picture shows.
 pub live shown = if @moment is some(ms) { @fall.wound_back(ms) } else { @fall }
 

@@ -26,6 +26,7 @@ pub view Stage() {
     id="stage"
     class="stage"
     class.steering={@is_steering and playback.performer == :player}
+    class.in-dive={playback.is_steered}
     aria-label="The fall"
   >
     <svg
@@ -37,6 +38,8 @@ pub view Stage() {
       on.pointermove={controls.move_pointer(event)}
       on.pointerup={controls.lift_pointer(event)}
       on.pointercancel={controls.lift_pointer(event)}
+      // The style only stops the scrolling of a finger that comes down after she has jumped.
+      on.touchmove={if playback.is_steered { event.prevent_default() }}
     >
       <Sky camera={playback.camera}/>
       <FarSea camera={playback.camera}/>
