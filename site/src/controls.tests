@@ -1,7 +1,7 @@
 import test_tabs { BrowserTab, css, wait }
 import ./helpers {
-  dive_holding, lit, open_on_ledge, open_on_touch_screen, picture, point_at_dial, step_up_for,
-  text_of, wait_for_landing, wait_for_takeoff,
+  dive_holding, fall_until, lit, open_on_ledge, open_on_touch_screen, picture, point_at_dial,
+  step_up_for, text_of, wait_for_landing, wait_for_takeoff,
 }
 
 with test_tabs
@@ -71,6 +71,44 @@ test "a nudge of the mouse doesn't take over from a held key, but a press does" 
   expect lit(tab) == "twist"
   tab.pointer_down()
   expect lit(tab) == "tuck"
+}
+
+// Clicks on her to jump at spin 9, and holds down from before the takeoff until `ms` after it.
+fn click_and_tuck_until(ms: Int) -> BrowserTab {
+  tab = open_on_ledge()
+  step_up_for(tab, "Forward", 9)
+  point_at_dial(tab, 0.0, 0.0)
+  tab.pointer_down()
+  tab.pointer_up()
+  tab.key_down("down")
+  wait_for_takeoff(tab)
+  fall_until(tab, ms)
+  tab.key_up("down")
+  tab
+}
+
+test "a nudge of the mouse doesn't wreck a dive once its keys are let go, but steers the next" {
+  set_time_limit(120s)
+  tab = click_and_tuck_until(1310)
+  point_at_dial(tab, 0.01, 0.0)  // This is two pixels.
+  wait_for_landing(tab)
+  expect text_of(tab, ".sheet :is(.title, .points)") == "Forward 3½ Somersaults | 93.00"
+
+  tab.click("Next dive")
+  tab.click("Jump")
+  point_at_dial(tab, 0.0, 0.0)
+  expect lit(tab) == "tuck"
+}
+
+test "a press takes a dive over from the keys, and the mouse then steers the rest of it" {
+  set_time_limit(120s)
+  tab = click_and_tuck_until(1000)
+  tab.pointer_down()
+  tab.pointer_up()
+  fall_until(tab, 1310)
+  point_at_dial(tab, 0.0, -1.0)
+  wait_for_landing(tab)
+  expect text_of(tab, ".sheet :is(.title, .points)") == "Forward 3½ Somersaults | 93.00"
 }
 
 test "a dive that's steered with the mouse is flown and scored once, however often it's pressed" {
