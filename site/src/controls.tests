@@ -1,7 +1,8 @@
+import random
 import test_tabs { BrowserTab, css, wait }
 import ./helpers {
   dive_holding, fall_until, lit, open_on_ledge, open_on_touch_screen, picture, point_at_dial,
-  step_up_for, text_of, wait_for_landing, wait_for_takeoff,
+  start_practice_again, step_up_for, text_of, wait_for_landing, wait_for_takeoff,
 }
 
 with test_tabs
@@ -109,6 +110,79 @@ test "a press takes a dive over from the keys, and the mouse then steers the res
   point_at_dial(tab, 0.0, -1.0)
   wait_for_landing(tab)
   expect text_of(tab, ".sheet :is(.title, .points)") == "Forward 3½ Somersaults | 93.00"
+}
+
+type Step = toggle_down | toggle_up | move_mouse | click | tap
+
+// A plain model of what's steering her. The mouse only ever asks for a twist, and the keys never
+// do.
+type Hands {
+  pressed: Set<Text> = Set(),  // The keys that are down.
+  held: Set<Text> = Set(),     // Those that no press on the picture has taken over from.
+  has_used_keys: Bool = false,
+  is_mouse_steering: Bool = false,
+  mouse_x: F64 = 0.9,
+}
+
+fn Hands.take_step(edit self, tab: BrowserTab, step: Step) {
+  match step {
+    :toggle_down => @toggle(tab, "down")
+    :toggle_up => @toggle(tab, "up")
+    :move_mouse => {
+      @mouse_x = -@mouse_x
+      point_at_dial(tab, @mouse_x, 0.0)
+      if @held.is_empty() and not @has_used_keys { @is_mouse_steering = true }
+    }
+    :click => {
+      point_at_dial(tab, @mouse_x, 0.0)
+      tab.pointer_down()
+      tab.pointer_up()
+      (@held, @is_mouse_steering) = (Set<Text>(), true)
+    }
+    :tap => {
+      tab.tap(css(picture))
+      (@held, @is_mouse_steering) = (Set<Text>(), false)
+    }
+  }
+}
+
+fn Hands.toggle(edit self, tab: BrowserTab, key: Str) {
+  if @pressed.has(key) {
+    tab.key_up(key)
+    @pressed.swap_remove(key)
+    @held.swap_remove(key)
+  } else {
+    tab.key_down(key)
+    @pressed.add(key)
+    @held.add(key)
+    (@has_used_keys, @is_mouse_steering) = (true, false)
+  }
+}
+
+fn Hands.words(self) -> Str {
+  if @is_mouse_steering { "twist" } else if @held.has("down") { "tuck" } else { "stretch stretch" }
+}
+
+test "whatever is pressed or moved, before a dive or in it, she obeys what the player steers with" {
+  set_time_limit(120s)
+  button = each("Jump", "Dive on from here")
+  var rng = random.new(each(1, 2))
+  tab = open_on_touch_screen("Practice")
+  dive_holding(tab, "")
+  var hands = Hands {}
+  for _ in 0..8 {
+    if button == "Jump" { start_practice_again(tab) } else { tab.type("Moment", "1760") }
+    for _ in 0..3 { hands.take_step(tab, Step.all[rng.below(3)]) }
+    tab.click(button)
+    (hands.has_used_keys, hands.is_mouse_steering) = (not hands.held.is_empty(), false)
+    for _ in 0..12 {
+      hands.take_step(tab, Step.all[rng.weighted([2.0, 2.0, 4.0, 1.0, 1.0]) else panic("no step")])
+      expect lit(tab) == hands.words()
+    }
+
+    for key in copy hands.pressed { hands.toggle(tab, key) }
+    if button != "Jump" { wait_for_landing(tab) }
+  }
 }
 
 test "a dive that's steered with the mouse is flown and scored once, however often it's pressed" {

@@ -29,6 +29,12 @@ pub fn open_on_touch_screen(button: Str = "Start a contest") -> BrowserTab {
   tab
 }
 
+// This puts her back on the ledge at once, even from midair.
+pub fn start_practice_again(tab: BrowserTab) {
+  tab.click("Ledges")
+  tab.click("Practice")
+}
+
 pub fn wait_for_takeoff(tab: BrowserTab) {
   expect becomes_true(2s, () => tab.count(css(".needle")) == 1)
 }

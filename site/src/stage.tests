@@ -1,8 +1,8 @@
 import test_tabs { BrowserTab, css, wait }
 import ./art/geometry { Point, heading }
 import ./helpers {
-  dive_holding, expect_inside, fall_until, lit, open_on_touch_screen, picture, step_up_for, text_of,
-  wait_for_landing, wait_for_takeoff,
+  dive_holding, expect_inside, fall_until, lit, open_on_touch_screen, picture, start_practice_again,
+  step_up_for, text_of, wait_for_landing, wait_for_takeoff,
 }
 
 with test_tabs
@@ -86,11 +86,6 @@ fn practice_on_a_phone() -> BrowserTab {
   tab = open_on_touch_screen("Practice")
   tab.resize(800, 380)
   tab
-}
-
-fn start_practice_again(tab: BrowserTab) {
-  tab.click("Ledges")
-  tab.click("Practice")
 }
 
 test "on the ledge, a finger on the dial makes her jump and steers, and any other scrolls" {
