@@ -27,6 +27,9 @@ yellow mark. If you open early, fold a little to nudge it on. She can never slow
 A mouse that's steering her is followed all over the window. With several fingers down, she obeys
 the one that moved last, and opens when they've all been lifted.
 
+Once an arrow key has been held in a dive, merely moving the mouse does nothing for the rest of it,
+but a press on the picture still takes over. Each new dive, and each diving on, starts afresh.
+
 While she waits on the ledge, a touch on the dial jumps and steers in one movement, and a swipe that
 begins anywhere else on the picture scrolls the page. Once she has jumped, or hangs for diving on, a
 finger anywhere on the picture steers her and never scrolls.

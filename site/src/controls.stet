@@ -2,6 +2,7 @@
 import page
 import ./art/camera { picture_size }
 import ./art/geometry { Point }
+import ./playback
 import ./rules/steering { Keys, shape_at, shape_for_keys }
 
 // This is in the picture's units.
@@ -12,6 +13,9 @@ data Pull { id: Int, is_finger: Bool, place: Point }
 // The pointers that are pulling on her. She obeys the last, which is the one that moved latest.
 var pulls = List<Pull>()
 var held_keys = Set<Text>()
+
+// Whether an arrow key has been held since the latest jump or diving on.
+var has_used_keys = false
 
 // Where she's pulled to on the dial. It's none after a key is pressed or the last finger is lifted.
 pub live pointer = @pulls.last()?.place
@@ -33,24 +37,31 @@ pub fn on_dial(event: PointerEvent) -> Point {
   (Point { x: event.client_x, y: event.client_y } - middle) / radius
 }
 
-// A mouse that's nudged doesn't take over from keys that are being held.
-pub fn move_pointer(event: PointerEvent) {
-  if not @held_keys.is_empty() { return }
+// Keys that were let go before a dive have no part in it.
+pub fn begin_dive() { @has_used_keys = not @held_keys.is_empty() }
 
+// No move takes over from keys that are being held. Once they've steered a dive, a mouse needs a
+// press for the rest of it, since it's so easily nudged.
+pub fn move_pointer(event: PointerEvent) {
+  needs_press = @has_used_keys and playback.is_steered and not event.touch
+  if @held_keys.is_empty() and not needs_press { pull_to(event) }
+}
+
+fn pull_to(event: PointerEvent) {
   // A finger waits its turn, but a mouse is never lifted, so it's dropped when another takes over.
   @pulls.retain(pull => pull.is_finger and pull.id != event.id)
   @pulls.push(Pull { id: event.id, is_finger: event.touch, place: on_dial(event) })
 }
 
-// Outside the picture a pointer can't begin to steer, but one that's steering carries on.
+// A pointer that's steering carries on all over the window, even where it couldn't begin to.
 pub fn follow_pointer(event: PointerEvent) {
-  if @pulls.any(pull => pull.id == event.id) { move_pointer(event) }
+  if @pulls.any(pull => pull.id == event.id) { pull_to(event) }
 }
 
 // A press always takes over, in case the browser never reported that a key was let go.
 pub fn press_pointer(event: PointerEvent) {
   @held_keys = Set<Text>()
-  move_pointer(event)
+  pull_to(event)
 }
 
 // A mouse goes on steering after its button is let go, but a finger doesn't.
@@ -64,6 +75,7 @@ pub fn drop_pointer() { @pulls.clear() }
 pub fn hold_key(key: Str) -> Bool {
   if key is not "ArrowUp" | "ArrowDown" | "ArrowLeft" | "ArrowRight" { return false }
   @held_keys.add(key)
+  @has_used_keys = true
   drop_pointer()
   true
 }

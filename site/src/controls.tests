@@ -112,10 +112,28 @@ test "a press takes a dive over from the keys, and the mouse then steers the res
   expect text_of(tab, ".sheet :is(.title, .points)") == "Forward 3½ Somersaults | 93.00"
 }
 
+test "on the ledge the mouse lights the dial, whatever keys were used before" {
+  set_time_limit(120s)
+  tab = open_on_ledge()
+  dive_holding(tab, "down")
+  tab.click("Next dive")
+  tab.press("left")
+  point_at_dial(tab, 0.0, 0.0)
+  expect lit(tab) == "tuck"
+}
+
+test "a finger that stays down steers again when it moves after the keys are let go" {
+  tab = open_on_touch_screen()
+  tab.finger_down(css(picture), 0.0, 0.0)
+  tab.press("up")
+  expect lit(tab) == "stretch stretch"
+  tab.finger_move(css(picture), 280.0, 0.0)
+  expect lit(tab) == "twist"
+}
+
 type Step = toggle_down | toggle_up | move_mouse | click | tap
 
-// A plain model of what's steering her. The mouse only ever asks for a twist, and the keys never
-// do.
+// A plain model of what's steering her. Here the mouse always asks for a twist, and no key does.
 type Hands {
   pressed: Set<Text> = Set(),  // The keys that are down.
   held: Set<Text> = Set(),     // Those that no press on the picture has taken over from.

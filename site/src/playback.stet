@@ -82,6 +82,7 @@ fn stop_looking_back() { (@zoom, @moment) = (@shown_zoom, none) }
 
 // Plays the dive through, from her crouch until the splash is at its height.
 pub fn perform(pace: Pace) {
+  controls.begin_dive()
   var clock = Stopwatch {}
   await play_phase(:winding_up, wind_up_ms, edit clock)
   await play_to_the_end(pace, edit clock)
@@ -99,6 +100,7 @@ pub fn demonstrate(take dive: Fall, pace: Pace) {
 pub fn dive_on(pace: Pace) {
   (@fall, @performer) = (@shown, :player)
   stop_looking_back()
+  controls.begin_dive()
   var clock = Stopwatch {}
   await play_phase(:hanging, hang_ms, edit clock)
   await play_to_the_end(pace, edit clock)
