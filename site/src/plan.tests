@@ -1,5 +1,7 @@
-import test_tabs
-import ./helpers { expect_agreement, open_on_ledge, text_of }
+import test_tabs { css, wait }
+import ./helpers {
+  expect_agreement, fall_until, open_on_ledge, text_of, wait_for_landing, wait_for_takeoff,
+}
 import ./rules/ledge { Ledge }
 
 test "the hint's noun agrees with its last number, for any launch that has a spin" {
@@ -13,5 +15,37 @@ test "the slider shows its number" with test_tabs {
   for spin in ["2", "10", "0"] {
     tab.type("Spin", spin)
     expect text_of(tab, ".spin-number") == spin
+  }
+}
+
+test "down can be held ready for a tuck after a click on the slider" with test_tabs {
+  set_time_limit(120s)
+  tab = open_on_ledge()
+  slider = tab.bounding_box("Spin")
+  tab.point_at("Spin", slider.width * 0.88, slider.height / 2.0)
+  tab.pointer_down()
+  tab.pointer_up()
+  expect tab.value("Spin") == "9" and tab.is_focused("Spin")
+  tab.key_down("down")
+  for _ in 0..10 {
+    wait(100ms)
+    tab.key_repeat("down")
+  }
+
+  expect tab.value("Spin") == "9"
+  tab.click("Jump")
+  wait_for_takeoff(tab)
+  fall_until(tab, 1310)
+  tab.key_up("down")
+  wait_for_landing(tab)
+  expect text_of(tab, ".sheet :is(.title, .points)") == "Forward 3½ Somersaults | 93.00"
+}
+
+test "left and right move the slider, and up doesn't" with test_tabs {
+  tab = open_on_ledge()
+  tab.type("Spin", "9")
+  for (key, spin) in [("up", "9"), ("left", "8"), ("right", "9"), ("right", "10")] {
+    tab.press_in("Spin", key)
+    expect tab.value("Spin") == spin and text_of(tab, ".spin-number") == spin
   }
 }
