@@ -1,5 +1,5 @@
 import test_tabs { BrowserTab, css, open_tab, wait }
-import ./helpers { open_on_ledge, text_of, wait_for_landing, wait_for_takeoff }
+import ./helpers { open_on_ledge, practice_cannonball, text_of, wait_for_landing, wait_for_takeoff }
 
 with test_tabs
 
@@ -86,6 +86,25 @@ test "holding down for a tuck before she jumps doesn't leave her out of sight" {
   tab.press("space")
   wait_for_takeoff(tab)
   expect tab.bounding_box(css(".diver")).y >= 0.0
+}
+
+test "up and down change nothing that's set before a dive, whichever control has the focus" {
+  set_time_limit(120s)
+  is_practice = each(false, true)
+  tab = if is_practice { practice_cannonball() } else { open_on_ledge() }
+  if is_practice { tab.type("Moment", "600") }
+  screen = tab.screen()
+  var sliders_tried = Set<Text>()
+  for _ in 0..tab.count(css("a, button, input, select, [tabindex]")) + 1 {
+    tab.press("tab")
+    if tab.count(css("input:focus")) == 1 { sliders_tried.add(tab.name_of(css("input:focus"))) }
+    for key in ["down", "up"] {
+      tab.press(key)
+      expect tab.screen() == screen
+    }
+  }
+
+  expect sliders_tried.size == tab.count(css("input"))
 }
 
 fn is_dial_in_sight(tab: BrowserTab, window_height: Int) -> Bool {
