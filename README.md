@@ -12,7 +12,7 @@ It's written in Stet, whose pages are experimental, and it has only been tried i
 ## How to dive
 
 Choose one of five ledges, and practice or start a contest. Set the takeoff and the spin, and press on
-her to jump.
+her to jump. ← and → move the Spin slider. ↑ and ↓ don't, so ↓ can be held ready for a tuck.
 
 | To | With a mouse or a finger | With the keys |
 |-|-|-|
@@ -221,7 +221,7 @@ and nobody has listened to it.
 - In a low picture, the banner with the call is at the top left, clear of the dial's words.
 - In practice, the slider and the advice are in a bar under the picture, and using them scrolls both
   into sight. The advice stays up while you look back, and the result gives the sum of its marks.
-- ↑ and ↓ don't move the slider, so ↓ can be held ready for diving on. A drag catches on the coach's
+- ↑ and ↓ don't move "Moment", so ↓ can be held ready for diving on. A drag catches on the coach's
   mark, since a pixel is several milliseconds.
 - The coach gives no advice on her own dive. Once you dive on from it, it's yours, and her steering up
   to there counts as your own. To her, a Forward Jump is a half somersault fewer than a Reverse Dive.

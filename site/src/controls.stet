@@ -82,6 +82,11 @@ pub fn hold_key(key: Str) -> Bool {
 
 pub fn release_key(key: Str) { @held_keys.swap_remove(key) }
 
+// ↓ can be held ready for a tuck, so only the sideways arrows move a slider.
+pub fn keep_slider_still(event: KeyEvent) {
+  if event.key is "ArrowDown" | "ArrowUp" { event.prevent_default() }
+}
+
 // A key that's let go in another window is never reported.
 task release_keys {
   loop {

@@ -1,4 +1,5 @@
 // The takeoff and the spin for the next dive, and its pace in practice.
+import ./controls
 import ./game
 import ./playback { Pace }
 import ./practice
@@ -27,6 +28,7 @@ pub view Plan() {
         max="10"
         value={game.spin}
         on.input={game.plan(game.takeoff, value)}
+        on.keydown={controls.keep_slider_still(event)}
       />
       <span class="spin-number">"{game.spin}"</span>
     </div>

@@ -49,7 +49,7 @@ view Slider() {
         list="stops"
         aria-valuetext={time_text(@flight)}
         on.input={go_to(value)}
-        on.keydown={keep_still_for_tuck(event)}
+        on.keydown={controls.keep_slider_still(event)}
       />
       if practice.advice is some(advice) {
         <Mark ms={advice.letting_go.ms} duration={playback.fall.duration}/>
@@ -66,11 +66,6 @@ view Mark(ms: Int, duration: Int) {
   <datalist id="stops">
     for i, stop in [0, ms, duration] key i { <option value="{stop}"></option> }
   </datalist>
-}
-
-// ↓ can be held ready for diving on, so only the sideways arrows move the slider.
-fn keep_still_for_tuck(event: KeyEvent) {
-  if event.key is "ArrowDown" | "ArrowUp" { event.prevent_default() }
 }
 
 // A mouse that crossed the picture on its way to the button hasn't taken hold of her.
