@@ -3,7 +3,7 @@ import ./art/body { in_flight }
 import ./art/diver { pieces_of }
 import ./art/printing { strip_file }
 import ./helpers {
-  dive_holding, dive_on_from, expect_inside, open_on_ledge, open_practice, plain_dive,
+  dive_holding, dive_on_from, expect_inside, lit, open_on_ledge, open_practice, plain_dive,
   poses_on_strip, practice_cannonball, point_at_dial, step_up_for, text_of, wait_for_landing,
   wait_for_takeoff,
 }
@@ -207,6 +207,35 @@ test "a diver who was never steered is told how long to tuck" {
   expect text_of(tab, ".announcement h2") == "Forward Dive" and text_of(tab, ".award") == "½ mark"
   expect text_of(tab, ".verdict").ends_with("72° over.")
   expect text_of(tab, ".advice") == "Tuck until 0.35 s (10.4 m) for Forward Somersault, 30 marks."
+}
+
+test "a mouse that's left where it lights stretch counts as not steering, unlike one further in" {
+  set_time_limit(120s)
+  (radius, words, fault, marks, advice) = each(
+    (
+      0.8,
+      "stretch stretch",
+      "79° short",
+      "Belly flop! · 0 marks",
+      "Tuck until 0.59 s (10.1 m) for Forward Dive, 30 marks.",
+    ),
+    (
+      0.7,
+      "",
+      "56° short",
+      "Belly flop! · 1 mark",
+      "Let go at 1.69 s (1.1 m) for Forward Dive, 7 marks.",
+    ),
+  )
+  tab = open_practice()
+  step_up_for(tab, "Forward", 2)
+  point_at_dial(tab, 0.0, -radius)
+  tab.pointer_down()
+  tab.pointer_up()
+  expect lit(tab) == words
+  wait_for_landing(tab)
+  expect text_of(tab, ".advice") == advice
+  expect text_of(tab, ".verdict strong") == marks and text_of(tab, ".verdict").contains(fault)
 }
 
 test "a diver who steered is told when to begin the tuck, and can follow that to the marks" {
