@@ -23,6 +23,7 @@ her to jump. ← and → move the Spin slider. ↑ and ↓ don't, so ↓ can be 
 
 The needle shows where her head would point at the water if she opened now, so open as it meets a
 yellow mark. If you open early, fold a little to nudge it on. She can never slow below a stretch.
+"stretch" is lit on the dial only for a full stretch.
 
 A mouse that's steering her is followed all over the window. With several fingers down, she obeys
 the one that moved last, and opens when they've all been lifted.

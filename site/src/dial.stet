@@ -4,7 +4,7 @@ import ./controls { dial_radius }
 import ./rules/fall { Fall, height_text, time_text }
 import ./rules/flight { Flight, degree }
 import ./rules/judging { entry_of }
-import ./rules/shape { Shape }
+import ./rules/shape { Shape, stretch }
 import ./rules/steering { tuck_radius, twist_angle }
 
 // The needle lights up when she would land within this many degrees of upright.
@@ -13,8 +13,6 @@ const upright_enough = 8
 const inner = dial_radius * tuck_radius
 
 pub view Dial(fall: Fall, wanted: Shape, is_timed: Bool, fades_in: Bool) {
-  live is_twisting = wanted.tilt != 0
-
   <g class="dial" class.fading-in={fades_in}>
     <circle class="face" r={dial_radius}/>
     <circle class="zone" class.active={wanted.fold >= 800} r={inner}/>
@@ -24,7 +22,7 @@ pub view Dial(fall: Fall, wanted: Shape, is_timed: Bool, fades_in: Bool) {
     <text class.active={wanted.tilt > 0} x="212" y="8">"twist"</text>
     <text class.active={wanted.tilt < 0} x="-212" y="8">"twist"</text>
     for y in [-246, 262] {
-      <text class.active={wanted.fold <= 100 and not @is_twisting} y={y}>"stretch"</text>
+      <text class.active={wanted == stretch} y={y}>"stretch"</text>
     }
     <circle
       class="time-left"

@@ -4,7 +4,7 @@ import ./naming { past_half_turn }
 import ./shape { Shape, Tilt, steepest, stretch, tightest }
 
 // The pointer moves over a dial that's centered on her, and has a radius of 1. She tucks inside the
-// first of these circles, and stretches outside the second.
+// first of these circles, and doesn't fold at all outside the second.
 pub const tuck_radius = 0.36
 pub const stretch_radius = 0.82
 
@@ -14,6 +14,9 @@ pub const twist_angle = 38.0
 // A twist is only full from this far out, so she can't hold one in a tuck.
 const full_twist_radius = 0.65
 
+// With no twist, a fold this slight is taken to mean a full stretch.
+const slight_fold = 100
+
 // The shape that the pointer asks for, at `x` and `y` from the middle of the dial.
 pub fn shape_at(x: F64, y: F64) -> Shape {
   radius = x.hypot(y)
@@ -21,10 +24,12 @@ pub fn shape_at(x: F64, y: F64) -> Shape {
   fold = ramp(radius, stretch_radius, tuck_radius)
   twist =
     ramp(from_level, twist_angle, twist_angle - 14.0) * ramp(radius, tuck_radius, full_twist_radius)
-  Shape {
+  shape = Shape {
     fold: (fold * F64(tightest)).round().to_int_clamped(0, tightest),
     tilt: (twist * x.sign() * F64(steepest)).round().to_int_clamped(-steepest, steepest),
   }
+
+  if shape.tilt == 0 and shape.fold <= slight_fold { stretch } else { shape }
 }
 
 // The arrow keys that are held.

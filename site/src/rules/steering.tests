@@ -15,6 +15,18 @@ test "inward tucks, sideways twists and outward stretches" {
   expect shape_at(x, y) == shape
 }
 
+test "a fold of a tenth or less is a full stretch, unless it comes with a twist" {
+  (x, y, shape) = each(
+    (0.0, -0.8, stretch),
+    (0.55, 0.55, stretch),
+    (0.0, 0.774, stretch),
+    (0.0, 0.7735, Shape { fold: 101 }),
+    (0.8, 0.0, Shape { fold: 43, tilt: 300 }),
+    (-0.64, 0.48, Shape { fold: 43, tilt: -24 }),
+  )
+  expect shape_at(x, y) == shape
+}
+
 // The shapes at every hundredth of the dial's radius, across and down.
 fn pointers_shapes() -> List<Shape> {
   var shapes = List<Shape>()
