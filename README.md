@@ -90,6 +90,12 @@ browser saves.
 - Proved: whichever of ↓, ← and → are held, pointing somewhere on the picture asks for the same shape.
 - Only tested: which shape that is, and that the page steers her by it.
 
+**She's steered only by what the player is steering with.**
+- Only tested, against a plain model: which of the keys and the mouse she obeys after drawn runs of
+  presses and moves, and that each dive starts afresh.
+- Only tested: that a finger that's steering her never scrolls the page, that ↑ and ↓ change no
+  setting, and that "stretch" is lit just for a full stretch. The touches are emulated in Chromium.
+
 **Changing shape never changes the path of her center.**
 - Proved: two divers who leave the same ledge are in the same place at every moment, and land
   together, whatever they do. That place is within a millimeter of where gravity puts her.
@@ -145,7 +151,7 @@ browser saves.
 **The dive book never loses a dive or lowers a best.**
 - Proved, of the book in the page's memory: no change drops a dive, or lowers a dive's best marks or a
   ledge's record. Noting a dive puts it in the book, once, and writes no marks but the ones that it
-  earned. Only a finished contest sets a record, and only for its own ledge.
+  earned. It sets a record only if it finishes a contest, and only for that contest's ledge.
 - Proved: a book that takes in another then has the dives of both, with the better marks and the
   better record of the two, and no marks that neither had.
 - Checked by the compiler: only `note_latest` in dive_book.stet can write to the browser's storage.
