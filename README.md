@@ -26,7 +26,8 @@ yellow mark. If you open early, fold a little to nudge it on. She can never slow
 "stretch" is lit on the dial only for a full stretch.
 
 A mouse that's steering her is followed all over the window. With several fingers down, she obeys
-the one that moved last, and opens when they've all been lifted.
+the one that moved last, and opens when they've all been lifted. A lifted pen goes on steering, as a
+mouse does.
 
 Once an arrow key has been held in a dive, merely moving the mouse does nothing for the rest of it,
 but a press on the picture still takes over. Each new dive, and each diving on, starts afresh.
