@@ -1,7 +1,7 @@
 import test_tabs { BoundingBox, BrowserTab, css, open_tab, wait }
 import ./helpers {
-  dive, dive_holding, expect_inside, open_on_ledge, open_practice, plain_dive, step_up_for, text_of,
-  wait_for_landing, wait_for_takeoff,
+  dive, dive_holding, expect_inside, expect_picture_in_sight, open_on_ledge, open_practice,
+  plain_dive, step_up_for, text_of, wait_for_landing, wait_for_takeoff,
 }
 import ./rules/ledge { Launch }
 import ./rules/shape { Shape }
@@ -143,8 +143,7 @@ test "in any window, however it was scrolled, her entry and its result come into
 
   // The next dive begins with the whole picture in sight.
   tab.click("Next dive")
-  stage = tab.bounding_box(css(".stage"))
-  expect stage.y >= -1.0 and stage.y + stage.height <= F64(height + 1)
+  expect_picture_in_sight(tab, height)
 }
 
 test "in any window, the medal covers neither her entry nor its result" {

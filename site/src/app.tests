@@ -1,5 +1,8 @@
 import test_tabs { BrowserTab, css, open_tab, wait }
-import ./helpers { open_on_ledge, practice_cannonball, text_of, wait_for_landing, wait_for_takeoff }
+import ./helpers {
+  expect_picture_in_sight, open_on_ledge, plain_dive, point_at_dial, practice_cannonball, text_of,
+  wait_for_landing, wait_for_takeoff,
+}
 
 with test_tabs
 
@@ -120,13 +123,61 @@ test "a button that starts a dive brings it into sight, however far the page was
   tab.set_frame_rate(10)
   tab.resize(width, height)
   if button == "Jump" { tab.click("Start a contest") }
+  press_from_the_foot(tab, button)
+  wait_for_takeoff(tab)
+  expect is_dial_in_sight(tab, height)
+}
+
+// Opens the page in a window of that size, and plays until it has `button`.
+fn open_as_far_as(button: Str, width: Int, height: Int) -> BrowserTab {
+  tab = open_tab("/")
+  tab.set_frame_rate(10)
+  tab.resize(width, height)
+  if button == "New contest" {
+    tab.click("Start a contest")
+    for _ in 0..5 { plain_dive(tab, "Forward", 0) }
+  } else if button is "Show me" | "Dive on from here" {
+    tab.click("Practice")
+    plain_dive(tab, "Forward", 6)
+    tab.type("Moment", "1000")
+  }
+
+  wait(2s)
+  tab
+}
+
+// Gives `button` the focus, scrolls to the foot of the page, and presses Enter.
+fn press_from_the_foot(tab: BrowserTab, button: Str) {
   tab.focus(button)
   tab.press("end")
   wait(1s)
   expect tab.bounding_box(css(".picture")).y < -200.0
   tab.press("enter")
+}
+
+test "the other buttons that need the picture bring the whole of it into sight too" {
+  set_time_limit(240s)
+  (width, height) = each((800, 380), (390, 700))
+  button = each("Practice", "Show me", "Dive on from here", "New contest")
+  tab = open_as_far_as(button, width, height)
+  press_from_the_foot(tab, button)
+  expect_picture_in_sight(tab, height)
+}
+
+test "starting a contest, or a press on the dial, leaves the page where it was scrolled" {
+  set_time_limit(120s)
+  tab = open_as_far_as("Start a contest", 800, 380)
+  press_from_the_foot(tab, "Start a contest")
+  expect tab.bounding_box(css(".picture")).y < -100.0
+
+  point_at_dial(tab, 0.0, 0.0)
+  tab.scroll_by(css(".picture"), 0.0, 60.0)
+  wait(1s)
+  top = tab.bounding_box(css(".picture")).y
+  expect top < 0.0 and tab.is_visible("Jump")
+  tab.pointer_down()
   wait_for_takeoff(tab)
-  expect is_dial_in_sight(tab, height)
+  expect tab.bounding_box(css(".picture")).y == top
 }
 
 test "no key that she's played with scrolls her out of sight in midair" {

@@ -322,3 +322,38 @@ test "the help says what down does together with left or right" {
   expect text_of(open_on_ledge(), ".how-to li")
     .contains("↓ with ← or → for a full twist in a loose fold.")
 }
+
+test "a press on the dial with the right button doesn't make her jump" {
+  tab = open_on_ledge()
+  point_at_dial(tab, 0.0, 0.0)
+  tab.right_click(css(picture))
+  wait(2s)
+  expect tab.is_visible("Jump") and lit(tab) == "tuck"
+}
+
+test "down doesn't steer her with Ctrl, Alt or Meta, but does with Shift" {
+  tab = open_on_ledge()
+  tab.click("Jump")
+  wait_for_takeoff(tab)
+  for modifier in ["ctrl", "alt", "meta", "shift"] {
+    tab.key_down(modifier)
+    tab.key_down("down")
+    expect lit(tab) == (if modifier == "shift" { "tuck" } else { "stretch stretch" })
+    tab.key_up("down")
+    tab.key_up(modifier)
+  }
+}
+
+test "a jump from the dial keeps a finger that was already down, and the Jump button drops it" {
+  (is_by_dial, words) = each((true, "twist"), (false, "stretch stretch"))
+  tab = open_on_touch_screen()
+  tab.finger_down(css(picture), 450.0, 0.0)
+  if is_by_dial {
+    tab.finger_down(css(picture), 0.0, 0.0, finger: 2)
+    tab.finger_up(finger: 2)
+  } else {
+    tab.press_in("Jump", "enter")
+  }
+
+  expect not tab.is_visible("Jump") and lit(tab) == words
+}

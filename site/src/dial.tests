@@ -1,5 +1,8 @@
 import test_tabs
-import ./helpers { dive_on_from, lit, open_on_ledge, point_at_dial, practice_cannonball }
+import ./helpers {
+  dive_on_from, lit, open_on_ledge, point_at_dial, practice_cannonball, step_up_for, text_of,
+  wait_for_landing, wait_for_takeoff,
+}
 import ./rules/ledge { Launch }
 import ./rules/shape { stretch, tuck }
 import ./rules/steering { shape_at }
@@ -31,4 +34,21 @@ test "looking back as she opens, stretch is lit just when she's fully stretched"
   }
 
   expect fall.flight.shape == stretch
+}
+
+test "tuck is lit from the very fold that makes a cannonball" {
+  set_time_limit(120s)
+  (radius, words, verdict) = each(
+    (0.45, "tuck", "Cannonball! Dead upright."),
+    (0.46, "", "Still folded Feet first, dead upright."),
+  )
+  tab = open_on_ledge()
+  step_up_for(tab, "Forward", 0)
+  point_at_dial(tab, 0.0, -radius)
+  tab.pointer_down()
+  tab.pointer_up()
+  wait_for_takeoff(tab)
+  expect lit(tab) == words
+  wait_for_landing(tab)
+  expect text_of(tab, ".verdict") == verdict and text_of(tab, ".earned") == "14.00 points"
 }

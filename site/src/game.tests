@@ -1,6 +1,6 @@
 import test_tabs { BrowserTab, css, open_tab, wait }
 import ./helpers {
-  dive, dive_holding, open_on_ledge, plain_dive, point_at_dial, step_up_for, text_of,
+  dive, dive_holding, open_on_ledge, open_practice, plain_dive, point_at_dial, step_up_for, text_of,
   wait_for_landing, wait_for_takeoff,
 }
 
@@ -222,4 +222,27 @@ test "a half or one takes the singular, in the hint and on the sheet" {
   plain_dive(tab, "Back", 9)
   plain_dive(tab, "Forward", 5)
   expect text_of(tab, ".sheet small") == "1 mark × 1.8 | ½ mark × 1.3"
+}
+
+test "a contest that wins no medal is left without asking, and is still the ledge's best" {
+  set_time_limit(120s)
+  tab = open_on_ledge()
+  for _ in 0..5 { plain_dive(tab, "Forward", 0) }
+  wait(1400ms)
+  expect tab.texts(css(".finale p > *")) == ["No medal this time", "30.00 points"]
+  tab.click("Ledges")
+  expect tab.count(css("dialog")) == 0
+  expect text_of(tab, ".ledge:has(.at-harbor) .best > *") == "Best | 30.00"
+}
+
+test "the takeoff and the spin are kept from practice to another ledge's contest, until a reload" {
+  tab = open_practice()
+  step_up_for(tab, "Reverse", 3)
+  for button in ["Ledges", "Moon Arch", "Start a contest"] { tab.click(button) }
+  expect text_of(tab, ".panel h2, .plan [aria-pressed=true]") == "Moon Arch, 48 m | Reverse"
+  expect tab.value("Spin") == "3"
+  tab.reload()
+  tab.click("Start a contest")
+  expect text_of(tab, ".panel h2, .plan [aria-pressed=true]") == "Harbor Platform, 10 m | Forward"
+  expect tab.value("Spin") == "6"
 }

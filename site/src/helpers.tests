@@ -132,6 +132,12 @@ pub fn expect_inside(boxes: [BoundingBox], width: Int, height: Int) {
   }
 }
 
+// The page scrolls by whole pixels, and the picture's edges fall between them.
+pub fn expect_picture_in_sight(tab: BrowserTab, window_height: Int) {
+  stage = tab.bounding_box(css(".stage"))
+  expect stage.y >= -1.0 and stage.y + stage.height <= F64(window_height + 1)
+}
+
 // The noun is in the text after a number, and is singular just if that's a half or one.
 pub fn expect_agreement(text: Str, noun: Str) {
   words = text.replace(",", "").words().list()

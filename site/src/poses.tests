@@ -98,3 +98,28 @@ test "the page draws the fall that the rules give, on the path that gravity give
     expect is_at(seen + lift, on_parabola(tab, ledge, fall.duration * i / 40))
   }
 }
+
+test "the camera glides between the wide view and the close one, or cuts for reduced motion" {
+  set_time_limit(120s)
+  is_reduced = each(false, true)
+  tab = open_tab("/")
+  tab.set_frame_rate(10)
+  tab.set_reduced_motion(is_reduced)
+  var scales: List<F64> = [scale_at(tab, ".world")]
+  for button in ["Start a contest", "Jump"] {
+    tab.click(button)
+    for _ in 0..90 {
+      scale = scale_at(tab, ".world")
+      if scale != scales.last() { scales.push(scale) }
+      wait(100ms)
+    }
+  }
+
+  (wide, close) = (0.6371, 1.1)
+  if is_reduced {
+    expect scales == [wide, close, wide]
+  } else {
+    // Each glide takes a second, which is ten frames.
+    expect scales.size == 21 and [scales[0], scales[10], scales[20]] == [wide, close, wide]
+  }
+}

@@ -1,7 +1,7 @@
 import test_tabs { BrowserTab, css, open_tab, wait }
 import ./helpers {
-  dive_holding, open_on_ledge, open_practice, plain_dive, poses_on_strip, step_up_for, text_of,
-  wait_for_landing, wait_for_takeoff,
+  dive_holding, open_on_ledge, open_practice, plain_dive, poses_on_strip, practice_cannonball,
+  step_up_for, text_of, wait_for_landing, wait_for_takeoff,
 }
 import ./rules/ledge { Ledge }
 
@@ -131,4 +131,21 @@ test "the help says what practice is, and in practice how to use it" {
   help = text_of(tab, ".how-to li")
   expect help.contains("Look back with the Moment slider") and help.contains("The coach says when")
   expect not help.contains("Five dives")
+}
+
+test "practice can be left while she hangs, and that dive never falls in the next contest" {
+  set_time_limit(120s)
+  tab = practice_cannonball()
+  tab.type("Moment", "1000")
+  tab.click("Dive on from here")
+  wait(500ms)
+  expect text_of(tab, ".review") == "Take hold of her."
+  expect tab.is_disabled("Dive book") and tab.is_enabled("Ledges")
+  tab.click("Ledges")
+  tab.click("Start a contest")
+  wait(10s)
+  expect text_of(tab, ".height") == "10.0 m" and tab.is_visible("Jump")
+  expect text_of(tab, ".banner small").lower_ascii() == "dive 1 of 5"
+  expect text_of(tab, ".total output") == "0.00" and text_of(tab, ".masthead .badge") == "0"
+  expect tab.stored(:local, "dive-book") is none
 }
