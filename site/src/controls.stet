@@ -2,7 +2,6 @@
 import page
 import ./art/camera { picture_size }
 import ./art/geometry { Point }
-import ./playback
 import ./rules/steering { Keys, shape_at, shape_for_keys }
 
 // This is in the picture's units.
@@ -37,13 +36,20 @@ pub fn on_dial(event: PointerEvent) -> Point {
   (Point { x: event.client_x, y: event.client_y } - middle) / radius
 }
 
-// Keys that were let go before a dive have no part in it.
-pub fn begin_dive() { @has_used_keys = not @held_keys.is_empty() }
+// What the player pressed to jump or dive on.
+pub type Trigger = dial | button
+
+// Keys that were let go before a dive have no part in it. Nor has a pointer, unless the dive begins
+// on the dial, since a mouse may have crossed the picture on its way to a button.
+pub fn start_afresh(trigger: Trigger) {
+  @has_used_keys = not @held_keys.is_empty()
+  if trigger == :button { @pulls.clear() }
+}
 
 // No move takes over from keys that are being held. Once they've steered a dive, a mouse needs a
 // press for the rest of it, since it's so easily nudged.
-pub fn move_pointer(event: PointerEvent) {
-  needs_press = @has_used_keys and playback.is_steered and not event.touch
+pub fn move_pointer(event: PointerEvent, is_steering: Bool) {
+  needs_press = @has_used_keys and is_steering and not event.touch
   if @held_keys.is_empty() and not needs_press { pull_to(event) }
 }
 
@@ -69,14 +75,12 @@ pub fn lift_pointer(event: PointerEvent) {
   if event.touch { @pulls.retain(pull => pull.id != event.id) }
 }
 
-pub fn drop_pointer() { @pulls.clear() }
-
 // Returns true if the key is one that steers her.
 pub fn hold_key(key: Str) -> Bool {
   if key is not "ArrowUp" | "ArrowDown" | "ArrowLeft" | "ArrowRight" { return false }
   @held_keys.add(key)
   @has_used_keys = true
-  drop_pointer()
+  @pulls.clear()
   true
 }
 

@@ -1,4 +1,5 @@
 // The contest, and what the player chooses in it or in practice.
+import ./controls { Trigger }
 import ./dive_book
 import ./playback
 import ./practice
@@ -16,9 +17,7 @@ pub var spin: Spin = 6
 
 pub live launch = Launch { ledge: playback.ledge, takeoff: @takeoff, spin: @spin }
 
-pub live can_jump = (@contest is not none or practice.is_on)
-  and playback.phase == :ready
-  and playback.performer == :player
+pub live can_jump = (@contest is not none or practice.is_on) and playback.role == :aiming
 
 pub live is_diving = compete.running or practice.is_diving
 
@@ -71,8 +70,9 @@ pub fn plan(chosen_takeoff: Takeoff, chosen_spin: Spin) {
   if @can_jump { step_up() }
 }
 
-pub fn jump() {
+pub fn jump(trigger: Trigger) {
   if not @can_jump { return }
+  controls.start_afresh(trigger)
   if practice.is_on { practice.dive() } else { compete() }
 }
 

@@ -20,6 +20,10 @@ const zoom_ms = 1000.0
 pub type Phase = ready | winding_up | hanging | falling | plunging | landed
 pub type Performer = player | coach
 
+// What the player's pointer and keys do. In aiming they only light the dial, while she waits on the
+// ledge. Steering lasts from the jump or the start of a hang until the water.
+pub type Role = watching | aiming | steering
+
 pub var fall = coach.showpiece(:harbor)
 pub var performer = Performer.coach
 pub var phase = Phase.landed
@@ -38,9 +42,14 @@ var moment: Int? = none
 
 pub live is_looking_back = @moment is not none
 pub live is_in_air = @phase is :hanging | :falling or @is_looking_back
+pub live is_under_water = @phase is :plunging | :landed and not @is_looking_back
+pub live role = role_in(@performer, @phase)
 
-// The player has her, from the jump or the start of a hang until the water.
-pub live is_steered = @performer == :player and @phase is :winding_up | :hanging | :falling
+table role_in(performer: Performer, phase: Phase) -> Role {
+  :player | :ready                              => :aiming
+  :player | :winding_up or :hanging or :falling => :steering
+  _       | _                                   => :watching
+}
 
 // As much of the fall as the picture shows.
 pub live shown = if @moment is some(ms) { @fall.wound_back(ms) } else { @fall }
@@ -82,7 +91,6 @@ fn stop_looking_back() { (@zoom, @moment) = (@shown_zoom, none) }
 
 // Plays the dive through, from her crouch until the splash is at its height.
 pub fn perform(pace: Pace) {
-  controls.begin_dive()
   var clock = Stopwatch {}
   await play_phase(:winding_up, wind_up_ms, edit clock)
   await play_to_the_end(pace, edit clock)
@@ -100,7 +108,6 @@ pub fn demonstrate(take dive: Fall, pace: Pace) {
 pub fn dive_on(pace: Pace) {
   (@fall, @performer) = (@shown, :player)
   stop_looking_back()
-  controls.begin_dive()
   var clock = Stopwatch {}
   await play_phase(:hanging, hang_ms, edit clock)
   await play_to_the_end(pace, edit clock)

@@ -1,4 +1,5 @@
 // Practice, in which no dive is scored or written down.
+import ./controls
 import ./playback { Pace }
 import ./rules/advice { Lesson }
 
@@ -41,7 +42,9 @@ pub action dive() {
 pub action dive_on() {
   skip if running
 
-  if playback.is_looking_back { await playback.dive_on(@pace) }
+  if not playback.is_looking_back { return }
+  controls.start_afresh(:button)
+  await playback.dive_on(@pace)
 }
 
 pub action show_me() {

@@ -1,7 +1,6 @@
 // The words and buttons that lie over the picture, and say what to do next.
 import icons { Icon }
 import ./call { CallNotice }
-import ./controls
 import ./game
 import ./playback
 import ./practice
@@ -61,8 +60,7 @@ fn start_practice() {
 
 fn jump() {
   Window.scroll_into_view("stage")
-  controls.drop_pointer()
-  game.jump()
+  game.jump(:button)
 }
 
 // The result may have scrolled the top of the picture away.

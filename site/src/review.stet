@@ -68,10 +68,8 @@ view Mark(ms: Int, duration: Int) {
   </datalist>
 }
 
-// A mouse that crossed the picture on its way to the button hasn't taken hold of her.
 fn dive_on() {
   Window.scroll_into_view("stage")
-  controls.drop_pointer()
   practice.dive_on()
 }
 

@@ -19,34 +19,27 @@ import ./rules/naming { name_of }
 import ./rules/steering { forecast }
 
 pub view Stage() {
-  live is_steering = playback.phase is :ready | :winding_up | :hanging | :falling
   live landing = if playback.is_in_air { some(forecast(playback.shown.flight)) } else { none }
 
-  <section
-    id="stage"
-    class="stage"
-    class.steering={@is_steering and playback.performer == :player}
-    class.in-dive={playback.is_steered}
-    aria-label="The fall"
-  >
+  <section id="stage" class="stage {playback.role.name}" aria-label="The fall">
     <svg
       class="picture"
       viewBox="-500 -500 1000 1000"
       role="img"
       aria-label="The diver at the {playback.ledge.title}"
       on.pointerdown={press(event)}
-      on.pointermove={controls.move_pointer(event)}
+      on.pointermove={controls.move_pointer(event, is_steering: playback.role == :steering)}
       on.pointerup={controls.lift_pointer(event)}
       on.pointercancel={controls.lift_pointer(event)}
       // The style only stops the scrolling of a finger that comes down after she has jumped.
-      on.touchmove={if playback.is_steered { event.prevent_default() }}
+      on.touchmove={if playback.role == :steering { event.prevent_default() }}
     >
       <Sky camera={playback.camera}/>
       <FarSea camera={playback.camera}/>
       <g class="world" transform={playback.camera.transform()}><Venue ledge={playback.ledge}/></g>
       if playback.phase == :plunging { <Plunge/> }
       <NearSea camera={playback.camera}/>
-      if @is_steering or playback.is_in_air { <Steering landing={@landing}/> } else { <Landing/> }
+      if playback.is_under_water { <Landing/> } else { <AboveWater landing={@landing}/> }
     </svg>
     if @landing is some(landing) { <Outlook name={name_of(landing)}/> }
     <Prompts/>
@@ -55,12 +48,18 @@ pub view Stage() {
 
 fn press(event: PointerEvent) {
   controls.press_pointer(event)
-  if event.button == 0 and controls.on_dial(event).length() <= 1.0 { game.jump() }
+  if asks_to_jump(event.button, controls.on_dial(event)) { game.jump(:dial) }
 }
 
-view Steering(landing: Flight?) {
-  live is_players = playback.performer == :player and not playback.is_looking_back
-  live wanted = if @is_players { controls.wanted } else { playback.shown.flight.shape }
+// Button 0 is a mouse's main one, and is also what a finger or a pen presses.
+fn asks_to_jump(button: Int, place: Point) -> Bool { button == 0 and place.length() <= 1.0 }
+
+view AboveWater(landing: Flight?) {
+  live wanted = if playback.role == :watching {
+    playback.shown.flight.shape
+  } else {
+    controls.wanted
+  }
 
   <Ruler ledge={playback.ledge} camera={playback.camera}/>
   <Dial
@@ -73,7 +72,9 @@ view Steering(landing: Flight?) {
     <Afterimages frames={playback.shown.frames} camera={playback.camera}/>
     <Needle forecast={flight}/>
   }
-  if @is_players and controls.pointer is some(pointer) { <Tether pointer={pointer}/> }
+  if playback.role != :watching and controls.pointer is some(pointer) {
+    <Tether pointer={pointer}/>
+  }
   <Performer/>
 }
 

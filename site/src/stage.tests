@@ -7,6 +7,9 @@ import ./helpers {
 
 with test_tabs
 
+// A test's mouse has no middle button, which is number 1.
+expect [0, 1, 2].map(button => asks_to_jump(button, Point {})) == [true, false, false]
+
 // How many pixels the page is scrolled down.
 fn scrolled(tab: BrowserTab) -> F64 { -tab.bounding_box(css("main")).y }
 
