@@ -53,7 +53,7 @@ h2 span { display: inline-block }
 
 /* In a small window, the bar under the picture would bring her entry up into it. */
 @media (width > 60rem) and (32rem < height <= 38rem) {
-  .announcement.in-practice { zoom: 0.8 }
+  :global(.practicing) .announcement { zoom: 0.8 }
 }
 
 /* On a phone held sideways there's no room below the picture, so it's back in the sky, and smaller.

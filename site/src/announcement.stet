@@ -1,7 +1,6 @@
 // The dive's name and its marks, once she has landed.
-import ./game
+import ./mode
 import ./playback
-import ./practice
 import ./rules/contest { difficulty_text, points_text }
 import ./rules/fall { Fall, height_text }
 import ./rules/flight { Flight }
@@ -12,7 +11,6 @@ pub view Announcement() {
   <section
     id="result"
     class="announcement"
-    class.in-practice={practice.is_on}
     class.set-aside={playback.is_looking_back}
     aria-label="The result"
     aria-live="polite"
@@ -28,7 +26,7 @@ view Result(fall: Fall) {
   // In a narrow window it's below the picture, and any small one may have been scrolled. Coming to
   // it from the picture keeps her entry in sight, even if the page was scrolled past them both.
   task come_into_sight {
-    if playback.performer == :player or practice.is_on {
+    if playback.performer == :player or mode.is_practice {
       Window.scroll_into_view("stage")
       Window.scroll_into_view("result")
     }
@@ -59,13 +57,13 @@ view Result(fall: Fall) {
   <p class="verdict">
     <strong>
       {verdict_of(fall.flight).title}
-      if practice.is_on {
+      if mode.is_practice {
         " · " <span class="award">{halves_of(entry_of(fall.flight).award(), "mark")}</span>
       }
     </strong>
     " {remarks(fall)}"
   </p>
-  if game.contest is some(contest) and contest.rounds.last() is some(round) {
+  if mode.contest is some(contest) and contest.rounds.last() is some(round) {
     <p class="earned" class.repeat={round.is_repeat()}>
       if round.is_repeat() {
         "A repeat, so no points"

@@ -4,9 +4,9 @@ import ./announcement { Announcement }
 import ./controls
 import ./dive_book { BookButton, note_latest }
 import ./game
+import ./mode
 import ./panel { Panel }
 import ./playback
-import ./practice
 import ./review { Review }
 import ./rules/contest { Contest }
 import ./sound { SoundButton }
@@ -25,7 +25,7 @@ claim never uses Storage.set except [note_latest]
 view Page() {
   <main
     class="app at-{playback.ledge.name}"
-    class.practicing={practice.is_on}
+    class.practicing={mode.is_practice}
     on.keydown={steer_by_key(event)}
     on.keyup={controls.release_key(event.key)}
     on.pointermove={controls.follow_pointer(event)}
@@ -37,7 +37,7 @@ view Page() {
       <SoundButton/>
     </header>
     <Stage/>
-    if practice.is_on { <Review/> }
+    if mode.is_practice { <Review/> }
     <Announcement/>
     <Strip/>
     <Panel/>

@@ -5,7 +5,7 @@ import json
 import storage
 import extra/data_table
 import widgets/dialog
-import ./practice
+import ./mode
 import ./rules/book { Book, Feat }
 import ./rules/contest { Award, Contest }
 import ./rules/naming { in_halves }
@@ -57,7 +57,7 @@ pub view UnreadWarning() {
   if @saved.is_unreadable {
     <p class="alert warning" role="alert">
       "Your saved dive book can’t be read. Your next dive "
-      if practice.is_on { "in a contest " }
+      if mode.is_practice { "in a contest " }
       "will set it aside and begin a new one."
     </p>
   }

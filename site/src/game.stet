@@ -1,35 +1,31 @@
-// The contest, and what the player chooses in it or in practice.
+// What the player chooses, in a contest or in practice, and the dives that follow.
 import ./controls { Trigger }
 import ./dive_book
+import ./mode
 import ./playback
 import ./practice
 import ./rules/coach
-import ./rules/contest { Contest }
 import ./rules/judging { entry_of }
 import ./rules/ledge { Launch, Ledge, Spin, Takeoff }
 import ./rules/naming { name_of }
-
-// This is none while the player is choosing a ledge or practicing.
-pub var contest: Contest? = none
 
 pub var takeoff = Takeoff.forward
 pub var spin: Spin = 6
 
 pub live launch = Launch { ledge: playback.ledge, takeoff: @takeoff, spin: @spin }
 
-pub live can_jump = (@contest is not none or practice.is_on) and playback.role == :aiming
-
+pub live can_jump = mode.current is not :choosing and playback.role == :aiming
 pub live is_diving = compete.running or practice.is_diving
 
 // Only the player dives in a contest, and only from its ledge.
-tested claim if @contest is some(contest) {
-  playback.performer == :player and playback.ledge == contest.ledge and not practice.is_on
+tested claim if mode.contest is some(contest) {
+  playback.performer == :player and playback.ledge == contest.ledge
 }
 
-tested claim if playback.is_looking_back { practice.is_on }
+tested claim if playback.is_looking_back { mode.is_practice }
 
 // Once she has landed, the latest round is the dive that's on the stage.
-tested claim if @contest is some(contest) and playback.phase == :landed {
+tested claim if mode.contest is some(contest) and playback.phase == :landed {
   flight = playback.fall.flight
   contest.rounds.last() is some(round)
     and round.name == name_of(flight)
@@ -40,8 +36,8 @@ tested claim if @contest is some(contest) and playback.phase == :landed {
 pub fn visit(ledge: Ledge) {
   watch_coach.stop()
   compete.stop()
-  practice.end()
-  @contest = none
+  practice.stop()
+  mode.choose()
   playback.show_showpiece(ledge)
 }
 
@@ -53,13 +49,14 @@ pub action watch_coach() {
 
 pub fn start_contest() {
   watch_coach.stop()
-  @contest = Contest(playback.ledge)
+  mode.compete_at(playback.ledge)
   step_up()
 }
 
 pub fn start_practice() {
   watch_coach.stop()
-  practice.begin()
+  mode.practice()
+  practice.set_pace(:usual)
   step_up()
 }
 
@@ -73,7 +70,7 @@ pub fn plan(chosen_takeoff: Takeoff, chosen_spin: Spin) {
 pub fn jump(trigger: Trigger) {
   if not @can_jump { return }
   controls.start_afresh(trigger)
-  if practice.is_on { practice.dive() } else { compete() }
+  if mode.is_practice { practice.dive() } else { compete() }
 }
 
 pub action compete() {
@@ -81,6 +78,6 @@ pub action compete() {
 
   await playback.perform(:usual)
   flight = playback.fall.flight
-  if edit @contest is some(contest) { contest.record(name_of(flight), entry_of(flight).award()) }
-  if @contest is some(contest) { dive_book.note_latest(contest) }
+  mode.record(name_of(flight), entry_of(flight).award())
+  if mode.contest is some(contest) { dive_book.note_latest(contest) }
 }

@@ -4,25 +4,27 @@ import widgets/dialog
 import ./dive_book { UnreadWarning }
 import ./game
 import ./lobby { Lobby }
+import ./mode
 import ./plan { PaceChoice, Plan }
 import ./playback
-import ./practice
 import ./rules/contest { Contest }
 import ./score_sheet { ScoreSheet }
 
 pub view Panel() {
   <aside class="panel">
     <UnreadWarning/>
-    if game.contest is some(contest) {
-      <Heading><LedgesButton disabled={game.is_diving} on.click={await leave(contest)}/></Heading>
-      <Plan/>
-      <ScoreSheet contest={contest}/>
-    } else if practice.is_on {
-      <Heading><LedgesButton on.click={game.visit(playback.ledge)}/></Heading>
-      <Plan/>
-      <PaceChoice/>
-    } else {
-      <Lobby/>
+    match mode.current {
+      :choosing => <Lobby/>
+      :competing(contest) => {
+        <Heading><LedgesButton disabled={game.is_diving} on.click={await leave(contest)}/></Heading>
+        <Plan/>
+        <ScoreSheet contest={contest}/>
+      }
+      :practicing => {
+        <Heading><LedgesButton on.click={game.visit(playback.ledge)}/></Heading>
+        <Plan/>
+        <PaceChoice/>
+      }
     }
     <HowTo/>
   </aside>
@@ -72,30 +74,34 @@ view HowTo() {
       <strong>"Pull out"</strong>
       " to the top or bottom, or let go of the keys, to stretch. Do it as the needle meets a yellow mark."
     </li>
-    if practice.is_on {
-      <li>
-        <strong>"Look back"</strong>
-        " with the Moment slider and "
-        <kbd>"←"</kbd>
-        " "
-        <kbd>"→"</kbd>
-        ", or choose a pose on the strip. Dive on from there, and she hangs still for a second while you take hold."
-      </li>
-      <li>
-        <strong>"The coach"</strong>
-        " says when you should have let go, marks it on the slider, and can show you. A slower pace gives you more time."
-      </li>
-    } else {
-      <li><strong>"Five dives"</strong>" make a contest. Repeats score 0."</li>
-      <li>
-        <strong>"The coach’s call"</strong>
-        " is her dive from this ledge. Save it for your fifth, to add 2.0 to its difficulty."
-      </li>
-    }
-    if game.contest is none {
+    if mode.is_practice { <PracticeTips/> } else { <ContestTips/> }
+    if mode.current is not :competing(_) {
       <li>
         <strong>"Practice"</strong>" has slow motion, rewinding and advice, and is never scored."
       </li>
     }
   </ul>
+}
+
+view PracticeTips() {
+  <li>
+    <strong>"Look back"</strong>
+    " with the Moment slider and "
+    <kbd>"←"</kbd>
+    " "
+    <kbd>"→"</kbd>
+    ", or choose a pose on the strip. Dive on from there, and she hangs still for a second while you take hold."
+  </li>
+  <li>
+    <strong>"The coach"</strong>
+    " says when you should have let go, marks it on the slider, and can show you. A slower pace gives you more time."
+  </li>
+}
+
+view ContestTips() {
+  <li><strong>"Five dives"</strong>" make a contest. Repeats score 0."</li>
+  <li>
+    <strong>"The coach’s call"</strong>
+    " is her dive from this ledge. Save it for your fifth, to add 2.0 to its difficulty."
+  </li>
 }

@@ -1,12 +1,12 @@
 // Practice, in which no dive is scored or written down.
 import ./controls
+import ./mode
 import ./playback { Pace }
 import ./rules/advice { Lesson }
 
 // The page gets a turn after this many of the coach's tries.
 const tries_at_once = 10
 
-pub var is_on = false
 pub var pace = Pace.usual
 
 // The coach's lesson on the player's latest dive, once she has finished it.
@@ -17,20 +17,17 @@ pub live advice = if @lesson is some(lesson) { lesson.advice() } else { none }
 
 // She never advises on any fall but the one that's on the stage.
 tested claim if @lesson is some(lesson) {
-  @is_on and playback.performer == :player and lesson.dive == playback.fall
+  mode.is_practice and playback.performer == :player and lesson.dive == playback.fall
 }
 
 pub live is_diving = dive.running or dive_on.running or show_me.running
 
-pub fn begin() { (@is_on, @pace) = (true, :usual) }
-
 pub fn set_pace(chosen: Pace) { @pace = chosen }
 
-pub fn end() {
+pub fn stop() {
   dive.stop()
   dive_on.stop()
   show_me.stop()
-  @is_on = false
 }
 
 pub action dive() {
@@ -53,7 +50,8 @@ pub action show_me() {
   if @advice is some(advice) { await playback.demonstrate(advice.fall, @pace) }
 }
 
-live is_lesson_due = @is_on and playback.performer == :player and playback.fall.flight.has_landed()
+live is_lesson_due =
+  mode.is_practice and playback.performer == :player and playback.fall.flight.has_landed()
 
 // She starts at the entry, so she has usually finished by the time that the result is up.
 task give_lesson {

@@ -74,8 +74,8 @@
 /* The bar under the picture can leave it very low. The banner then moves clear of her time and her
    height, and "Next dive" clear of the result. */
 @container (height < 24rem) and (aspect-ratio > 3 / 2) {
-  .banner.in-practice { left: 0.75rem; translate: none; max-width: calc(50cqw - 38cqh - 0.75rem); padding-inline: 0.7rem; line-height: 1.25 }
-  .buttons.next.in-practice { inset: auto auto 3% 0.75rem }
+  :global(.practicing) .banner { left: 0.75rem; translate: none; max-width: calc(50cqw - 38cqh - 0.75rem); padding-inline: 0.7rem; line-height: 1.25 }
+  :global(.practicing) .buttons.next { inset: auto auto 3% 0.75rem }
 }
 
 /* The call makes the banner taller, so in a low picture it moves aside from the dial's words too. */

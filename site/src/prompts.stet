@@ -2,30 +2,30 @@
 import icons { Icon }
 import ./call { CallNotice }
 import ./game
+import ./mode
 import ./playback
-import ./practice
 import ./rules/contest { Contest, difficulty_text, medal_for, points_text, round_count }
 import ./rules/naming { Name }
 
 pub view Prompts() {
-  match game.contest {
-    none if practice.is_on => <BetweenDives label="Practice"/>
-    none => <BeforeContest/>
-    some(contest) if contest.is_over() => <AfterContest contest={contest}/>
-    some(contest) => <BetweenDives label="Dive {contest.rounds.size + 1} of {round_count}"/>
+  match mode.current {
+    :choosing => <WaysToBegin/>
+    :practicing => <BetweenDives label="Practice"/>
+    :competing(contest) if contest.is_over() => <AfterContest contest={contest}/>
+    :competing(contest) => <BetweenDives label="Dive {contest.rounds.size + 1} of {round_count}"/>
   }
 }
 
 view BetweenDives(label: Str) {
   if game.can_jump { <OnLedge label={label}/> }
   if playback.phase == :landed {
-    <div class="buttons next" class.in-practice={practice.is_on}>
+    <div class="buttons next">
       <button class="primary" autofocus on.click={next_dive()}>"Next dive"</button>
     </div>
   }
 }
 
-view BeforeContest() {
+view WaysToBegin() {
   <div class="buttons choices">
     <button on.click={watch_coach()}><Icon name={icons.play}/>"Watch the coach"</button>
     <button on.click={start_practice()}>"Practice"</button>
@@ -34,10 +34,10 @@ view BeforeContest() {
 }
 
 view OnLedge(label: Str) {
-  <p class="banner" class.in-practice={practice.is_on}>
+  <p class="banner">
     <small>{label}</small>
     <strong>"Press on her to jump, then pull to steer"</strong>
-    if game.contest is some(contest) and contest.has_one_dive_left() {
+    if mode.contest is some(contest) and contest.has_one_dive_left() {
       <span class="called"><CallNotice contest={contest} suggests_spin={true}/></span>
     }
   </p>
@@ -76,10 +76,10 @@ fn new_contest() {
 
 // Says what the dive would be called if she opened now, and whether it's a repeat or earns a bonus.
 pub view Outlook(name: Name) {
-  live is_repeat = game.contest is some(contest) and contest.has_seen(name)
-  live bonus = if game.contest is some(contest) { contest.bonus_for(name) } else { 0 }
+  live is_repeat = mode.contest is some(contest) and contest.has_seen(name)
+  live bonus = if mode.contest is some(contest) { contest.bonus_for(name) } else { 0 }
 
-  <p class="banner outlook" class.repeat={@is_repeat} class.in-practice={practice.is_on}>
+  <p class="banner outlook" class.repeat={@is_repeat}>
     <small>
       if @is_repeat {
         "Already done, so worth nothing"

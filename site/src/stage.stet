@@ -10,9 +10,9 @@ import ./art/venues { Venue }
 import ./controls
 import ./dial { Dial, Needle, Tether }
 import ./game
+import ./mode
 import ./playback
 import ./poses { Afterimages, Poses }
-import ./practice
 import ./prompts { Outlook, Prompts }
 import ./rules/flight { Flight }
 import ./rules/naming { name_of }
@@ -65,7 +65,7 @@ view AboveWater(landing: Flight?) {
   <Dial
     fall={playback.shown}
     wanted={@wanted}
-    is_timed={practice.is_on}
+    is_timed={mode.is_practice}
     fades_in={landing is none}
   />
   if landing is some(flight) {

@@ -4,8 +4,8 @@ import icons { Icon }
 import ./art/diver { Pose }
 import ./art/printing { file_name, strip_file }
 import ./art/splash { Spray, splash_of }
+import ./mode
 import ./playback
-import ./practice
 import ./review
 import ./rules/fall { frame_count, height_text, time_text }
 
@@ -29,7 +29,7 @@ pub view Strip() {
           if @is_printed and playback.fall.frames.get(i) is some(frame) {
             <svg viewBox="-120 -130 240 260" aria-hidden="true"><Pose frame={frame}/></svg>
             <small>{height_text(frame)}</small>
-            if practice.is_on {
+            if mode.is_practice {
               <button
                 class="plain"
                 aria-label="Pose {i + 1}, at {time_text(frame)}"
