@@ -6,6 +6,7 @@ import ./rules/fall { Fall, height_text }
 import ./rules/flight { Flight }
 import ./rules/judging { entry_of, verdict_of }
 import ./rules/naming { halves_of, in_halves, name_of }
+import ./scrolling { show_result }
 
 pub view Announcement() {
   <section
@@ -23,13 +24,8 @@ view Result(fall: Fall) {
   live name = name_of(fall.flight)
   live title = @name.title()
 
-  // In a narrow window it's below the picture, and any small one may have been scrolled. Coming to
-  // it from the picture keeps her entry in sight, even if the page was scrolled past them both.
   task come_into_sight {
-    if playback.performer == :player or mode.is_practice {
-      Window.scroll_into_view("stage")
-      Window.scroll_into_view("result")
-    }
+    if playback.performer == :player or mode.is_practice { show_result() }
   }
 
   <p class="number-line">

@@ -4,6 +4,7 @@ import ./game
 import ./playback
 import ./rules/contest { medal_for, points_text }
 import ./rules/ledge { Ledge }
+import ./scrolling { show_picture }
 
 table character_of(ledge: Ledge) -> Str {
   :harbor     => "Level concrete, and a calm dawn"
@@ -38,10 +39,9 @@ pub view Lobby() {
   </fieldset>
 }
 
-// On a phone, the list is a long way below the picture.
 fn choose(ledge: Ledge) {
   game.visit(ledge)
-  Window.scroll_into_view("stage")
+  show_picture()
 }
 
 view Best(ledge: Ledge, total: Int) {

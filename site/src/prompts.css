@@ -1,12 +1,12 @@
 .buttons { position: absolute; right: clamp(1rem, 2.2vw, 2.5rem); bottom: 3%; display: flex; gap: 0.6rem }
 /* The coach's button is on the far left, which keeps the three of them clear of her entry. */
 .buttons.choices { left: clamp(1rem, 2.2vw, 2.5rem); pointer-events: none }
-.choices button { pointer-events: auto }
-.choices button:first-child { margin-right: auto }
+.choices :global(button) { pointer-events: auto }
+.choices :global(button:first-child) { margin-right: auto }
 .buttons.middle { right: 50%; translate: 50% }
-.buttons button { min-height: 2.75rem; padding-inline: 1.4rem; border-radius: 2rem; box-shadow: 0 3px 12px #04162b55; font-size: 1rem; font-weight: 600 }
-.buttons button:not(.primary) { background: #fffaf0; color: #14314a }
-.buttons button:focus-visible { outline-color: white }
+.buttons :global(button) { min-height: 2.75rem; padding-inline: 1.4rem; border-radius: 2rem; box-shadow: 0 3px 12px #04162b55; font-size: 1rem; font-weight: 600 }
+.buttons :global(button:not(.primary)) { background: #fffaf0; color: #14314a }
+.buttons :global(button:focus-visible) { outline-color: white }
 
 .banner {
   position: absolute;
@@ -43,13 +43,13 @@
 
 .finale p { display: grid; margin: 0 }
 .finale strong { font: 600 1.6rem var(--font-heading) }
-.finale button:focus-visible { outline-color: var(--ring) }
+.finale :global(button:focus-visible) { outline-color: var(--ring) }
 
 @keyframes arrive { from { opacity: 0; scale: 0.8 } }
 
 @media (max-width: 60rem), (max-height: 32rem) {
   .buttons { right: 0.6rem; bottom: 2%; gap: 0.4rem }
-  .buttons button { min-height: 2.5rem; padding-inline: 1rem; font-size: 0.9rem }
+  .buttons :global(button) { min-height: 2.5rem; padding-inline: 1rem; font-size: 0.9rem }
   .buttons.choices { left: 0.6rem }
   .buttons.finale { inset: auto 0 0; flex-direction: row; align-items: center; justify-content: space-between; padding: 0.4rem 1rem; border-radius: 0; background: var(--card); box-shadow: none; text-align: start }
   .finale strong { font-size: 1.1rem; line-height: 1.1 }
@@ -57,7 +57,7 @@
 
 @media (max-width: 28rem) {
   .buttons.choices { gap: 1vw }
-  .choices button { gap: 1vw; padding-inline: 2.2vw; font-size: 3.5vw }
+  .choices :global(button) { gap: 1vw; padding-inline: 2.2vw; font-size: 3.5vw }
 }
 
 /* On a phone held sideways the result takes the right of the picture, so this goes on the left. */

@@ -6,6 +6,7 @@ import ./mode
 import ./playback
 import ./rules/contest { Contest, difficulty_text, medal_for, points_text, round_count }
 import ./rules/naming { Name }
+import ./scrolling { PictureButton }
 
 pub view Prompts() {
   match mode.current {
@@ -20,15 +21,17 @@ view BetweenDives(label: Str) {
   if game.can_jump { <OnLedge label={label}/> }
   if playback.phase == :landed {
     <div class="buttons next">
-      <button class="primary" autofocus on.click={next_dive()}>"Next dive"</button>
+      <PictureButton class="primary" autofocus on.press={game.step_up()}>"Next dive"</PictureButton>
     </div>
   }
 }
 
 view WaysToBegin() {
   <div class="buttons choices">
-    <button on.click={watch_coach()}><Icon name={icons.play}/>"Watch the coach"</button>
-    <button on.click={start_practice()}>"Practice"</button>
+    <PictureButton on.press={game.watch_coach()}>
+      <Icon name={icons.play}/>"Watch the coach"
+    </PictureButton>
+    <PictureButton on.press={game.start_practice()}>"Practice"</PictureButton>
     <button class="primary" autofocus on.click={game.start_contest()}>"Start a contest"</button>
   </div>
 }
@@ -42,36 +45,8 @@ view OnLedge(label: Str) {
     }
   </p>
   <div class="buttons middle">
-    <button class="primary" autofocus on.click={jump()}>"Jump"</button>
+    <PictureButton class="primary" autofocus on.press={game.jump(:button)}>"Jump"</PictureButton>
   </div>
-}
-
-// In a small window these buttons can be pressed with her scrolled out of sight. A press on her
-// doesn't scroll, since that would slide the dial out from under the pointer.
-fn watch_coach() {
-  Window.scroll_into_view("stage")
-  game.watch_coach()
-}
-
-fn start_practice() {
-  Window.scroll_into_view("stage")
-  game.start_practice()
-}
-
-fn jump() {
-  Window.scroll_into_view("stage")
-  game.jump(:button)
-}
-
-// The result may have scrolled the top of the picture away.
-fn next_dive() {
-  Window.scroll_into_view("stage")
-  game.step_up()
-}
-
-fn new_contest() {
-  Window.scroll_into_view("stage")
-  game.start_contest()
 }
 
 // Says what the dive would be called if she opened now, and whether it's a repeat or earns a bonus.
@@ -118,6 +93,8 @@ view Finale(contest: Contest) {
       }
       <span>"{points_text(contest.total())} points"</span>
     </p>
-    <button class="primary" autofocus on.click={new_contest()}>"New contest"</button>
+    <PictureButton class="primary" autofocus on.press={game.start_contest()}>
+      "New contest"
+    </PictureButton>
   </div>
 }

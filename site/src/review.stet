@@ -4,19 +4,24 @@ import ./controls
 import ./playback
 import ./practice
 import ./rules/fall { time_text }
+import ./scrolling { PictureButton, show_picture }
 
 pub view Review() {
   <section class="review" aria-label="Looking back">
     if playback.phase == :landed {
       <Slider/>
-      <button class="small dive-on" disabled={not playback.is_looking_back} on.click={dive_on()}>
+      <PictureButton
+        class="small dive-on"
+        disabled={not playback.is_looking_back}
+        on.press={practice.dive_on()}
+      >
         "Dive on from here"
-      </button>
+      </PictureButton>
       <p class="advice" role="status">{coachs_words()}</p>
       if practice.advice is not none {
-        <button class="small show-me" on.click={show_me()}>
+        <PictureButton class="small show-me" on.press={practice.show_me()}>
           <Icon name={icons.play}/>"Show me"
-        </button>
+        </PictureButton>
       }
     } else if playback.performer == :coach {
       <p class="waiting" role="status">"The coach is showing you."</p>
@@ -68,18 +73,7 @@ view Mark(ms: Int, duration: Int) {
   </datalist>
 }
 
-fn dive_on() {
-  Window.scroll_into_view("stage")
-  practice.dive_on()
-}
-
-fn show_me() {
-  Window.scroll_into_view("stage")
-  practice.show_me()
-}
-
-// The result or the strip may have scrolled the top of the picture away.
 pub fn go_to(ms: Int) {
   playback.look_at(ms)
-  Window.scroll_into_view("stage")
+  show_picture()
 }
