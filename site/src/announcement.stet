@@ -60,8 +60,8 @@ view Result(fall: Fall) {
     " {remarks(fall)}"
   </p>
   if mode.contest is some(contest) and contest.rounds.last() is some(round) {
-    <p class="earned" class.repeat={round.is_repeat()}>
-      if round.is_repeat() {
+    <p class="earned" class.repeat={round.is_repeat}>
+      if round.is_repeat {
         "A repeat, so no points"
       } else {
         "{points_text(round.points())} points"

@@ -7,7 +7,7 @@ import ./lobby { Lobby }
 import ./mode
 import ./plan { PaceChoice, Plan }
 import ./playback
-import ./rules/contest { Contest }
+import ./rules/contest { Contest, call_bonus, difficulty_text }
 import ./score_sheet { ScoreSheet }
 
 pub view Panel() {
@@ -102,6 +102,6 @@ view ContestTips() {
   <li><strong>"Five dives"</strong>" make a contest. Repeats score 0."</li>
   <li>
     <strong>"The coach’s call"</strong>
-    " is her dive from this ledge. Save it for your fifth, to add 2.0 to its difficulty."
+    " is her dive from this ledge. Save it for your fifth, to add {difficulty_text(call_bonus)} to its difficulty."
   </li>
 }

@@ -4,7 +4,7 @@ import ./call { CallNotice }
 import ./game
 import ./mode
 import ./playback
-import ./rules/contest { Contest, difficulty_text, medal_for, points_text, round_count }
+import ./rules/contest { Contest, difficulty_text, medal_for, points_text, repeat_warning, round_count }
 import ./rules/naming { Name }
 import ./scrolling { PictureButton }
 
@@ -51,13 +51,13 @@ view OnLedge(label: Str) {
 
 // Says what the dive would be called if she opened now, and whether it's a repeat or earns a bonus.
 pub view Outlook(name: Name) {
-  live is_repeat = mode.contest is some(contest) and contest.has_seen(name)
+  live is_repeat = mode.contest is some(contest) and contest.is_repeat(name)
   live bonus = if mode.contest is some(contest) { contest.bonus_for(name) } else { 0 }
 
   <p class="banner outlook" class.repeat={@is_repeat}>
     <small>
       if @is_repeat {
-        "Already done, so worth nothing"
+        {repeat_warning}
       } else if @bonus > 0 {
         "Open now for +{difficulty_text(@bonus)}"
       } else {

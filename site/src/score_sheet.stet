@@ -32,7 +32,7 @@ pub view ScoreSheet(contest: Contest) {
 }
 
 view Scored(round: Round) {
-  <span class="dive" class.repeat={round.is_repeat()}>
+  <span class="dive" class.repeat={round.is_repeat}>
     <span class="title">{round.name.title()}</span>
     <small>{working(round)}</small>
   </span>
@@ -40,8 +40,8 @@ view Scored(round: Round) {
 }
 
 fn working(round: Round) -> Text {
-  if round.is_repeat() { return "A repeat, so no difficulty" }
-  (marks, difficulty) = (halves_of(round.award, "mark"), difficulty_text(round.difficulty))
+  if round.is_repeat { return "A repeat, so no difficulty" }
+  (marks, difficulty) = (halves_of(round.award, "mark"), difficulty_text(round.name.difficulty()))
   if round.bonus == 0 { return "{marks} × {difficulty}" }
   "{marks} × ({difficulty} + {difficulty_text(round.bonus)})"
 }

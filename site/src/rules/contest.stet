@@ -11,13 +11,14 @@ pub const call_bonus = 20
 // The sum of the three marks that count, in half points.
 pub type Award = Int where 0 <= it <= 60
 
-// `difficulty` and `bonus` are what the dive earned, which is nothing for a repeat.
-pub data Round { name: Name, award: Award, difficulty: Int, bonus: Int = 0 }
+pub const repeat_warning = "Already done, so worth nothing"
+
+pub data Round { name: Name, award: Award, is_repeat: Bool = false, bonus: Int = 0 }
 
 // Half points times tenths are twentieths of a point.
-pub fn Round.points(self) -> Int { @award * (@difficulty + @bonus) * 5 }
-
-pub fn Round.is_repeat(self) -> Bool { @difficulty == 0 }
+pub fn Round.points(self) -> Int {
+  if @is_repeat { 0 } else { @award * (@name.difficulty() + @bonus) * 5 }
+}
 
 pub type Contest {
   pub readonly ledge: Ledge,
@@ -37,12 +38,15 @@ pub type Contest {
   }
   // No dive earns its difficulty twice.
   claim every later, round in @rounds {
-    every earlier in 0..later { @rounds[earlier].name != round.name or round.difficulty == 0 }
+    every earlier in 0..later { @rounds[earlier].name != round.name or round.points() == 0 }
   }
-  // A round earns its own dive's difficulty, unless an earlier round had that name.
+  // A round is a repeat just if an earlier round had that name.
   claim every later, round in @rounds {
-    round.difficulty == round.name.difficulty()
-      or (round.difficulty == 0 and any earlier in 0..later { @rounds[earlier].name == round.name })
+    round.is_repeat == any earlier in 0..later { @rounds[earlier].name == round.name }
+  }
+  // Any other round earns its own dive's difficulty.
+  claim every round in @rounds {
+    round.is_repeat or round.points() == 5 * round.award * (round.name.difficulty() + round.bonus)
   }
   // No round is ever taken off the sheet, which would let its dive earn again.
   claim every method {
@@ -62,7 +66,8 @@ pub fn Contest.is_over(self) -> Bool { @rounds.size == round_count }
 
 pub fn Contest.has_one_dive_left(self) -> Bool { @rounds.size == round_count - 1 }
 
-pub fn Contest.has_seen(self, name: Name) -> Bool { @rounds.any(round => round.name == name) }
+// Whether the next dive would be a repeat, if it had this name.
+pub fn Contest.is_repeat(self, name: Name) -> Bool { @rounds.any(round => round.name == name) }
 
 pub fn Contest.total(self) -> Int {
   // Nothing is added to the total that isn't in a round's points.
@@ -73,19 +78,18 @@ pub fn Contest.total(self) -> Int {
 
 // What would be added to the next dive's difficulty, if it had this name.
 pub fn Contest.bonus_for(self, name: Name) -> Int {
-  if @has_one_dive_left() and name == @call.name and not @has_seen(name) { call_bonus } else { 0 }
+  if @has_one_dive_left() and name == @call.name and not @is_repeat(name) { call_bonus } else { 0 }
 }
 
 // Adds a dive to the score sheet, unless that's full.
 pub fn Contest.record(edit self, name: Name, award: Award) {
   spec is_new = every round in old @rounds { round.name != name }
-  spec earned = if is_new { name.difficulty() } else { 0 }
   spec extra = if is_new and old @rounds.size == 4 and name == old @call.name { 20 } else { 0 }
   claim @ledge == old @ledge
   claim if old @rounds.size == 5 {
     identical(self, old self)
   } else {
-    @rounds == old @rounds + [Round { name, award, difficulty: earned, bonus: extra }]
+    @rounds == old @rounds + [Round { name, award, is_repeat: not is_new, bonus: extra }]
   }
 
   // The bonus that's offered in the air is the one that's paid.
@@ -102,8 +106,7 @@ pub fn Contest.record(edit self, name: Name, award: Award) {
   }
 
   if @is_over() { return }
-  difficulty = if @has_seen(name) { 0 } else { name.difficulty() }
-  @rounds.push(Round { name, award, difficulty, bonus: @bonus_for(name) })
+  @rounds.push(Round { name, award, is_repeat: @is_repeat(name), bonus: @bonus_for(name) })
 }
 
 // Each medal takes a percentage of the ledge's `gold`.

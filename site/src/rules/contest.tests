@@ -10,7 +10,7 @@ test "a repeat earns nothing, even if it's done better, and a different count ea
 
   // These are 15.5 x 1.3, 20 x 1.6, nothing, 20 x 1.5 and 5 x 1.6.
   expect contest.rounds.map(round => round.points()) == [2015, 3200, 0, 3000, 800]
-  expect contest.rounds.map(round => round.is_repeat()) == [false, false, true, false, false]
+  expect contest.rounds.map(round => round.is_repeat) == [false, false, true, false, false]
   expect contest.total() == 9015 and contest.is_over()
 }
 
@@ -27,7 +27,7 @@ test "a contest scores what a plain tally does" (dives: List<(Bool, Few, Few, Aw
   var contest = Contest(:pine), seen = Set<Text>(), total = 0
   for i, (is_back, half_somersaults, half_twists, award) in dives {
     name = Name(if is_back { :back } else { :forward }, half_somersaults, half_twists)
-    expect contest.has_seen(name) == seen.has(name.title())
+    expect contest.is_repeat(name) == seen.has(name.title())
     contest.record(name, award)
     if i < 5 and not seen.has(name.title()) {
       seen.add(name.title())
@@ -73,7 +73,7 @@ test "the called dive earns no bonus before the fifth, and then nothing as a rep
 
   expect contest.rounds[early].points() == 9300 and contest.bonus_for(called) == 0
   contest.record(called, 60)
-  expect contest.rounds[4].points() == 0 and contest.rounds[4].is_repeat()
+  expect contest.rounds[4].points() == 0 and contest.rounds[4].is_repeat
 }
 
 test "the called dive earns nothing as a sixth" {
