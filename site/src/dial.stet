@@ -4,7 +4,7 @@ import ./controls { dial_radius }
 import ./rules/fall { Fall, height_text, time_text }
 import ./rules/flight { Flight, degree }
 import ./rules/judging { entry_of }
-import ./rules/shape { Shape, stretch }
+import ./rules/shape { Shape, nearly_tucked, stretch }
 import ./rules/steering { tuck_radius, twist_angle }
 
 // The needle lights up when she would land within this many degrees of upright.
@@ -13,12 +13,14 @@ const upright_enough = 8
 const inner = dial_radius * tuck_radius
 
 pub view Dial(fall: Fall, wanted: Shape, is_timed: Bool, fades_in: Bool) {
+  live is_tucked = wanted.fold >= nearly_tucked
+
   <g class="dial" class.fading-in={fades_in}>
     <circle class="face" r={dial_radius}/>
-    <circle class="zone" class.active={wanted.fold >= 800} r={inner}/>
+    <circle class="zone" class.active={@is_tucked} r={inner}/>
     <path class="zone" class.active={wanted.tilt > 0} d={wedge()}/>
     <path class="zone" class.active={wanted.tilt < 0} d={wedge()} transform="scale(-1 1)"/>
-    <text class.active={wanted.fold >= 800} y={-inner - 14.0}>"tuck"</text>
+    <text class.active={@is_tucked} y={-inner - 14.0}>"tuck"</text>
     <text class.active={wanted.tilt > 0} x="212" y="8">"twist"</text>
     <text class.active={wanted.tilt < 0} x="-212" y="8">"twist"</text>
     for y in [-246, 262] {

@@ -7,7 +7,8 @@ import extra/data_table
 import widgets/dialog
 import ./mode
 import ./rules/book { Book, Feat }
-import ./rules/contest { Award, Contest }
+import ./rules/contest { Contest }
+import ./rules/judging { Award }
 import ./rules/naming { in_halves }
 
 const storage_key = "dive-book"

@@ -1,6 +1,7 @@
 // Whether the player is choosing a ledge, competing or practicing. It's changed from game.stet,
 // which also stops any dive and sets the stage.
-import ./rules/contest { Award, Contest }
+import ./rules/contest { Contest }
+import ./rules/judging { Award }
 import ./rules/ledge { Ledge }
 import ./rules/naming { Name }
 

@@ -4,7 +4,9 @@ import ./call { CallNotice }
 import ./game
 import ./mode
 import ./playback
-import ./rules/contest { Contest, difficulty_text, medal_for, points_text, repeat_warning, round_count }
+import ./rules/contest {
+  Contest, difficulty_text, medal_for, points_text, repeat_warning, round_count,
+}
 import ./rules/naming { Name }
 import ./scrolling { PictureButton }
 

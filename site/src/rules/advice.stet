@@ -1,8 +1,7 @@
 // The coach's advice on a practice dive: when to let go, for a better entry.
-import ./contest { Award }
 import ./fall { Fall, height_text, the_same_steering_gives_the_same_fall, time_text }
 import ./flight { Flight }
-import ./judging { entry_of }
+import ./judging { Award, entry_of }
 import ./naming { Name, halves_of, name_of }
 import ./shape { Shape, stretch, tuck }
 

@@ -1,6 +1,7 @@
 // The dive book, which remembers every dive that the player has done, and their best contests.
 import json { Json }
-import ./contest { Award, Contest }
+import ./contest { Contest }
+import ./judging { Award }
 import ./ledge { Ledge }
 import ./naming { Name }
 

@@ -1,5 +1,6 @@
 // A contest is five dives from one ledge. Points are in hundredths.
 import ./coach { Call, call_at, showpiece }
+import ./judging { Award }
 import ./ledge { Ledge }
 import ./naming { Name, name_of }
 
@@ -7,9 +8,6 @@ pub const round_count = 5
 
 // Ending on the coach's call adds this many tenths to the dive's difficulty.
 pub const call_bonus = 20
-
-// The sum of the three marks that count, in half points.
-pub type Award = Int where 0 <= it <= 60
 
 pub const repeat_warning = "Already done, so worth nothing"
 

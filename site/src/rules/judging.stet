@@ -1,12 +1,15 @@
 // How she met the water, and what the judges make of it.
 import ./flight { Flight, degree }
 import ./naming { name_of, past_half_turn }
-import ./shape { Fold }
+import ./shape { Fold, nearly_tucked }
 
 pub type Degrees = Int where -90 <= it <= 90
 
 // A mark is in half points, so 20 is a perfect ten.
 pub type Mark = Int where 0 <= it <= 20
+
+// The sum of the three marks that count, in half points.
+pub type Award = Int where 0 <= it <= 60
 
 pub data Entry {
   // How far she is from upright. It's negative if she's short, and positive if she has gone over.
@@ -70,7 +73,7 @@ pub fn Entry.marks(self) -> List<Mark> {
 }
 
 // The sum of the marks that count, which leaves out the lowest and the highest.
-pub fn Entry.award(self) -> Int {
+pub fn Entry.award(self) -> Award {
   claim 0 <= result <= 60
   claim result == middle_three(
     Judge.stickler.mark(self),
@@ -114,15 +117,28 @@ pub table Verdict | title: Str          | is_end_first: Bool {
   side_slap       | "Flat on her side!" | false
 }
 
+// She lands flat from this lean, and on her side if her skew is past `side_skew` too.
+const flat_lean = 55
+const side_skew = 60
+
+// A rip takes 27 marks, and a clean entry 22½.
+const rip_award = 54
+const clean_award = 45
+
+// Below those, a fold this tight is the fault that's seen. So is a skew of over this many times
+// her lean.
+const seen_fold = 300
+const seen_skew_per_lean = 3
+
 // The one thing that everybody on the quay saw.
 pub fn verdict_of(flight: Flight) -> Verdict {
   entry = entry_of(flight)
-  if entry.fold >= 800 { return :cannonball }
-  if entry.lean.abs() >= 55 { return flat_side(flight) }
-  if entry.award() >= 54 { return :rip }
-  if entry.award() >= 45 { return :clean }
-  if entry.fold >= 300 { return :folded }
-  if entry.skew.abs() > 3 * entry.lean.abs() { return :twisted }
+  if entry.fold >= nearly_tucked { return :cannonball }
+  if entry.lean.abs() >= flat_lean { return flat_side(flight) }
+  if entry.award() >= rip_award { return :rip }
+  if entry.award() >= clean_award { return :clean }
+  if entry.fold >= seen_fold { return :folded }
+  if entry.skew.abs() > seen_skew_per_lean * entry.lean.abs() { return :twisted }
   if entry.lean < 0 { :short } else { :over }
 }
 
@@ -130,7 +146,7 @@ pub fn verdict_of(flight: Flight) -> Verdict {
 // each half somersault or half twist turns her over.
 fn flat_side(flight: Flight) -> Verdict {
   (entry, name, takeoff) = (entry_of(flight), name_of(flight), flight.launch.takeoff)
-  if entry.skew.abs() > 60 { return :side_slap }
+  if entry.skew.abs() > side_skew { return :side_slap }
   turns_over = if (name.half_somersaults + name.half_twists) % 2 == 0 { 1 } else { -1 }
   if takeoff.facing * takeoff.turning * turns_over * entry.lean > 0 {
     :belly_flop

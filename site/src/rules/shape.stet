@@ -16,6 +16,9 @@ pub const stretch = Shape {}
 pub const pike = Shape { fold: 700 }
 pub const tuck = Shape { fold: tightest }
 
+// From this fold she counts as tucked: the dial lights "tuck", and an entry is a cannonball.
+pub const nearly_tucked = 800
+
 // These are the most that she can change in a millisecond.
 const fold_speed = 7
 const tilt_speed = 5
