@@ -8,31 +8,31 @@ import ./strip
 // Poses that are closer than this, in centimeters at the size that they're drawn, are a tangle.
 const elbow_room = 85.0
 
-pub view Poses(frames: [Flight], camera: Camera) {
-  live places = frames.map(frame => place_of(frame, frame.ms, camera))
+pub view Poses(poses: [Flight], camera: Camera) {
+  live places = poses.map(pose => place_of(pose, pose.ms, camera))
   live crowded = find_crowded(@places, elbow_room * camera.figure_scale())
 
   <g class="poses">
-    <path class="path" d={path_of_center(frames, camera)}/>
-    for i, frame in frames key i {
+    <path class="path" d={path_of_center(poses, camera)}/>
+    for i, pose in poses key i {
       is_faded = if strip.studied is some(studied) { studied != i } else { @crowded[i] }
       <g
         class="pose"
         class.faded={is_faded}
         transform="translate({@places[i].pair()}) scale({camera.figure_scale()})"
       >
-        <Pose frame={frame}/>
+        <Pose flight={pose}/>
       </g>
     }
   </g>
 }
 
 // The poses that she has left behind so far, which show how fast she's falling.
-pub view Afterimages(frames: [Flight], camera: Camera) {
+pub view Afterimages(poses: [Flight], camera: Camera) {
   <g class="afterimages">
-    for i, frame in frames key i {
-      <g transform="translate({camera.project(in_world(frame.center())).pair()}) scale({camera.scale})">
-        <Pose frame={frame}/>
+    for i, pose in poses key i {
+      <g transform="translate({camera.project(in_world(pose.center())).pair()}) scale({camera.scale})">
+        <Pose flight={pose}/>
       </g>
     }
   </g>
@@ -56,7 +56,7 @@ fn find_crowded(places: [Point], room: F64) -> List<Bool> {
   crowded
 }
 
-fn path_of_center(frames: [Flight], camera: Camera) -> Text {
-  last = frames.last() else return ""
+fn path_of_center(poses: [Flight], camera: Camera) -> Text {
+  last = poses.last() else return ""
   "M" + List.filled_by(41, i => place_of(last, last.ms * i / 40, camera).pair()).join("L")
 }

@@ -64,11 +64,11 @@ test "the page draws the fall that the rules give, on the path that gravity give
   fall.play_until(900, shape)
   expect shows(tab, ".diver", fall.flight)
   expect is_at(place_at(tab, ".diver"), on_parabola(tab, ledge, 900))
-  expect tab.count(css(".afterimages > g")) == fall.frames.size
-  for i, frame in fall.frames {
+  expect tab.count(css(".afterimages > g")) == fall.poses.size
+  for i, pose in fall.poses {
     afterimage = ".afterimages > g:nth-of-type({i + 1})"
-    expect shows(tab, afterimage, frame)
-    expect is_at(place_at(tab, afterimage), on_parabola(tab, ledge, frame.ms))
+    expect shows(tab, afterimage, pose)
+    expect is_at(place_at(tab, afterimage), on_parabola(tab, ledge, pose.ms))
   }
 
   // She sinks straight down from where she went in, and the splash is there too.
@@ -85,10 +85,10 @@ test "the page draws the fall that the rules give, on the path that gravity give
 
   // Her center is a meter above her feet, so an enlarged pose is lifted by the meter's growth.
   lift = Point { y: 100.0 * (scale_at(tab, ".pose:first-of-type") - scale_at(tab, ".world")) }
-  for i, frame in fall.frames {
-    pose = ".poses > g:nth-of-type({i + 1})"
-    expect shows(tab, pose, frame) and shows(tab, ".strip li:nth-child({i + 1})", frame)
-    expect is_at(place_at(tab, pose) + lift, on_parabola(tab, ledge, frame.ms))
+  for i, pose in fall.poses {
+    on_stage = ".poses > g:nth-of-type({i + 1})"
+    expect shows(tab, on_stage, pose) and shows(tab, ".strip li:nth-child({i + 1})", pose)
+    expect is_at(place_at(tab, on_stage) + lift, on_parabola(tab, ledge, pose.ms))
   }
 
   line = numbers_in(tab, ".poses .path", "d")

@@ -56,7 +56,7 @@ test "each moment shows her close up as she was then, from the takeoff to the la
     fall.play_until(ms, tuck)
     expect drawing(tab) == pieces_of(in_flight(fall.flight))[0].outline
     expect tab.attribute(css(".diver"), "transform") == "translate(0.0 0.0) scale(1.1)"
-    expect tab.count(css(".afterimages > g")) == fall.frames.size
+    expect tab.count(css(".afterimages > g")) == fall.poses.size
   }
 
   // A stretch from the takeoff turns her by 50.5 degrees for each step of spin.

@@ -69,7 +69,7 @@ view AboveWater(landing: Flight?) {
     fades_in={landing is none}
   />
   if landing is some(flight) {
-    <Afterimages frames={playback.shown.frames} camera={playback.camera}/>
+    <Afterimages poses={playback.shown.poses} camera={playback.camera}/>
     <Needle forecast={flight}/>
   }
   if playback.role != :watching and controls.pointer is some(pointer) {
@@ -110,7 +110,7 @@ view Landing() {
     <Spray splash={splash_of(@flight)} progress={playback.progress}/>
   </g>
   if playback.phase == :landed {
-    <Poses frames={playback.fall.frames} camera={playback.camera}/>
+    <Poses poses={playback.fall.poses} camera={playback.camera}/>
   }
 }
 

@@ -7,7 +7,7 @@ import ./art/splash { Spray, splash_of }
 import ./mode
 import ./playback
 import ./review
-import ./rules/fall { frame_count, height_text, time_text }
+import ./rules/fall { pose_count, height_text, time_text }
 
 // The plate that the pointer is on, whose pose stands out on the stage.
 pub var studied: Int? = none
@@ -18,29 +18,29 @@ pub view Strip() {
 
   <section class="strip" class.blank={not @is_printed} aria-label="The strip of poses">
     <header>
-      <p>"{@seconds.to_fixed(2)} seconds of falling, in {frame_count} poses"</p>
+      <p>"{@seconds.to_fixed(2)} seconds of falling, in {pose_count} poses"</p>
       <button class="ghost small" disabled={not @is_printed} on.click={save()}>
         <Icon name={icons.download}/>"Save the strip"
       </button>
     </header>
     <ol on.pointerleave={@studied = none}>
-      for i in 0..frame_count {
+      for i in 0..pose_count {
         <li style.--order="{i}" on.pointerenter={@studied = i}>
-          if @is_printed and playback.fall.frames.get(i) is some(frame) {
-            <svg viewBox="-120 -130 240 260" aria-hidden="true"><Pose frame={frame}/></svg>
-            <small>{height_text(frame)}</small>
+          if @is_printed and playback.fall.poses.get(i) is some(pose) {
+            <svg viewBox="-120 -130 240 260" aria-hidden="true"><Pose flight={pose}/></svg>
+            <small>{height_text(pose)}</small>
             if mode.is_practice {
               <button
                 class="plain"
-                aria-label="Pose {i + 1}, at {time_text(frame)}"
-                aria-current={frame.ms == playback.shown.flight.ms}
-                on.click={review.go_to(frame.ms)}
+                aria-label="Pose {i + 1}, at {time_text(pose)}"
+                aria-current={pose.ms == playback.shown.flight.ms}
+                on.click={review.go_to(pose.ms)}
               ></button>
             }
           }
         </li>
       }
-      <li class="last" style.--order="{frame_count}" on.pointerenter={@studied = none}>
+      <li class="last" style.--order="{pose_count}" on.pointerenter={@studied = none}>
         if @is_printed { <SplashPlate/> }
       </li>
     </ol>

@@ -18,8 +18,8 @@ pub view Diver(body: Body) {
 }
 
 // This is a view of its own so that a pose isn't worked out again when the camera moves.
-pub view Pose(frame: Flight) {
-  <Diver body={in_flight(frame)}/>
+pub view Pose(flight: Flight) {
+  <Diver body={in_flight(flight)}/>
 }
 
 // Her pieces, from the farthest to the nearest.

@@ -1,4 +1,5 @@
 // The angles of her joints for each shape.
+import ../rules/shape { pike, tuck }
 import ./geometry { ease }
 
 // Each is the direction of a part of her body, in degrees from straight up toward her front. `curl`
@@ -17,6 +18,8 @@ pub data Posture {
 pub Posture is vector
 
 const stretched = Posture {}
+
+const swan_fold = 250
 
 const swan = Posture {
   torso: 10.0,
@@ -65,11 +68,15 @@ const crouched = Posture {
 
 fn blend(from: Posture, to: Posture, amount: F64) -> Posture { from + (to - from) * amount }
 
+// She folds from a stretch through a swan and a pike to a tuck.
 pub fn folded(fold: Int) -> Posture {
-  if fold < 250 { return blend(stretched, swan, F64(fold) / 250.0) }
-  if fold < 700 { return blend(swan, piked, F64(fold - 250) / 450.0) }
-  blend(piked, tucked, F64(fold - 700) / 300.0)
+  if fold < swan_fold { return blend(stretched, swan, share(fold, 0, swan_fold)) }
+  if fold < pike.fold { return blend(swan, piked, share(fold, swan_fold, pike.fold)) }
+  blend(piked, tucked, share(fold, pike.fold, tuck.fold))
 }
+
+// How much of the way `fold` is from one fold to another.
+fn share(fold: Int, from: Int, to: Int) -> F64 { F64(fold - from) / F64(to - from) }
 
 // She stands at 0, sinks into a crouch, and is on her toes with her arms up at 1.
 pub fn winding_up(progress: F64) -> Posture {

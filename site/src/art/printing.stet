@@ -14,7 +14,7 @@ pub fn file_name(fall: Fall) -> Text { "dive-{name_of(fall.flight).number()}.svg
 
 pub fn strip_file(fall: Fall) -> Text {
   name = name_of(fall.flight)
-  width = 2 * margin + fall.frames.size * plate_pitch + plate_size
+  width = 2 * margin + fall.poses.size * plate_pitch + plate_size
   var lines: List<Text> = [
     "<svg xmlns='http://www.w3.org/2000/svg' viewBox='0 0 {width} 440' font-family='Georgia, serif' fill='#14314a'>",
     "<rect width='{width}' height='440' fill='#fbf5e9'/>",
@@ -22,8 +22,8 @@ pub fn strip_file(fall: Fall) -> Text {
     "<text x='{width - margin}' y='80' font-size='32' text-anchor='end'>No. {name.number()}, from the {fall.flight.launch.ledge.title}</text>",
   ]
 
-  for i, frame in fall.frames { lines.push(plate(i, pose(frame), height_text(frame))) }
-  lines.push(plate(fall.frames.size, splash(fall.flight), "splash"))
+  for i, pose in fall.poses { lines.push(plate(i, figure(pose), height_text(pose))) }
+  lines.push(plate(fall.poses.size, splash(fall.flight), "splash"))
   lines.push("</svg>\n")
   lines.join("\n")
 }
@@ -35,8 +35,8 @@ fn plate(number: Int, drawing: Str, label: Str) -> Text {
     + "<text y='{half + 40}' font-size='28' text-anchor='middle'>{label}</text></g>"
 }
 
-fn pose(frame: Flight) -> Text {
-  paths = pieces_of(in_flight(frame)).map(piece => path(piece.outline, piece.paint.color)).join("")
+fn figure(flight: Flight) -> Text {
+  paths = pieces_of(in_flight(flight)).map(piece => path(piece.outline, piece.paint.color)).join("")
   "<g stroke='#57202a' stroke-width='2.4' stroke-linejoin='round' paint-order='stroke'>{paths}</g>"
 }
 

@@ -69,8 +69,8 @@ test "22½ marks keep her to the same dive, and below that the earliest of the b
   expect pick(others[..2], name) is none
 }
 
-// This is the ticket's rule in its own words, on bare flights. It gives the moment, where any
-// tuck beyond the player's steering begins, and the entry.
+// This is README.md's rule for her advice, on bare flights. It gives the moment, where any tuck
+// beyond the player's steering begins, and the entry.
 fn plain_advice(dive: Fall) -> (Int, Int?, Flight)? {
   var copied = copy dive.steering
   while copied.last() == stretch { _ = copied.pop() }

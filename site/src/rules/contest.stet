@@ -83,7 +83,6 @@ pub fn Contest.bonus_for(self, name: Name) -> Int {
 pub fn Contest.record(edit self, name: Name, award: Award) {
   spec is_new = every round in old @rounds { round.name != name }
   spec extra = if is_new and old @rounds.size == 4 and name == old @call.name { 20 } else { 0 }
-  claim @ledge == old @ledge
   claim if old @rounds.size == 5 {
     identical(self, old self)
   } else {

@@ -4,7 +4,7 @@ import ./ledge { Launch, center_height }
 import ./shape { Shape }
 import ./steering { obeys, steer, steered }
 
-pub const frame_count = 12
+pub const pose_count = 12
 
 // She counts as open if she's folded no more than this.
 const open_fold = 250
@@ -13,7 +13,7 @@ pub type Fall {
   pub readonly flight: Flight,
   pub readonly duration: Int,
   // The frozen poses so far. They're evenly spaced in time, from the takeoff to the entry.
-  pub readonly frames: List<Flight>,
+  pub readonly poses: List<Flight>,
   // The moment when she came out of a fold, if she has stayed open since.
   pub readonly opening: Flight? = none,
   // The shape that was asked for in each millisecond so far.
@@ -32,9 +32,9 @@ pub type Fall {
   // It lasts as long as any other fall from that ledge.
   claim @duration == @flight.launch.ledge.fall_time() and @flight.ms <= @duration
   // Each pose is that fall at its own time, and every pose that's due has been taken.
-  claim 1 <= @frames.size <= 12 and @flight.ms < @duration * @frames.size / 11
-  claim every i, frame in @frames { frame.ms == @duration * i / 11 }
-  claim every frame in @frames { frame.ms <= @flight.ms and frame == @moments[frame.ms] }
+  claim 1 <= @poses.size <= 12 and @flight.ms < @duration * @poses.size / 11
+  claim every i, pose in @poses { pose.ms == @duration * i / 11 }
+  claim every pose in @poses { pose.ms <= @flight.ms and pose == @moments[pose.ms] }
   claim if @opening is some(moment) { moment.ms <= @flight.ms and moment == @moments[moment.ms] }
   claim is_last_opening(@opening, @moments)
   // What she has done can't be undone.
@@ -58,7 +58,7 @@ pub Fall is Equal {
   fn equals(self, other: Fall) -> Bool {
     @flight == other.flight
       and @duration == other.duration
-      and @frames == other.frames
+      and @poses == other.poses
       and @opening == other.opening
       and @steering == other.steering
   }
@@ -71,7 +71,7 @@ pub fn Fall.new(launch: Launch) -> Fall {
   Fall {
     flight,
     duration: launch.ledge.fall_time(),
-    frames: [flight],
+    poses: [flight],
     moments: proof_only([flight]),
   }
 }
@@ -98,8 +98,8 @@ pub fn Fall.play_until(edit self, ms: Int, wanted: Shape) {
       @opening = if was_open { none } else { copy @flight }
     }
 
-    // No shape can change how long she falls, so the time of each frame is known from the start.
-    if @flight.ms == @duration * @frames.size / (frame_count - 1) { @frames.push(@flight) }
+    // No shape can change how long she falls, so the time of each pose is known from the start.
+    if @flight.ms == @duration * @poses.size / (pose_count - 1) { @poses.push(@flight) }
   }
 }
 
@@ -141,15 +141,15 @@ pub fn Fall.wound_back(self, ms: Int) -> Fall {
 pub proof fn the_same_steering_gives_the_same_fall(one: Fall, other: Fall) {
   require one.flight.launch == other.flight.launch and one.steering == other.steering
 
-  claim one.flight == other.flight and one.frames == other.frames and one.opening == other.opening
+  claim one.flight == other.flight and one.poses == other.poses and one.opening == other.opening
 
   alike_until(one, other, one.flight.ms)
-  prove one.frames.size == other.frames.size by {
-    prove every i in 0..one.frames.size { one.duration * i / 11 <= one.flight.ms }
-    prove every i in 0..other.frames.size { one.duration * i / 11 <= one.flight.ms }
+  prove one.poses.size == other.poses.size by {
+    prove every i in 0..one.poses.size { one.duration * i / 11 <= one.flight.ms }
+    prove every i in 0..other.poses.size { one.duration * i / 11 <= one.flight.ms }
   }
 
-  prove every i in 0..one.frames.size { one.frames[i] == other.frames[i] }
+  prove every i in 0..one.poses.size { one.poses[i] == other.poses[i] }
 }
 
 proof fn alike_until(one: Fall, other: Fall, ms: Int) {
@@ -172,16 +172,16 @@ pub proof fn no_shape_changes_her_path(one: Fall, other: Fall) {
       and one.moments[ms].has_landed() == other.moments[ms].has_landed()
   }
 
-  claim every i in 0..min(one.frames.size, other.frames.size) {
-    one.frames[i].center() == other.frames[i].center()
+  claim every i in 0..min(one.poses.size, other.poses.size) {
+    one.poses[i].center() == other.poses[i].center()
   }
 }
 
 // She lands just as her time is up. By then there are twelve poses, from the takeoff to the entry.
 pub proof fn the_strip_has_the_whole_fall(fall: Fall) {
   claim fall.flight.has_landed() == (fall.flight.ms == fall.duration)
-  claim fall.frames[0] == Flight(fall.flight.launch)
-  claim if fall.flight.has_landed() { fall.frames.size == 12 and fall.frames[11] == fall.flight }
+  claim fall.poses[0] == Flight(fall.flight.launch)
+  claim if fall.flight.has_landed() { fall.poses.size == 12 and fall.poses[11] == fall.flight }
 }
 
 fn is_open(flight: Flight) -> Bool { flight.shape.fold <= open_fold }

@@ -3,7 +3,7 @@ import ./steering { forecast }
 
 const launch = Launch { ledge: :harbor, takeoff: :forward, spin: 7 }
 
-test "the frames are evenly spaced, and her path is the same, whatever she does" (
+test "the poses are evenly spaced, and her path is the same, whatever she does" (
   start: Launch,
   moves: List<(u8, Shape)>,
 ) {
@@ -12,13 +12,13 @@ test "the frames are evenly spaced, and her path is the same, whatever she does"
   fall.play_until(9000, tuck)
   plain.play_until(9000, stretch)
 
-  expect fall.frames.size == 12 and fall.frames[0].ms == 0 and fall.frames[11] == fall.flight
+  expect fall.poses.size == 12 and fall.poses[0].ms == 0 and fall.poses[11] == fall.flight
   expect fall.flight.has_landed()
   for i in 1..12 {
-    expect (11 * (fall.frames[i].ms - fall.frames[i - 1].ms) - fall.duration).abs() < 11
+    expect (11 * (fall.poses[i].ms - fall.poses[i - 1].ms) - fall.duration).abs() < 11
   }
 
-  expect fall.frames.map(frame => frame.center()) == plain.frames.map(frame => frame.center())
+  expect fall.poses.map(pose => pose.center()) == plain.poses.map(pose => pose.center())
 }
 
 test "each pose is what a diver who's steered the same way was doing at that time" (
@@ -36,7 +36,7 @@ test "each pose is what a diver who's steered the same way was doing at that tim
     expect fall.flight == flight
   }
 
-  expect fall.frames == List.filled_by(12, i => film[flight.ms * i / 11])
+  expect fall.poses == List.filled_by(12, i => film[flight.ms * i / 11])
 }
 
 test "the forecast is just what she gets if she opens now" (
@@ -80,7 +80,7 @@ test "the opening is the last time that she came out of a fold" {
   expect fall.opening is none
   fall.play_until(2000, stretch)
   expect fall.opening.map(flight => height_text(flight)) == "8.1 m"
-  expect height_text(fall.frames[0]) == "10.0 m" and height_text(fall.flight) == "0.0 m"
+  expect height_text(fall.poses[0]) == "10.0 m" and height_text(fall.flight) == "0.0 m"
 }
 
 test "a fall that's wound back is just as it was at the time" (
