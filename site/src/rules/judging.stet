@@ -74,7 +74,6 @@ pub fn Entry.marks(self) -> List<Mark> {
 
 // The sum of the marks that count, which leaves out the lowest and the highest.
 pub fn Entry.award(self) -> Award {
-  claim 0 <= result <= 60
   claim result == middle_three(
     Judge.stickler.mark(self),
     Judge.tailor.mark(self),
@@ -82,6 +81,9 @@ pub fn Entry.award(self) -> Award {
     Judge.dancer.mark(self),
     Judge.uncle.mark(self),
   )
+
+  // So the sum always fits an Award.
+  claim never panics
 
   marks = @marks()
   marks[1] + marks[2] + marks[3]
