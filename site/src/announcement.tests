@@ -1,7 +1,7 @@
 import test_tabs { BoundingBox, BrowserTab, css, open_tab, wait }
 import ./helpers {
-  dive, dive_holding, expect_inside, expect_picture_in_sight, open_on_ledge, open_practice,
-  plain_dive, step_up_for, text_of, wait_for_landing, wait_for_takeoff,
+  dive, dive_holding, expect_inside, expect_picture_in_sight, open_page, plain_dive, step_up_for,
+  text_of, wait_for_landing, wait_for_takeoff,
 }
 import ./rules/ledge { Launch }
 import ./rules/shape { Shape }
@@ -20,7 +20,7 @@ test "the first screen names the coach's dive" {
 // With a spin of 6 she turns 171 degrees a second in a stretch, which is 303 in the whole fall.
 test "a diver who's left alone gets the name and the marks of what she did" {
   set_time_limit(120s)
-  tab = open_on_ledge()
+  tab = open_page(:contest)
   expect text_of(tab, ".announcement h2") == ""
   dive(tab, "up", 1s)
   expect text_of(tab, ".announcement h2") == "Forward Somersault"
@@ -38,14 +38,14 @@ test "a tuck adds somersaults, and a twist adds twists" {
     ("left", 1500ms, "Forward Somersault, 1 Twist"),
     ("right", 2250ms, "Forward Somersault, 1½ Twists"),
   )
-  tab = open_on_ledge()
+  tab = open_page(:contest)
   dive(tab, key, time)
   expect text_of(tab, ".announcement h2") == title
 }
 
 test "a flop gives its angle, and only an upright entry says which end went in first" {
   set_time_limit(120s)
-  tab = open_on_ledge()
+  tab = open_page(:contest)
   plain_dive(tab, "Forward", 2)
   expect text_of(tab, ".verdict") == "Belly flop! 79° short."
   plain_dive(tab, "Inward", 4)
@@ -97,7 +97,7 @@ fn expect_nothing_covered(tab: BrowserTab) {
 
 test "on a phone held sideways, the result is in sight with the next button or the medal" {
   set_time_limit(240s)
-  tab = open_on_ledge("Moon Arch")
+  tab = open_page(:contest, ledge: "Moon Arch")
   tab.resize(800, 380)
   for round in 1..=5 {
     step_up_for(tab, "Forward", 10)
@@ -132,7 +132,7 @@ fn jump_for_long_result(tab: BrowserTab) {
 test "in any window, however it was scrolled, her entry and its result come into sight" {
   set_time_limit(240s)
   (width, height, key) = each(windows)
-  tab = open_on_ledge("Goat's Tooth")
+  tab = open_page(:contest, ledge: "Goat's Tooth")
   tab.resize(width, height)
   jump_for_long_result(tab)
   tab.press(key)
@@ -148,7 +148,7 @@ test "in any window, however it was scrolled, her entry and its result come into
 
 test "in any window, the medal covers neither her entry nor its result" {
   set_time_limit(240s)
-  tab = open_on_ledge("Goat's Tooth")
+  tab = open_page(:contest, ledge: "Goat's Tooth")
   for _ in 0..5 {
     jump_for_long_result(tab)
     wait_for_landing(tab)
@@ -171,7 +171,7 @@ fn expect_apart_and_in_sight(tab: BrowserTab, selector: Str, width: Int, height:
 test "in any window, a practice dive's result, advice and moments are in sight, and cover nothing" {
   set_time_limit(240s)
   (width, height, key) = each(windows)
-  tab = open_practice("Goat's Tooth")
+  tab = open_page(:practice, ledge: "Goat's Tooth")
   tab.resize(width, height)
   jump_for_long_result(tab)
   tab.press(key)

@@ -1,6 +1,6 @@
 import test_tabs { BrowserTab, css, open_tab, wait }
 import ./helpers {
-  expect_picture_in_sight, open_on_ledge, plain_dive, point_at_dial, practice_cannonball, text_of,
+  expect_picture_in_sight, open_page, plain_dive, point_at_dial, practice_cannonball, text_of,
   wait_for_landing, wait_for_takeoff,
 }
 
@@ -18,7 +18,7 @@ test "the first screen shows the coach's dive" {
 
 test "she waits on the ledge until she's told to jump, and then falls" {
   set_time_limit(120s)
-  tab = open_on_ledge()
+  tab = open_page(:contest)
   wait(3s)
   expect tab.texts(css(".height")) == ["10.0 m"] and tab.count(css(".pose")) == 0
   expect tab.attribute(css(".ruler text", text: "10"), "y") == "8"
@@ -35,7 +35,7 @@ test "she waits on the ledge until she's told to jump, and then falls" {
 // With a spin of 6 she turns 171.4 degrees a second, for 1.767 seconds.
 test "the needle points where her head would land, and turns the way that she does" {
   (takeoff, angle) = each(("Forward", "302.9"), ("Reverse", "-272.6"))
-  tab = open_on_ledge()
+  tab = open_page(:contest)
   tab.click(takeoff)
   tab.click("Jump")
   wait_for_takeoff(tab)
@@ -46,7 +46,7 @@ test "her drawing changes with her shape, but its center stays on the same path"
   set_time_limit(120s)
   var drawings = Set<Text>()
   for key in ["up", "down", "left"] {
-    tab = open_on_ledge()
+    tab = open_page(:contest)
     tab.click("Jump")
     tab.key_down(key)
     wait_for_takeoff(tab)
@@ -74,14 +74,14 @@ test "the page fits a small phone" {
 
 test "no run of clicks and keys breaks the page" {
   set_time_limit(120s)
-  tab = open_on_ledge()
+  tab = open_page(:contest)
   tab.run_random_steps(60)
 }
 
 // Below 960 pixels the panel goes under the picture, and the page scrolls.
 test "holding down for a tuck before she jumps doesn't leave her out of sight" {
   set_time_limit(120s)
-  tab = open_on_ledge()
+  tab = open_page(:contest)
   tab.resize(900, 700)
   tab.key_down("down")
   for _ in 0..15 { tab.key_repeat("down") }
@@ -94,7 +94,7 @@ test "holding down for a tuck before she jumps doesn't leave her out of sight" {
 test "up and down change nothing that's set before a dive, whichever control has the focus" {
   set_time_limit(120s)
   is_practice = each(false, true)
-  tab = if is_practice { practice_cannonball() } else { open_on_ledge() }
+  tab = if is_practice { practice_cannonball() } else { open_page(:contest) }
   if is_practice { tab.type("Moment", "600") }
   screen = tab.screen()
   var sliders_tried = Set<Text>()
@@ -115,26 +115,12 @@ fn is_dial_in_sight(tab: BrowserTab, window_height: Int) -> Bool {
   dial.y >= 0.0 and dial.y + dial.height <= F64(window_height)
 }
 
-test "a button that starts a dive brings it into sight, however far the page was scrolled" {
-  set_time_limit(120s)
-  (width, height) = each((390, 700), (740, 340))
-  button = each("Watch the coach", "Jump")
-  tab = open_tab("/")
-  tab.set_frame_rate(10)
-  tab.resize(width, height)
-  if button == "Jump" { tab.click("Start a contest") }
-  press_from_the_foot(tab, button)
-  wait_for_takeoff(tab)
-  expect is_dial_in_sight(tab, height)
-}
-
 // Opens the page in a window of that size, and plays until it has `button`.
 fn open_as_far_as(button: Str, width: Int, height: Int) -> BrowserTab {
-  tab = open_tab("/")
-  tab.set_frame_rate(10)
+  tab = open_page(:first)
   tab.resize(width, height)
+  if button is "Jump" | "New contest" { tab.click("Start a contest") }
   if button == "New contest" {
-    tab.click("Start a contest")
     for _ in 0..5 { plain_dive(tab, "Forward", 0) }
   } else if button is "Show me" | "Dive on from here" {
     tab.click("Practice")
@@ -153,6 +139,16 @@ fn press_from_the_foot(tab: BrowserTab, button: Str) {
   wait(1s)
   expect tab.bounding_box(css(".picture")).y < -200.0
   tab.press("enter")
+}
+
+test "a button that starts a dive brings it into sight, however far the page was scrolled" {
+  set_time_limit(120s)
+  (width, height) = each((390, 700), (740, 340))
+  button = each("Watch the coach", "Jump")
+  tab = open_as_far_as(button, width, height)
+  press_from_the_foot(tab, button)
+  wait_for_takeoff(tab)
+  expect is_dial_in_sight(tab, height)
 }
 
 test "the other buttons that need the picture bring the whole of it into sight too" {
@@ -183,7 +179,7 @@ test "starting a contest, or a press on the dial, leaves the page where it was s
 test "no key that she's played with scrolls her out of sight in midair" {
   set_time_limit(120s)
   uses_mouse = each(false, true)
-  tab = open_on_ledge()
+  tab = open_page(:contest)
   tab.resize(900, 700)
   if uses_mouse { tab.click(css(".picture")) } else { tab.press("space") }
   wait_for_takeoff(tab)
@@ -200,7 +196,7 @@ test "no key that she's played with scrolls her out of sight in midair" {
 
 test "on a phone, her height stays clear of the ruler's numbers as she falls" {
   set_time_limit(120s)
-  tab = open_on_ledge("Moon Arch")
+  tab = open_page(:contest, ledge: "Moon Arch")
   tab.resize(390, 700)
   tab.click("Jump")
   wait_for_takeoff(tab)
@@ -214,7 +210,7 @@ test "on a phone, her height stays clear of the ruler's numbers as she falls" {
 // The ruler slides up past the dial, so the two are only ever apart if they're in separate columns.
 test "in any window, the dial's words are to the left of the ruler's, and clear of one another" {
   set_time_limit(120s)
-  tab = open_on_ledge("Moon Arch")
+  tab = open_page(:contest, ledge: "Moon Arch")
   for (width, height) in [(340, 640), (390, 700), (800, 380), (900, 700), (1280, 800)] {
     tab.resize(width, height)
     (words, numbers) =

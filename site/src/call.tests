@@ -1,7 +1,7 @@
 import test_tabs { BrowserTab, css, open_tab, wait }
 import ./helpers {
-  dive_holding, expect_inside, fall_until, open_on_ledge, open_practice, plain_dive, step_up_for,
-  text_of, wait_for_landing,
+  dive_holding, expect_inside, fall_until, open_page, plain_dive, step_up_for, text_of,
+  wait_for_landing,
 }
 
 with test_tabs
@@ -17,7 +17,7 @@ fn outlook(tab: BrowserTab) -> Text {
 const easy_four = [("Forward", 0), ("Back", 0), ("Inward", 4), ("Reverse", 4)]
 
 fn after_the_easy_four(ledge: Str? = none) -> BrowserTab {
-  tab = open_on_ledge(ledge)
+  tab = open_page(:contest, ledge: ledge)
   for (takeoff, spin) in easy_four { plain_dive(tab, takeoff, spin) }
   tab
 }
@@ -48,14 +48,14 @@ test "a contest begins with its ledge's call on the fifth line, and on no other"
     ("Leaning Pine", "Reverse 3½ Somersaults, 2 Twists"),
     ("Moon Arch", "Inward 4½ Somersaults, 3½ Twists"),
   )
-  tab = open_on_ledge(ledge)
+  tab = open_page(:contest, ledge: ledge)
   expect tab.texts(css(".sheet ol li")) == ["", "", "", "", "+2.0 for {title}"]
   expect text_of(tab, ".total output") == "0.00"
 }
 
 test "the fifth dive is called on the ledge and in the air, and earns its bonus" {
   set_time_limit(120s)
-  tab = open_on_ledge()
+  tab = open_page(:contest)
   for (takeoff, spin) in easy_four {
     step_up_for(tab, takeoff, spin)
     expect tab.count(css(".stage .call")) == 0
@@ -120,7 +120,7 @@ test "the called name has the bonus at any spin, but it's still multiplied by th
 
 test "the called dive has no bonus as the first, and is then crossed out as a repeat" {
   set_time_limit(120s)
-  tab = open_on_ledge()
+  tab = open_page(:contest)
   dive_with_no_offer(tab, "Forward", 1310)
   expect text_of(tab, ".sheet small") == "30 marks × 3.1"
   expect text_of(tab, ".earned") == "93.00 points"

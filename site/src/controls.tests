@@ -1,14 +1,14 @@
 import random
 import test_tabs { BrowserTab, css, wait }
 import ./helpers {
-  dive_holding, fall_until, lit, open_on_ledge, open_on_touch_screen, picture, point_at_dial,
-  start_practice_again, step_up_for, text_of, wait_for_landing, wait_for_takeoff,
+  dive_holding, fall_until, lit, open_page, picture, point_at_dial, start_practice_again,
+  step_up_for, text_of, wait_for_landing, wait_for_takeoff,
 }
 
 with test_tabs
 
 test "the pointer tucks in the middle, twists at the sides and stretches at the rim" {
-  tab = open_on_ledge()
+  tab = open_page(:contest)
   for (x, y, words) in [(0.1, 0.1, "tuck"), (-0.9, 0.1, "twist"), (0.2, -0.95, "stretch stretch")] {
     point_at_dial(tab, x, y)
     expect lit(tab) == words
@@ -16,7 +16,7 @@ test "the pointer tucks in the middle, twists at the sides and stretches at the 
 }
 
 test "a press on the dial makes her jump, and one outside it doesn't" {
-  tab = open_on_ledge()
+  tab = open_page(:contest)
   point_at_dial(tab, 1.2, 0.0)
   tab.pointer_down()
   tab.pointer_up()
@@ -28,7 +28,7 @@ test "a press on the dial makes her jump, and one outside it doesn't" {
 }
 
 test "the arrow keys steer while they're held" {
-  tab = open_on_ledge()
+  tab = open_page(:contest)
   tab.press("space")
   wait_for_takeoff(tab)
   tab.key_down("down")
@@ -41,7 +41,7 @@ test "the arrow keys steer while they're held" {
 }
 
 test "she opens when a finger is lifted, or when its touch is canceled" {
-  tab = open_on_touch_screen()
+  tab = open_page(:contest, has_touch_screen: true)
   tab.finger_down(css(picture), 0.0, 0.0)
   expect lit(tab) == "tuck" and not tab.is_visible("Jump")
   tab.finger_up()
@@ -53,7 +53,7 @@ test "she opens when a finger is lifted, or when its touch is canceled" {
 }
 
 test "she waits in the air while the tab is hidden, and the keys are let go" {
-  tab = open_on_ledge()
+  tab = open_page(:contest)
   tab.click("Jump")
   wait_for_takeoff(tab)
   tab.key_down("down")
@@ -65,7 +65,7 @@ test "she waits in the air while the tab is hidden, and the keys are let go" {
 }
 
 test "a nudge of the mouse doesn't take over from a held key, but a press does" {
-  tab = open_on_ledge()
+  tab = open_page(:contest)
   tab.click("Jump")
   tab.key_down("left")
   point_at_dial(tab, 0.0, 0.1)
@@ -76,7 +76,7 @@ test "a nudge of the mouse doesn't take over from a held key, but a press does" 
 
 // Clicks on her to jump at spin 9, and holds down from before the takeoff until `ms` after it.
 fn click_and_tuck_until(ms: Int) -> BrowserTab {
-  tab = open_on_ledge()
+  tab = open_page(:contest)
   step_up_for(tab, "Forward", 9)
   point_at_dial(tab, 0.0, 0.0)
   tab.pointer_down()
@@ -114,7 +114,7 @@ test "a press takes a dive over from the keys, and the mouse then steers the res
 
 test "on the ledge the mouse lights the dial, whatever keys were used before" {
   set_time_limit(120s)
-  tab = open_on_ledge()
+  tab = open_page(:contest)
   dive_holding(tab, "down")
   tab.click("Next dive")
   tab.press("left")
@@ -123,7 +123,7 @@ test "on the ledge the mouse lights the dial, whatever keys were used before" {
 }
 
 test "a finger that stays down steers again when it moves after the keys are let go" {
-  tab = open_on_touch_screen()
+  tab = open_page(:contest, has_touch_screen: true)
   tab.finger_down(css(picture), 0.0, 0.0)
   tab.press("up")
   expect lit(tab) == "stretch stretch"
@@ -185,7 +185,7 @@ test "whatever is pressed or moved, before a dive or in it, she obeys what the p
   set_time_limit(120s)
   button = each("Jump", "Dive on from here")
   var rng = random.new(each(1, 2))
-  tab = open_on_touch_screen("Practice")
+  tab = open_page(:practice, has_touch_screen: true)
   dive_holding(tab, "")
   var hands = Hands {}
   for _ in 0..8 {
@@ -205,7 +205,7 @@ test "whatever is pressed or moved, before a dive or in it, she obeys what the p
 
 test "a dive that's steered with the mouse is flown and scored once, however often it's pressed" {
   set_time_limit(120s)
-  tab = open_on_ledge()
+  tab = open_page(:contest)
   point_at_dial(tab, 0.0, 0.0)
   for _ in 0..4 {
     tab.pointer_down()
@@ -219,7 +219,7 @@ test "a dive that's steered with the mouse is flown and scored once, however oft
 }
 
 test "a flick of the mouse that ends below the picture opens her" {
-  tab = open_on_ledge()
+  tab = open_page(:contest)
   point_at_dial(tab, 0.0, 0.0)
   tab.pointer_down()
   tab.pointer_up()
@@ -238,7 +238,7 @@ fn is_pulled_to(tab: BrowserTab, x: F64, y: F64) -> Bool {
 test "she's pulled to wherever the mouse is in the window, with its button up or down" {
   set_time_limit(120s)
   is_held = each(false, true)
-  tab = open_on_ledge()
+  tab = open_page(:contest)
   point_at_dial(tab, 0.0, 0.0)
   tab.pointer_down()
   if not is_held { tab.pointer_up() }
@@ -254,7 +254,7 @@ test "she's pulled to wherever the mouse is in the window, with its button up or
 }
 
 test "a mouse that's nudged beside the picture doesn't steer a dive that the keys began" {
-  tab = open_on_ledge()
+  tab = open_page(:contest)
   point_at_dial(tab, 0.0, 0.0)
   tab.press("space")
   wait_for_takeoff(tab)
@@ -263,7 +263,7 @@ test "a mouse that's nudged beside the picture doesn't steer a dive that the key
 }
 
 test "a thumb that brushes the picture doesn't open a tuck that a finger is holding" {
-  tab = open_on_touch_screen()
+  tab = open_page(:contest, has_touch_screen: true)
   tab.finger_down(css(picture), 0.0, 0.0)
   tab.finger_down(css(picture), 450.0, 100.0, finger: 2)
   tab.finger_up(finger: 2)
@@ -278,7 +278,7 @@ table Finger | x: F64 | y: F64 | words: Str {
 
 test "she obeys the latest finger that's still down, whatever order they're lifted in" {
   set_time_limit(120s)
-  tab = open_on_touch_screen()
+  tab = open_page(:contest, has_touch_screen: true)
 
   // A mouse that was left on her counts for nothing once a finger has steered.
   point_at_dial(tab, 0.0, 0.1)
@@ -300,7 +300,7 @@ test "she obeys the latest finger that's still down, whatever order they're lift
 
 test "down with left flies the same dive as the pointer, and down alone is still a full tuck" {
   set_time_limit(120s)
-  tab = open_on_ledge("Moon Arch")
+  tab = open_page(:contest, ledge: "Moon Arch")
   step_up_for(tab, "Forward", 10)
   dive_holding(tab, "down left")
   expect text_of(tab, ".announcement h2") == "Forward 3½ Somersaults, 7 Twists"
@@ -319,12 +319,12 @@ test "down with left flies the same dive as the pointer, and down alone is still
 }
 
 test "the help says what down does together with left or right" {
-  expect text_of(open_on_ledge(), ".how-to li")
+  expect text_of(open_page(:contest), ".how-to li")
     .contains("↓ with ← or → for a full twist in a loose fold.")
 }
 
 test "a press on the dial with the right button doesn't make her jump" {
-  tab = open_on_ledge()
+  tab = open_page(:contest)
   point_at_dial(tab, 0.0, 0.0)
   tab.right_click(css(picture))
   wait(2s)
@@ -332,7 +332,7 @@ test "a press on the dial with the right button doesn't make her jump" {
 }
 
 test "down doesn't steer her with Ctrl, Alt or Meta, but does with Shift" {
-  tab = open_on_ledge()
+  tab = open_page(:contest)
   tab.click("Jump")
   wait_for_takeoff(tab)
   for modifier in ["ctrl", "alt", "meta", "shift"] {
@@ -346,7 +346,7 @@ test "down doesn't steer her with Ctrl, Alt or Meta, but does with Shift" {
 
 test "a jump from the dial keeps a finger that was already down, and the Jump button drops it" {
   (is_by_dial, words) = each((true, "twist"), (false, "stretch stretch"))
-  tab = open_on_touch_screen()
+  tab = open_page(:contest, has_touch_screen: true)
   tab.finger_down(css(picture), 450.0, 0.0)
   if is_by_dial {
     tab.finger_down(css(picture), 0.0, 0.0, finger: 2)

@@ -1,6 +1,6 @@
 import test_tabs
 import ./helpers {
-  dive_on_from, lit, open_on_ledge, point_at_dial, practice_cannonball, step_up_for, text_of,
+  dive_on_from, lit, open_page, point_at_dial, practice_cannonball, step_up_for, text_of,
   wait_for_landing, wait_for_takeoff,
 }
 import ./rules/ledge { Launch }
@@ -11,7 +11,7 @@ with test_tabs
 
 test "wherever the pointer is, stretch is lit just if it asks for the full stretch" {
   set_time_limit(120s)
-  tab = open_on_ledge()
+  tab = open_page(:contest)
   for degrees in [0.0, 45.0, 60.0, 90.0, 135.0, 225.0, 270.0, 320.0] {
     for hundredths in 64..=92 by 2 {
       place = heading(degrees, F64(hundredths) / 100.0)
@@ -42,7 +42,7 @@ test "tuck is lit from the very fold that makes a cannonball" {
     (0.45, "tuck", "Cannonball! Dead upright."),
     (0.46, "", "Still folded Feet first, dead upright."),
   )
-  tab = open_on_ledge()
+  tab = open_page(:contest)
   step_up_for(tab, "Forward", 0)
   point_at_dial(tab, 0.0, -radius)
   tab.pointer_down()

@@ -1,8 +1,8 @@
 import json
 import random
-import test_tabs { BrowserTab, css, open_blank_tab, open_tab, wait }
+import test_tabs { BrowserTab, css, open_tab, wait }
 import ./helpers {
-  fall_until, open_on_ledge, plain_dive, step_up_for, text_of, wait_for_landing, wait_for_takeoff,
+  fall_until, open_page, plain_dive, step_up_for, text_of, wait_for_landing, wait_for_takeoff,
 }
 import ./rules/flight { Flight }
 import ./rules/judging { entry_of }
@@ -22,7 +22,7 @@ test "an empty book says how to fill it" {
 
 test "the book lists the hardest dive first, and outlasts a reload" {
   set_time_limit(120s)
-  tab = open_on_ledge()
+  tab = open_page(:contest)
   plain_dive(tab, "Forward", 4)
   plain_dive(tab, "Inward", 4)
   tab.reload()
@@ -35,7 +35,7 @@ test "the book lists the hardest dive first, and outlasts a reload" {
 
 test "two tabs that dive at once both write in the book" {
   set_time_limit(120s)
-  (one, other) = (open_on_ledge(), open_on_ledge())
+  (one, other) = (open_page(:contest), open_page(:contest))
   one.click("Jump")
   plain_dive(other, "Back", 0)
   expect text_of(one, ".masthead .badge") == "2" and text_of(other, ".masthead .badge") == "2"
@@ -43,12 +43,7 @@ test "two tabs that dive at once both write in the book" {
 
 test "a damaged book, or a full store, doesn't stop a contest" {
   set_time_limit(120s)
-  tab = open_blank_tab()
-  tab.store(:local, "dive-book", `{"feats": [{"name": 7}]}`)
-  tab.set_storage_full(true)
-  tab.visit("/")
-  tab.set_frame_rate(10)
-  tab.click("Start a contest")
+  tab = open_page(:contest, book: `{"feats": [{"name": 7}]}`, is_storage_full: true)
   plain_dive(tab, "Forward", 0)
   expect text_of(tab, ".total output") == "30.00" and tab.is_visible("Next dive")
 }
@@ -59,18 +54,9 @@ const old_book =
     + `{"name":{"takeoff":"inward","half_somersaults":9,"half_twists":7},"best_award":11}],`
     + `"records":[{"ledge":"arch","total":70000}]}`
 
-fn open_with_book(text: Str) -> BrowserTab {
-  tab = open_blank_tab()
-  tab.store(:local, "dive-book", text)
-  tab.visit("/")
-  tab.set_frame_rate(10)
-  tab.click("Start a contest")
-  tab
-}
-
 test "a worse try leaves a saved book just as it was" {
   set_time_limit(120s)
-  tab = open_with_book(old_book)
+  tab = open_page(:contest, book: old_book)
   plain_dive(tab, "Forward", 4)  // This is the book's first dive, with 44 half points.
   expect tab.stored(:local, "dive-book") == old_book
   plain_dive(tab, "Back", 0)
@@ -81,7 +67,7 @@ test "a worse try leaves a saved book just as it was" {
 test "a damaged book is set aside, and not written over" {
   set_time_limit(120s)
   damaged = old_book.replace("58", "61")
-  tab = open_with_book(damaged)
+  tab = open_page(:contest, book: damaged)
   plain_dive(tab, "Forward", 0)
   expect text_of(tab, ".masthead .badge") == "1"
   expect tab.stored(:local, "dive-book.unread") == damaged
@@ -89,7 +75,7 @@ test "a damaged book is set aside, and not written over" {
 
 test "a dive that a full store refused is saved with the next one" {
   set_time_limit(120s)
-  tab = open_with_book(old_book)
+  tab = open_page(:contest, book: old_book)
   tab.set_storage_full(true)
   plain_dive(tab, "Back", 0)
   expect tab.stored(:local, "dive-book") == old_book
@@ -106,7 +92,7 @@ fn saved_book(tab: BrowserTab) -> Book {
 
 // The first tab's Forward Jump is refused, and then the second tab saves a Back Jump.
 fn tabs_after_a_refusal() -> (BrowserTab, BrowserTab) {
-  (one, other) = (open_on_ledge(), open_on_ledge())
+  (one, other) = (open_page(:contest), open_page(:contest))
   one.set_storage_full(true)
   plain_dive(one, "Forward", 0)
   one.set_storage_full(false)
@@ -151,7 +137,7 @@ test "a refused dive is saved with all that another tab has saved since, and the
 test "a refused dive is saved even if the book was removed or damaged meanwhile" {
   set_time_limit(120s)
   text: Text? = each(none, "[]")
-  tab = open_with_book(old_book)
+  tab = open_page(:contest, book: old_book)
   tab.set_storage_full(true)
   plain_dive(tab, "Back", 0)
   tab.set_storage_full(false)
@@ -188,7 +174,7 @@ fn dive_and_tally(tab: BrowserTab, launch: Launch, edit earned: Map<Text, Int>) 
 test "a dive that there's room for saves all that its tab has earned, and loses nothing else" {
   set_time_limit(120s)
   var rng = random.new(each(1..=4))
-  tabs = [open_on_ledge(), open_on_ledge()]
+  tabs = [open_page(:contest), open_page(:contest)]
   var earned = List.filled(2, Map<Text, Int>()), expected = Map<Text, Int>()
   for _ in 0..24 {
     (who, has_room) = (rng.below(2), rng.chance(0.5))
@@ -208,14 +194,14 @@ const warning =
   "Your saved dive book can’t be read. Your next dive will set it aside and begin a new one."
 
 test "a damaged book isn't passed off as an empty one" {
-  tab = open_with_book(old_book.replace("58", "61"))
+  tab = open_page(:contest, book: old_book.replace("58", "61"))
   tab.click("Dive book")
   expect text_of(tab, ".dive-book p") == warning
 }
 
 test "practice leaves a damaged book where it is, and the warning says what won't" {
   set_time_limit(120s)
-  tab = open_with_book("[]")
+  tab = open_page(:contest, book: "[]")
   tab.click("Ledges")
   tab.click("Practice")
   plain_dive(tab, "Back", 0)
@@ -232,7 +218,7 @@ test "the page either shows a saved book or warns that it can't, until a new one
     (old_book.replace("70000", "-1"), false),
     (Text("[]"), false),
   )
-  tab = open_with_book(text)
+  tab = open_page(:contest, book: text)
   expect text_of(tab, ".masthead .badge") == (if is_readable { "2" } else { "0" })
   expect tab.is_visible(warning) != is_readable
   plain_dive(tab, "Back", 0)
@@ -251,7 +237,7 @@ fn feat_of(takeoff: Str, half_somersaults: Int, half_twists: Int, award: Int) ->
 
 test "a Reverse Jump that was saved stays as it is, beside the Forward Jump that it's now called" {
   set_time_limit(120s)
-  tab = open_with_book(book_of("reverse", 0, 0, 57))
+  tab = open_page(:contest, book: book_of("reverse", 0, 0, 57))
   expect not tab.is_visible(warning)
   old_line = "Reverse Jump | 300 | the Plain Heron | 1.4 | 28½"
   tab.click("Dive book")
@@ -268,7 +254,7 @@ test "a book with a count that no fall can reach is warned about, and set aside"
   set_time_limit(120s)
   (somersaults, twists) = each((9_000_000_000_000_000_000, 0), (0, 45), (45, 0))
   damaged = book_of("forward", somersaults, twists, 57)
-  tab = open_with_book(damaged)
+  tab = open_page(:contest, book: damaged)
   tab.click("Dive book")
   expect text_of(tab, ".dive-book p") == warning
   tab.click("Close")
@@ -296,7 +282,7 @@ test "whatever numbers a saved book has, every screen shows it or warns that it 
   ] {
     feat = feat_of("inward", somersaults, twists, award)
     record = "\{\"ledge\":\"harbor\",\"total\":{total}}"
-    tab = open_with_book("\{\"feats\":[{feat},{feat}],\"records\":[{record},{record}]}")
+    tab = open_page(:contest, book: "\{\"feats\":[{feat},{feat}],\"records\":[{record},{record}]}")
     tab.click("Ledges")
     expect tab.is_visible(warning) != is_readable
     expect tab.count(css(".best")) == (if is_readable { 1 } else { 0 })
@@ -308,7 +294,7 @@ test "whatever numbers a saved book has, every screen shows it or warns that it 
 
 test "a book with 44 of each count opens" {
   set_time_limit(120s)
-  tab = open_with_book(book_of("forward", 44, 44, 57))
+  tab = open_page(:contest, book: book_of("forward", 44, 44, 57))
   tab.click("Dive book")
   expect text_of(tab, ".dive-book td").starts_with("Forward 22 Somersaults, 22 Twists | 51(44)(44)")
   expect not tab.is_visible(warning)
@@ -319,7 +305,7 @@ test "the book writes any marks with the half, and sorts them by value" {
   set_time_limit(120s)
   awards = [19, 60, 1, 57, 0, 20, 2, 5]
   feats = List.filled_by(awards.size, i => feat_of("forward", i, 0, awards[i]))
-  tab = open_with_book("\{\"feats\":[{feats.join(",")}]}")
+  tab = open_page(:contest, book: "\{\"feats\":[{feats.join(",")}]}")
   tab.click("Dive book")
   marks = ".dive-book td:last-child"
   tab.click("Best of 30")

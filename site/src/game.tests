@@ -1,14 +1,14 @@
-import test_tabs { BrowserTab, css, open_tab, wait }
+import test_tabs { BrowserTab, css, wait }
 import ./helpers {
-  dive, dive_holding, open_on_ledge, open_practice, plain_dive, point_at_dial, step_up_for, text_of,
-  wait_for_landing, wait_for_takeoff,
+  dive_holding, open_page, plain_dive, point_at_dial, step_up_for, text_of, wait_for_landing,
+  wait_for_takeoff,
 }
 
 with test_tabs
 
 test "a whole contest adds up, and its repeat earns nothing" {
   set_time_limit(120s)
-  tab = open_on_ledge()
+  tab = open_page(:contest)
   plain_dive(tab, "Forward", 4)  // This is 21 degrees over.
   expect text_of(tab, ".earned") == "28.60 points"
   plain_dive(tab, "Forward", 0)
@@ -42,7 +42,7 @@ test "a whole contest adds up, and its repeat earns nothing" {
 
 test "she's warned in the air that the dive would be a repeat" {
   set_time_limit(120s)
-  tab = open_on_ledge()
+  tab = open_page(:contest)
   plain_dive(tab, "Forward", 7)
   tab.click("Next dive")
   tab.click("Jump")
@@ -61,14 +61,14 @@ test "she's warned in the air that the dive would be a repeat" {
 }
 
 test "the takeoff and the spin can't be changed once she has jumped" {
-  tab = open_on_ledge()
+  tab = open_page(:contest)
   expect tab.is_enabled("Spin") and tab.is_enabled("Back")
   tab.click("Jump")
   expect tab.is_disabled("Spin") and tab.is_disabled("Back") and tab.is_disabled("Ledges")
 }
 
 test "the hint says how far the spin will take her" {
-  tab = open_on_ledge()
+  tab = open_page(:contest)
   tab.type("Spin", "10")
   expect text_of(tab, ".spin-hint")
     == "At spin 10 she can turn between 1½ and 4½ somersaults, by how long she tucks."
@@ -78,7 +78,7 @@ test "the hint says how far the spin will take her" {
 
 test "leaving a contest that has a score asks first" {
   set_time_limit(120s)
-  tab = open_on_ledge()
+  tab = open_page(:contest)
   plain_dive(tab, "Forward", 0)
   tab.click("Ledges")
   tab.click("Keep diving")
@@ -91,8 +91,7 @@ test "leaving a contest that has a score asks first" {
 
 test "the coach's dive can be interrupted, and is never scored" {
   set_time_limit(120s)
-  tab = open_tab("/")
-  tab.set_frame_rate(10)
+  tab = open_page(:first)
   tab.click("Watch the coach")
   wait(3s)
   tab.click("Moon Arch")
@@ -108,8 +107,7 @@ test "the coach's dive can be interrupted, and is never scored" {
 
 test "the coach flies her own dive to the end, whatever keys are held, and nothing is written down" {
   set_time_limit(120s)
-  tab = open_tab("/")
-  tab.set_frame_rate(10)
+  tab = open_page(:first)
   tab.click("Watch the coach")
   tab.key_down("left")
   wait_for_takeoff(tab)
@@ -120,7 +118,7 @@ test "the coach flies her own dive to the end, whatever keys are held, and nothi
 
 test "a reload ends a contest" {
   set_time_limit(120s)
-  tab = open_on_ledge()
+  tab = open_page(:contest)
   plain_dive(tab, "Forward", 0)
   tab.reload()
   expect tab.count(css(".sheet")) == 0 and text_of(tab, ".best") == ""
@@ -130,7 +128,7 @@ test "a reload ends a contest" {
 
 test "nothing that's pressed in midair starts her fall again" {
   set_time_limit(120s)
-  tab = open_on_ledge()
+  tab = open_page(:contest)
   tab.click("Jump")
   wait_for_takeoff(tab)
   wait(4s)
@@ -146,7 +144,7 @@ test "nothing that's pressed in midair starts her fall again" {
 
 // These five dives earn 30, 36, 51, 51 and nothing.
 fn play_contest() -> BrowserTab {
-  tab = open_on_ledge()
+  tab = open_page(:contest)
   for takeoff in ["Forward", "Back"] { plain_dive(tab, takeoff, 0) }
   for takeoff in ["Reverse", "Inward", "Inward"] { plain_dive(tab, takeoff, 4) }
   tab
@@ -178,7 +176,7 @@ test "nothing on the stage can be pressed until the last dive's result is up" {
 
 test "a jump has one name for each way that she faces, and scores once" {
   set_time_limit(120s)
-  tab = open_on_ledge()
+  tab = open_page(:contest)
   var warnings = List<Text>()
   for takeoff in ["Forward", "Reverse", "Back", "Inward"] {
     step_up_for(tab, takeoff, 0)
@@ -196,7 +194,7 @@ test "a jump has one name for each way that she faces, and scores once" {
 
 test "a reverse or inward takeoff turns her its own way, but is only named for it if she dives" {
   set_time_limit(120s)
-  tab = open_on_ledge()
+  tab = open_page(:contest)
   step_up_for(tab, "Reverse", 1)
   tab.click("Jump")
   wait_for_takeoff(tab)
@@ -216,7 +214,7 @@ test "a reverse or inward takeoff turns her its own way, but is only named for i
 
 test "a half or one takes the singular, in the hint and on the sheet" {
   set_time_limit(120s)
-  tab = open_on_ledge()
+  tab = open_page(:contest)
   step_up_for(tab, "Forward", 2)
   expect text_of(tab, ".spin-hint").contains("between ½ and 1 somersault,")
   plain_dive(tab, "Back", 9)
@@ -226,7 +224,7 @@ test "a half or one takes the singular, in the hint and on the sheet" {
 
 test "a contest that wins no medal is left without asking, and is still the ledge's best" {
   set_time_limit(120s)
-  tab = open_on_ledge()
+  tab = open_page(:contest)
   for _ in 0..5 { plain_dive(tab, "Forward", 0) }
   wait(1400ms)
   expect tab.texts(css(".finale p > *")) == ["No medal this time", "30.00 points"]
@@ -236,7 +234,7 @@ test "a contest that wins no medal is left without asking, and is still the ledg
 }
 
 test "the takeoff and the spin are kept from practice to another ledge's contest, until a reload" {
-  tab = open_practice()
+  tab = open_page(:practice)
   step_up_for(tab, "Reverse", 3)
   for button in ["Ledges", "Moon Arch", "Start a contest"] { tab.click(button) }
   expect text_of(tab, ".panel h2, .plan [aria-pressed=true]") == "Moon Arch, 48 m | Reverse"

@@ -1,31 +1,29 @@
 // Steps that the page tests share.
-import test_tabs { BoundingBox, BrowserTab, becomes_true, css, open_blank_tab, open_tab, wait }
+import test_tabs { BoundingBox, BrowserTab, becomes_true, css, open_blank_tab, wait }
 
 pub const picture = ".picture"
 
-// Every frame has to be run, so these tests use few of them.
-pub fn open_on_ledge(ledge: Str? = none) -> BrowserTab {
-  tab = open_tab("/")
-  tab.set_frame_rate(10)
-  if ledge is some(title) { tab.click(title) }
-  tab.click("Start a contest")
-  tab
-}
+pub type Screen = first | contest | practice
 
-pub fn open_practice(ledge: Str? = none) -> BrowserTab {
-  tab = open_tab("/")
-  tab.set_frame_rate(10)
-  if ledge is some(title) { tab.click(title) }
-  tab.click("Practice")
-  tab
-}
-
-pub fn open_on_touch_screen(button: Str = "Start a contest") -> BrowserTab {
+// In a contest or in practice, she's waiting on the ledge. `book` is the text that's already saved.
+pub fn open_page(
+  screen: Screen,
+  ledge: Str? = none,
+  book: Str? = none,
+  is_storage_full: Bool = false,
+  has_touch_screen: Bool = false,
+) -> BrowserTab {
   tab = open_blank_tab()
-  tab.add_touch_screen()
+  if book is some(text) { tab.store(:local, "dive-book", text) }
+  if is_storage_full { tab.set_storage_full(true) }
+  if has_touch_screen { tab.add_touch_screen() }
   tab.visit("/")
+
+  // Every frame has to be run, so these tests use few of them.
   tab.set_frame_rate(10)
-  tab.click(button)
+  if ledge is some(title) { tab.click(title) }
+  if screen == :contest { tab.click("Start a contest") }
+  if screen == :practice { tab.click("Practice") }
   tab
 }
 
@@ -110,7 +108,7 @@ pub fn plain_dive(tab: BrowserTab, takeoff: Str, spin: Int) {
 
 // The dive that several of the practice tests begin with. It's a cannonball with no marks.
 pub fn practice_cannonball() -> BrowserTab {
-  tab = open_practice()
+  tab = open_page(:practice)
   step_up_for(tab, "Forward", 8)
   dive_holding(tab, "down")
   tab

@@ -1,6 +1,6 @@
-import test_tabs { css, wait }
+import test_tabs { wait }
 import ./helpers {
-  expect_agreement, fall_until, open_on_ledge, text_of, wait_for_landing, wait_for_takeoff,
+  expect_agreement, fall_until, open_page, text_of, wait_for_landing, wait_for_takeoff,
 }
 import ./rules/ledge { Ledge }
 
@@ -10,7 +10,7 @@ test "the hint's noun agrees with its last number, for any launch that has a spi
 }
 
 test "the slider shows its number" with test_tabs {
-  tab = open_on_ledge()
+  tab = open_page(:contest)
   expect text_of(tab, ".spin-number") == "6"
   for spin in ["2", "10", "0"] {
     tab.type("Spin", spin)
@@ -20,7 +20,7 @@ test "the slider shows its number" with test_tabs {
 
 test "down can be held ready for a tuck after a click on the slider" with test_tabs {
   set_time_limit(120s)
-  tab = open_on_ledge()
+  tab = open_page(:contest)
   slider = tab.bounding_box("Spin")
   tab.point_at("Spin", slider.width * 0.88, slider.height / 2.0)
   tab.pointer_down()
@@ -42,7 +42,7 @@ test "down can be held ready for a tuck after a click on the slider" with test_t
 }
 
 test "left and right move the slider, and up doesn't" with test_tabs {
-  tab = open_on_ledge()
+  tab = open_page(:contest)
   tab.type("Spin", "9")
   for (key, spin) in [("up", "9"), ("left", "8"), ("right", "9"), ("right", "10")] {
     tab.press_in("Spin", key)

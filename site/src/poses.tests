@@ -1,7 +1,7 @@
-import test_tabs { BrowserTab, becomes_true, css, open_tab, wait }
+import test_tabs { BrowserTab, becomes_true, css, wait }
 import ./art/body { in_flight }
 import ./art/diver { pieces_of }
-import ./helpers { text_of, wait_for_landing, wait_for_takeoff }
+import ./helpers { open_page, step_up_for, text_of, wait_for_landing, wait_for_takeoff }
 import ./rules/fall { Fall }
 import ./rules/ledge { Launch, Ledge }
 import ./rules/naming { name_of }
@@ -49,12 +49,9 @@ test "the page draws the fall that the rules give, on the path that gravity give
     ),
     (Launch { ledge: :pine, takeoff: :reverse, spin: 3 }, "right", Shape { tilt: 300 }),
   )
-  (ledge, tab) = (launch.ledge, open_tab("/"))
-  tab.set_frame_rate(10)
-  tab.click(ledge.title)
-  tab.click("Start a contest")
-  tab.click(launch.takeoff.title)
-  tab.type("Spin", "{launch.spin}")
+  ledge = launch.ledge
+  tab = open_page(:contest, ledge: ledge.title)
+  step_up_for(tab, launch.takeoff.title, launch.spin)
   tab.click("Jump")
   for key in keys.words() { tab.key_down(key) }
   wait_for_takeoff(tab)
@@ -102,8 +99,7 @@ test "the page draws the fall that the rules give, on the path that gravity give
 test "the camera glides between the wide view and the close one, or cuts for reduced motion" {
   set_time_limit(120s)
   is_reduced = each(false, true)
-  tab = open_tab("/")
-  tab.set_frame_rate(10)
+  tab = open_page(:first)
   tab.set_reduced_motion(is_reduced)
   var scales: List<F64> = [scale_at(tab, ".world")]
   for button in ["Start a contest", "Jump"] {

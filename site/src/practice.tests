@@ -1,7 +1,7 @@
 import test_tabs { BrowserTab, css, open_tab, wait }
 import ./helpers {
-  dive_holding, open_on_ledge, open_practice, plain_dive, poses_on_strip, practice_cannonball,
-  step_up_for, text_of, wait_for_landing, wait_for_takeoff,
+  dive_holding, open_page, plain_dive, poses_on_strip, practice_cannonball, step_up_for, text_of,
+  wait_for_landing, wait_for_takeoff,
 }
 import ./rules/ledge { Ledge }
 
@@ -9,7 +9,7 @@ with test_tabs
 
 test "practice has no points, repeats or medals, and leaves the book empty" {
   set_time_limit(120s)
-  tab = open_practice()
+  tab = open_page(:practice)
   for _ in 0..6 {
     step_up_for(tab, "Forward", 0)
     tab.click("Jump")
@@ -34,7 +34,7 @@ test "practice has no points, repeats or medals, and leaves the book empty" {
 
 test "a better dive in practice changes nothing in a book that has it" {
   set_time_limit(120s)
-  tab = open_on_ledge()
+  tab = open_page(:contest)
   for _ in 0..5 { plain_dive(tab, "Forward", 3) }
   book = tab.stored(:local, "dive-book") else panic("the contest wasn't saved")
   tab.click("Ledges")
@@ -48,7 +48,7 @@ test "a better dive in practice changes nothing in a book that has it" {
 test "every ledge can be practiced, and its strip saved" {
   set_time_limit(120s)
   ledge = each(Ledge.all)
-  tab = open_practice(ledge.title)
+  tab = open_page(:practice, ledge: ledge.title)
   expect text_of(tab, ".height") == "{ledge.meters}.0 m"
   step_up_for(tab, "Back", 0)
   dive_holding(tab, "down")
@@ -58,7 +58,7 @@ test "every ledge can be practiced, and its strip saved" {
 
 test "practice can be left in midair, and that dive never lands in the next contest" {
   set_time_limit(120s)
-  tab = open_practice()
+  tab = open_page(:practice)
   tab.click("Jump")
   wait_for_takeoff(tab)
   expect tab.is_disabled("Spin") and tab.is_disabled("Back")
@@ -96,7 +96,7 @@ fn time_the_fall(tab: BrowserTab) -> Duration {
 // The fall's own 1.767 seconds take 4.908, 9.817 and 19.633.
 test "a slower pace plays the same fall for longer, and only in practice" {
   set_time_limit(120s)
-  tab = open_practice()
+  tab = open_page(:practice)
   var strips = Set<List<Text>>()
   for (pace, time) in [("Usual", 5s), ("Half", 9.9s), ("Quarter", 19.7s)] {
     step_up_for(tab, "Inward", 4)

@@ -3,9 +3,8 @@ import ./art/body { in_flight }
 import ./art/diver { pieces_of }
 import ./art/printing { strip_file }
 import ./helpers {
-  dive_holding, dive_on_from, expect_inside, lit, open_on_ledge, open_practice, plain_dive,
-  poses_on_strip, practice_cannonball, point_at_dial, step_up_for, text_of, wait_for_landing,
-  wait_for_takeoff,
+  dive_holding, dive_on_from, expect_inside, lit, open_page, plain_dive, point_at_dial,
+  poses_on_strip, practice_cannonball, step_up_for, text_of, wait_for_landing, wait_for_takeoff,
 }
 import ./rules/fall { Fall }
 import ./rules/ledge { Launch }
@@ -81,7 +80,7 @@ test "the next dive, or the way out, can be taken while looking back" {
 
 test "a contest's dive can't be looked back through" {
   set_time_limit(120s)
-  tab = open_on_ledge()
+  tab = open_page(:contest)
   plain_dive(tab, "Forward", 0)
   expect not tab.is_visible(css("#moment")) and tab.count(css(".strip li button")) == 0
 }
@@ -137,7 +136,7 @@ test "she hangs still for a second at any pace, and then falls on at the pace th
 
 test "a fall that's slowed and wound back is the one that its steering gives straight through" {
   set_time_limit(120s)
-  tab = open_practice()
+  tab = open_page(:practice)
   step_up_for(tab, "Reverse", 9)
   dive_holding(tab, "down")
   for (pace, ms, keys) in [
@@ -160,7 +159,7 @@ test "a fall that's slowed and wound back is the one that its steering gives str
 
 test "down steers her and doesn't move the slider, even if it's held before she dives on" {
   set_time_limit(120s)
-  tab = open_practice()
+  tab = open_page(:practice)
   step_up_for(tab, "Forward", 8)
   dive_holding(tab, "left")
   tab.type("Moment", "600")
@@ -198,7 +197,7 @@ test "the mouse can take hold as she hangs, but doesn't by having been over the 
 
 test "a diver who was never steered is told how long to tuck" {
   set_time_limit(120s)
-  tab = open_practice()
+  tab = open_page(:practice)
   plain_dive(tab, "Forward", 6)
   expect text_of(tab, ".announcement h2") == "Forward Somersault"
   expect text_of(tab, ".award") == "6½ marks"
@@ -227,7 +226,7 @@ test "a mouse that's left where it lights stretch counts as not steering, unlike
       "Let go at 1.69 s (1.1 m) for Forward Dive, 7 marks.",
     ),
   )
-  tab = open_practice()
+  tab = open_page(:practice)
   step_up_for(tab, "Forward", 2)
   point_at_dial(tab, 0.0, -radius)
   tab.pointer_down()
@@ -255,7 +254,7 @@ test "a diver who steered is told when to begin the tuck, and can follow that to
 
 test "in any window, long advice fits its bar, and covers none of the controls" {
   set_time_limit(240s)
-  tab = open_practice("Moon Arch")
+  tab = open_page(:practice, ledge: "Moon Arch")
   step_up_for(tab, "Reverse", 10)
   dive_holding(tab, "right")
   dive_on_from(tab, 1300, "down")
@@ -341,7 +340,7 @@ fn expect_her_in_sight_with_the_slider(tab: BrowserTab, width: Int, height: Int)
 test "on a phone either way up, she and the slider stay in sight as it's dragged from end to end" {
   set_time_limit(240s)
   (width, height) = each((390, 700), (800, 380))
-  tab = open_practice("Moon Arch")
+  tab = open_page(:practice, ledge: "Moon Arch")
   tab.resize(width, height)
   step_up_for(tab, "Forward", 10)
   dive_holding(tab, "down")

@@ -1,7 +1,7 @@
-import test_tabs { BrowserTab, css, wait }
+import test_tabs { BrowserTab, css }
 import ./art/geometry { Point, heading }
 import ./helpers {
-  dive_holding, expect_inside, fall_until, lit, open_on_touch_screen, picture, start_practice_again,
+  Screen, dive_holding, expect_inside, fall_until, lit, open_page, picture, start_practice_again,
   step_up_for, text_of, wait_for_landing, wait_for_takeoff,
 }
 
@@ -22,11 +22,11 @@ fn put_finger(tab: BrowserTab, x: F64, y: F64) -> F64 {
 test "on a phone or a tablet, a swipe beside the dial brings the takeoff and the spin into sight" {
   set_time_limit(120s)
   (width, height) = each((800, 380), (667, 375), (375, 550), (768, 950))
-  (button, labels) = each(
-    ("Start a contest", ["dive 1 of 5", "dive 2 of 5"]),
-    ("Practice", ["practice", "practice"]),
+  (screen, labels) = each(
+    (Screen.contest, ["dive 1 of 5", "dive 2 of 5"]),
+    (Screen.practice, ["practice", "practice"]),
   )
-  tab = open_on_touch_screen(button)
+  tab = open_page(screen, has_touch_screen: true)
   tab.resize(width, height)
   for i, label in labels {
     if i > 0 {
@@ -45,7 +45,7 @@ test "on a phone or a tablet, a swipe beside the dial brings the takeoff and the
 
 test "a finger jumps and steers from the dial, or steers from beside it, and doesn't scroll" {
   set_time_limit(120s)
-  tab = open_on_touch_screen()
+  tab = open_page(:contest, has_touch_screen: true)
   tab.resize(800, 380)
   step_up_for(tab, "Forward", 9)
   var start = put_finger(tab, 0.0, 0.0)
@@ -86,7 +86,7 @@ fn swipe_steers(tab: BrowserTab, place: Point, start: F64) -> Bool {
 }
 
 fn practice_on_a_phone() -> BrowserTab {
-  tab = open_on_touch_screen("Practice")
+  tab = open_page(:practice, has_touch_screen: true)
   tab.resize(800, 380)
   tab
 }

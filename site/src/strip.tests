@@ -1,6 +1,6 @@
 import test_tabs { css, open_tab, wait }
 import ./art/splash { splash_of }
-import ./helpers { open_on_ledge, wait_for_landing }
+import ./helpers { open_page, wait_for_landing }
 import ./rules/flight { Flight }
 import ./rules/ledge { Launch }
 import ./rules/steering { forecast }
@@ -12,7 +12,7 @@ const heights = "10.0 10.4 10.5 10.3 9.9 9.2 8.3 7.2 5.8 4.1 2.2 0.0"
 
 test "the strip is blank until she lands, and then has her height in each pose" {
   set_time_limit(120s)
-  tab = open_on_ledge()
+  tab = open_page(:contest)
   tab.click("Jump")
   tab.key_down("down")
   wait(3s)
@@ -67,7 +67,7 @@ test "the stage, the strip and the saved file all have the splash of her own ent
   set_time_limit(120s)
   flop = forecast(Flight(Launch { ledge: :harbor, takeoff: :forward, spin: 6 }))
   spray = splash_of(flop).layers(1.0)[2].outline
-  tab = open_on_ledge()
+  tab = open_page(:contest)
   tab.click("Jump")
   wait_for_landing(tab)
   expect tab.attribute(css(".picture .splash path:last-child"), "d") == spray
