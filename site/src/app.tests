@@ -1,7 +1,7 @@
 import test_tabs { BrowserTab, css, open_tab, wait }
 import ./helpers {
-  expect_picture_in_sight, open_page, plain_dive, point_at_dial, practice_cannonball, text_of,
-  wait_for_landing, wait_for_takeoff,
+  expect_picture_in_sight, open_page, outline_at, plain_dive, point_at_dial, practice_cannonball,
+  text_of, wait_for_landing, wait_for_takeoff,
 }
 
 with test_tabs
@@ -55,7 +55,7 @@ test "her drawing changes with her shape, but its center stays on the same path"
     // After 0.9 seconds her center is 1.35 m out and 9.727 m up, and the camera is on it.
     expect tab.attribute(css(".world"), "transform") == "translate(-148.5 1070.0) scale(1.1000)"
     expect tab.attribute(css(".diver"), "transform") == "translate(0.0 0.0) scale(1.1)"
-    drawings.add(tab.attribute(css(".diver path:first-child"), "d") else panic("she isn't drawn"))
+    drawings.add(outline_at(tab, ".diver"))
     tab.close()
   }
 

@@ -1,7 +1,7 @@
 import test_tabs { BrowserTab, css, open_tab, wait }
 import ./helpers {
-  dive_holding, expect_inside, fall_until, open_page, plain_dive, step_up_for, text_of,
-  wait_for_landing,
+  after_the_easy_four, dive_holding, dive_tucked_until, easy_four, expect_inside, fall_until,
+  jump_tucked, let_go_at, open_page, plain_dive, step_up_for, text_of, wait_for_landing,
 }
 
 with test_tabs
@@ -13,31 +13,9 @@ fn outlook(tab: BrowserTab) -> Text {
   "{text_of(tab, ".outlook small").lower_ascii()}: {text_of(tab, ".outlook strong")}"
 }
 
-// At the harbor these score 30, 36, 51 and 51, which is 168.
-const easy_four = [("Forward", 0), ("Back", 0), ("Inward", 4), ("Reverse", 4)]
-
-fn after_the_easy_four(ledge: Str? = none) -> BrowserTab {
-  tab = open_page(:contest, ledge: ledge)
-  for (takeoff, spin) in easy_four { plain_dive(tab, takeoff, spin) }
-  tab
-}
-
-fn jump_tucked(tab: BrowserTab, takeoff: Str, spin: Int) {
-  step_up_for(tab, takeoff, spin)
-  tab.click("Jump")
-  tab.key_down("down")
-}
-
-fn let_go_at(tab: BrowserTab, ms: Int) {
-  fall_until(tab, ms)
-  tab.key_up("down")
-  wait_for_landing(tab)
-}
-
 // Tucks at spin 9 until `ms`, and expects no frame to offer the bonus.
 fn dive_with_no_offer(tab: BrowserTab, takeoff: Str, ms: Int) {
-  jump_tucked(tab, takeoff, 9)
-  always(() => not outlook(tab).contains("+"), () => let_go_at(tab, ms))
+  always(() => not outlook(tab).contains("+"), () => dive_tucked_until(tab, takeoff, 9, ms))
 }
 
 test "a contest begins with its ledge's call on the fifth line, and on no other" {
@@ -73,6 +51,7 @@ test "the fifth dive is called on the ledge and in the air, and earns its bonus"
   expect outlook(tab) == "open now for +2.0: Forward 3½ Somersaults"
   expect text_of(tab, fifth_line) == harbor_call and tab.count(css(".call s")) == 0
   let_go_at(tab, 1310)
+  wait_for_landing(tab)
   expect text_of(tab, ".number-line").lower_ascii() == "no. 107 · difficulty 3.1"
   expect text_of(tab, ".earned") == "153.00 points"
   expect text_of(tab, "{fifth_line} small") == "30 marks × (3.1 + 2.0)"
@@ -83,8 +62,7 @@ test "the fifth dive is called on the ledge and in the air, and earns its bonus"
 test "the medal and the record include the bonus, and the book's difficulty doesn't" {
   set_time_limit(120s)
   tab = after_the_easy_four()
-  jump_tucked(tab, "Forward", 9)
-  let_go_at(tab, 1350)
+  dive_tucked_until(tab, "Forward", 9, 1350)
   expect text_of(tab, "{fifth_line} small") == "20½ marks × (3.1 + 2.0)"
   expect text_of(tab, ".earned") == "104.55 points" and text_of(tab, ".total output") == "272.55"
   wait(1400ms)
@@ -182,6 +160,7 @@ test "in any window, the longest call is in sight and covers nothing, and its di
   tab.key_up("right")
   tab.key_down("down")
   let_go_at(tab, 2515)
+  wait_for_landing(tab)
   expect text_of(tab, "{fifth_line} small") == "30 marks × (6.2 + 2.0)"
   expect text_of(tab, ".earned") == "246.00 points"
 }

@@ -1,8 +1,8 @@
 import random
 import test_tabs { BrowserTab, css, wait }
 import ./helpers {
-  dive_holding, fall_until, lit, open_page, picture, point_at_dial, start_practice_again,
-  step_up_for, text_of, wait_for_landing, wait_for_takeoff,
+  click_dial, click_mouse, dive_holding, fall_until, let_go_at, lit, open_page, outline_at, picture,
+  point_at_dial, start_practice_again, step_up_for, text_of, wait_for_landing, wait_for_takeoff,
 }
 
 with test_tabs
@@ -17,13 +17,9 @@ test "the pointer tucks in the middle, twists at the sides and stretches at the 
 
 test "a press on the dial makes her jump, and one outside it doesn't" {
   tab = open_page(:contest)
-  point_at_dial(tab, 1.2, 0.0)
-  tab.pointer_down()
-  tab.pointer_up()
+  click_dial(tab, 1.2, 0.0)
   expect tab.is_visible("Jump")
-  point_at_dial(tab, 0.0, 0.0)
-  tab.pointer_down()
-  tab.pointer_up()
+  click_dial(tab, 0.0, 0.0)
   expect not tab.is_visible("Jump") and lit(tab) == "tuck"
 }
 
@@ -78,13 +74,9 @@ test "a nudge of the mouse doesn't take over from a held key, but a press does" 
 fn click_and_tuck_until(ms: Int) -> BrowserTab {
   tab = open_page(:contest)
   step_up_for(tab, "Forward", 9)
-  point_at_dial(tab, 0.0, 0.0)
-  tab.pointer_down()
-  tab.pointer_up()
+  click_dial(tab, 0.0, 0.0)
   tab.key_down("down")
-  wait_for_takeoff(tab)
-  fall_until(tab, ms)
-  tab.key_up("down")
+  let_go_at(tab, ms)
   tab
 }
 
@@ -104,8 +96,7 @@ test "a nudge of the mouse doesn't wreck a dive once its keys are let go, but st
 test "a press takes a dive over from the keys, and the mouse then steers the rest of it" {
   set_time_limit(120s)
   tab = click_and_tuck_until(1000)
-  tab.pointer_down()
-  tab.pointer_up()
+  click_mouse(tab)
   fall_until(tab, 1310)
   point_at_dial(tab, 0.0, -1.0)
   wait_for_landing(tab)
@@ -152,9 +143,7 @@ fn Hands.take_step(edit self, tab: BrowserTab, step: Step) {
       if @held.is_empty() and not @has_used_keys { @is_mouse_steering = true }
     }
     :click => {
-      point_at_dial(tab, @mouse_x, 0.0)
-      tab.pointer_down()
-      tab.pointer_up()
+      click_dial(tab, @mouse_x, 0.0)
       (@held, @is_mouse_steering) = (Set<Text>(), true)
     }
     :tap => {
@@ -208,8 +197,7 @@ test "a dive that's steered with the mouse is flown and scored once, however oft
   tab = open_page(:contest)
   point_at_dial(tab, 0.0, 0.0)
   for _ in 0..4 {
-    tab.pointer_down()
-    tab.pointer_up()
+    click_mouse(tab)
     wait(1s)
   }
 
@@ -220,9 +208,7 @@ test "a dive that's steered with the mouse is flown and scored once, however oft
 
 test "a flick of the mouse that ends below the picture opens her" {
   tab = open_page(:contest)
-  point_at_dial(tab, 0.0, 0.0)
-  tab.pointer_down()
-  tab.pointer_up()
+  click_dial(tab, 0.0, 0.0)
   wait_for_takeoff(tab)
   expect lit(tab) == "tuck"
   tab.hover(css(".strip li:nth-child(7)"))
@@ -304,14 +290,14 @@ test "down with left flies the same dive as the pointer, and down alone is still
   step_up_for(tab, "Forward", 10)
   dive_holding(tab, "down left")
   expect text_of(tab, ".announcement h2") == "Forward 3½ Somersaults, 7 Twists"
-  last_pose = tab.attribute(css(".pose:last-of-type path:first-child"), "d") else panic("no pose")
+  last_pose = outline_at(tab, ".pose:last-of-type")
 
   tab.click("Next dive")
   tab.click("Jump")
   point_at_dial(tab, -0.65, 0.0)
   wait_for_landing(tab)
   expect text_of(tab, ".announcement h2") == "Forward 3½ Somersaults, 7 Twists"
-  expect tab.attribute(css(".pose:last-of-type path:first-child"), "d") == last_pose
+  expect outline_at(tab, ".pose:last-of-type") == last_pose
 
   tab.click("Next dive")
   dive_holding(tab, "down")

@@ -1,7 +1,7 @@
 import test_tabs
 import ./helpers {
-  dive_on_from, lit, open_page, point_at_dial, practice_cannonball, step_up_for, text_of,
-  wait_for_landing, wait_for_takeoff,
+  click_dial, dive_on_from, lit, open_page, point_at_dial, practice_cannonball, step_up_for,
+  text_of, wait_for_landing, wait_for_takeoff,
 }
 import ./rules/ledge { Launch }
 import ./rules/shape { stretch, tuck }
@@ -44,9 +44,7 @@ test "tuck is lit from the very fold that makes a cannonball" {
   )
   tab = open_page(:contest)
   step_up_for(tab, "Forward", 0)
-  point_at_dial(tab, 0.0, -radius)
-  tab.pointer_down()
-  tab.pointer_up()
+  click_dial(tab, 0.0, -radius)
   wait_for_takeoff(tab)
   expect lit(tab) == words
   wait_for_landing(tab)

@@ -1,9 +1,7 @@
 import json
 import random
 import test_tabs { BrowserTab, css, open_tab, wait }
-import ./helpers {
-  fall_until, open_page, plain_dive, step_up_for, text_of, wait_for_landing, wait_for_takeoff,
-}
+import ./helpers { dive_tucked_until, open_page, plain_dive, text_of }
 import ./rules/flight { Flight }
 import ./rules/judging { entry_of }
 import ./rules/ledge { Launch, Takeoff }
@@ -118,13 +116,7 @@ test "a tab whose dive was refused goes on saving after another tab has saved" {
 test "a refused dive is saved with all that another tab has saved since, and the notice goes" {
   set_time_limit(120s)
   (one, other) = tabs_after_a_refusal()
-  step_up_for(other, "Forward", 9)
-  other.click("Jump")
-  other.key_down("down")
-  wait_for_takeoff(other)
-  fall_until(other, 1310)
-  other.key_up("down")
-  wait_for_landing(other)
+  dive_tucked_until(other, "Forward", 9, 1310)
   expect one.is_visible("Your changes couldn't be saved on this device.")
   for takeoff in ["Inward", "Reverse", "Forward", "Back"] { plain_dive(one, takeoff, 4) }
   expect not one.is_visible("Your changes couldn't be saved on this device.")

@@ -1,7 +1,7 @@
-import test_tabs { BrowserTab, css, wait }
+import test_tabs { css, wait }
 import ./helpers {
-  dive_holding, open_page, plain_dive, point_at_dial, step_up_for, text_of, wait_for_landing,
-  wait_for_takeoff,
+  after_the_easy_four, click_dial, dive_holding, open_page, plain_dive, step_up_for, text_of,
+  wait_for_landing, wait_for_takeoff,
 }
 
 with test_tabs
@@ -134,25 +134,16 @@ test "nothing that's pressed in midair starts her fall again" {
   wait(4s)
   expect tab.texts(css("button:not(:disabled)")) == ["Sound"]
   for key in ["space", "enter", "escape"] { tab.press(key) }
-  point_at_dial(tab, 0.0, -0.95)
-  tab.pointer_down()
-  tab.pointer_up()
+  click_dial(tab, 0.0, -0.95)
   expect text_of(tab, ".height") == "4.1 m"
   wait_for_landing(tab)
   expect text_of(tab, ".sheet .title") == "Forward Somersault"
 }
 
-// These five dives earn 30, 36, 51, 51 and nothing.
-fn play_contest() -> BrowserTab {
-  tab = open_page(:contest)
-  for takeoff in ["Forward", "Back"] { plain_dive(tab, takeoff, 0) }
-  for takeoff in ["Reverse", "Inward", "Inward"] { plain_dive(tab, takeoff, 4) }
-  tab
-}
-
 test "the space that brought up each next dive doesn't wipe the sheet after the last" {
   set_time_limit(120s)
-  tab = play_contest()
+  tab = after_the_easy_four()
+  plain_dive(tab, "Inward", 4)
   tab.press("space")
   expect text_of(tab, ".total output") == "168.00"
 }
@@ -160,7 +151,8 @@ test "the space that brought up each next dive doesn't wipe the sheet after the 
 // The points come up 1.3 seconds after she lands, and the medal after them.
 test "nothing on the stage can be pressed until the last dive's result is up" {
   set_time_limit(120s)
-  tab = play_contest()
+  tab = after_the_easy_four()
+  plain_dive(tab, "Inward", 4)
   for _ in 0..6 {
     expect tab.count(css(".stage button:not(:disabled)")) == 0
     for key in ["space", "enter"] { tab.press(key) }

@@ -1,5 +1,8 @@
 // Steps that the page tests share.
 import test_tabs { BoundingBox, BrowserTab, becomes_true, css, open_blank_tab, wait }
+import ./art/body { in_flight }
+import ./art/diver { pieces_of }
+import ./rules/flight { Flight }
 
 pub const picture = ".picture"
 
@@ -46,16 +49,33 @@ pub fn point_at_dial(tab: BrowserTab, x: F64, y: F64) {
   tab.point_at(css(picture), x * 300.0, y * 300.0)
 }
 
+// Presses the mouse's button where it is, and lets go.
+pub fn click_mouse(tab: BrowserTab) {
+  tab.pointer_down()
+  tab.pointer_up()
+}
+
+pub fn click_dial(tab: BrowserTab, x: F64, y: F64) {
+  point_at_dial(tab, x, y)
+  click_mouse(tab)
+}
+
 pub fn text_of(tab: BrowserTab, selector: Str) -> Text { tab.texts(css(selector)).join(" | ") }
 
 // The words that are lit on the dial.
 pub fn lit(tab: BrowserTab) -> Text { tab.texts(css(".dial text.active")).join(" ").lower_ascii() }
 
-// The outline of her first piece in each of the strip's twelve poses.
+// The outline of her first piece, in the drawing of her that `selector` finds.
+pub fn outline_at(tab: BrowserTab, selector: Str) -> Text {
+  tab.attribute(css("{selector} path:first-child"), "d") else panic("she isn't in {selector}")
+}
+
+pub fn shows(tab: BrowserTab, selector: Str, flight: Flight) -> Bool {
+  outline_at(tab, selector) == pieces_of(in_flight(flight))[0].outline
+}
+
 pub fn poses_on_strip(tab: BrowserTab) -> List<Text> {
-  List.filled_by(12, i => {
-    tab.attribute(css(".strip li:nth-child({i + 1}) path:first-child"), "d") else panic("no pose")
-  })
+  List.filled_by(12, i => outline_at(tab, ".strip li:nth-child({i + 1})"))
 }
 
 // Jumps, holds a key from the takeoff for `time`, and then stretches until she has landed.
@@ -85,6 +105,7 @@ fn time_fallen(tab: BrowserTab) -> Int {
 
 // Lets her fall until just `ms` after the takeoff. The last frames are under a millisecond each.
 pub fn fall_until(tab: BrowserTab, ms: Int) {
+  wait_for_takeoff(tab)
   while time_fallen(tab) < ms - 72 { wait(100ms) }
   tab.set_frame_rate(100)
   while time_fallen(tab) < ms - 8 { wait(10ms) }
@@ -104,6 +125,34 @@ pub fn step_up_for(tab: BrowserTab, takeoff: Str, spin: Int) {
 pub fn plain_dive(tab: BrowserTab, takeoff: Str, spin: Int) {
   step_up_for(tab, takeoff, spin)
   dive(tab, "up", 0s)
+}
+
+pub fn jump_tucked(tab: BrowserTab, takeoff: Str, spin: Int) {
+  step_up_for(tab, takeoff, spin)
+  tab.click("Jump")
+  tab.key_down("down")
+}
+
+// Ends a tuck that down is holding, just `ms` after the takeoff.
+pub fn let_go_at(tab: BrowserTab, ms: Int) {
+  fall_until(tab, ms)
+  tab.key_up("down")
+}
+
+// Jumps, tucks until just `ms` after the takeoff, and then stretches until she has landed.
+pub fn dive_tucked_until(tab: BrowserTab, takeoff: Str, spin: Int, ms: Int) {
+  jump_tucked(tab, takeoff, spin)
+  let_go_at(tab, ms)
+  wait_for_landing(tab)
+}
+
+// At the harbor these score 30, 36, 51 and 51, which is 168.
+pub const easy_four = [("Forward", 0), ("Back", 0), ("Inward", 4), ("Reverse", 4)]
+
+pub fn after_the_easy_four(ledge: Str? = none) -> BrowserTab {
+  tab = open_page(:contest, ledge: ledge)
+  for (takeoff, spin) in easy_four { plain_dive(tab, takeoff, spin) }
+  tab
 }
 
 // The dive that several of the practice tests begin with. It's a cannonball with no marks.

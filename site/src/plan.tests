@@ -1,7 +1,5 @@
 import test_tabs { wait }
-import ./helpers {
-  expect_agreement, fall_until, open_page, text_of, wait_for_landing, wait_for_takeoff,
-}
+import ./helpers { click_mouse, expect_agreement, let_go_at, open_page, text_of, wait_for_landing }
 import ./rules/ledge { Ledge }
 
 test "the hint's noun agrees with its last number, for any launch that has a spin" {
@@ -23,8 +21,7 @@ test "down can be held ready for a tuck after a click on the slider" with test_t
   tab = open_page(:contest)
   slider = tab.bounding_box("Spin")
   tab.point_at("Spin", slider.width * 0.88, slider.height / 2.0)
-  tab.pointer_down()
-  tab.pointer_up()
+  click_mouse(tab)
   expect tab.value("Spin") == "9" and tab.is_focused("Spin")
   tab.key_down("down")
   for _ in 0..10 {
@@ -34,9 +31,7 @@ test "down can be held ready for a tuck after a click on the slider" with test_t
 
   expect tab.value("Spin") == "9"
   tab.click("Jump")
-  wait_for_takeoff(tab)
-  fall_until(tab, 1310)
-  tab.key_up("down")
+  let_go_at(tab, 1310)
   wait_for_landing(tab)
   expect text_of(tab, ".sheet :is(.title, .points)") == "Forward 3½ Somersaults | 93.00"
 }

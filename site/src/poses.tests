@@ -1,7 +1,5 @@
 import test_tabs { BrowserTab, becomes_true, css, wait }
-import ./art/body { in_flight }
-import ./art/diver { pieces_of }
-import ./helpers { open_page, step_up_for, text_of, wait_for_landing, wait_for_takeoff }
+import ./helpers { open_page, shows, step_up_for, text_of, wait_for_landing, wait_for_takeoff }
 import ./rules/fall { Fall }
 import ./rules/ledge { Launch, Ledge }
 import ./rules/naming { name_of }
@@ -33,10 +31,6 @@ fn on_parabola(tab: BrowserTab, ledge: Ledge, ms: Int) -> Point {
 
 // Places are printed to a tenth of a unit, and worked out to a millimeter, which is about the same.
 fn is_at(seen: Point, wanted: Point) -> Bool { (seen - wanted).length() < 0.3 }
-
-fn shows(tab: BrowserTab, selector: Str, flight: Flight) -> Bool {
-  tab.attribute(css("{selector} path:first-child"), "d") == pieces_of(in_flight(flight))[0].outline
-}
 
 // The keys go down before the takeoff, so the page should fly just what the rules do.
 test "the page draws the fall that the rules give, on the path that gravity gives" {

@@ -1,18 +1,15 @@
 import test_tabs { BrowserTab, css, wait }
-import ./art/body { in_flight }
-import ./art/diver { pieces_of }
 import ./art/printing { strip_file }
 import ./helpers {
-  dive_holding, dive_on_from, expect_inside, lit, open_page, plain_dive, point_at_dial,
-  poses_on_strip, practice_cannonball, step_up_for, text_of, wait_for_landing, wait_for_takeoff,
+  click_dial, click_mouse, dive_holding, dive_on_from, expect_inside, lit, open_page, outline_at,
+  plain_dive, point_at_dial, poses_on_strip, practice_cannonball, shows, step_up_for, text_of,
+  wait_for_landing, wait_for_takeoff,
 }
 import ./rules/fall { Fall }
 import ./rules/ledge { Launch }
 import ./rules/shape { Shape, stretch, tuck }
 
 with test_tabs
-
-fn drawing(tab: BrowserTab) -> Text? { tab.attribute(css(".diver path:first-child"), "d") }
 
 test "the keys alone look back at a pose or a millisecond, and looking changes nothing" {
   set_time_limit(120s)
@@ -31,7 +28,7 @@ test "the keys alone look back at a pose or a millisecond, and looking changes n
   tab.press("enter")
   expect tab.value("Moment") == "963" and text_of(tab, ".review .time") == "0.963 s"
   expect text_of(tab, ".dial .time") == "0.963 s" and text_of(tab, ".height") == "8.3 m"
-  expect drawing(tab) == poses[6] and not tab.is_visible(css(".announcement h2"))
+  expect outline_at(tab, ".diver") == poses[6] and not tab.is_visible(css(".announcement h2"))
 
   for _ in 0..37 { tab.press_in("Moment", "right") }
   expect tab.attribute("Moment", "aria-valuetext") == "1.000 s"
@@ -53,7 +50,7 @@ test "each moment shows her close up as she was then, from the takeoff to the la
   for ms in [0, 1, 57, 900, 1766] {
     tab.type("Moment", "{ms}")
     fall.play_until(ms, tuck)
-    expect drawing(tab) == pieces_of(in_flight(fall.flight))[0].outline
+    expect shows(tab, ".diver", fall.flight)
     expect tab.attribute(css(".diver"), "transform") == "translate(0.0 0.0) scale(1.1)"
     expect tab.count(css(".afterimages > g")) == fall.poses.size
   }
@@ -121,11 +118,11 @@ test "she hangs still for a second at any pace, and then falls on at the pace th
   tab = practice_cannonball()
   tab.click(pace)
   tab.type("Moment", "1000")
-  tucked = drawing(tab)
+  tucked = outline_at(tab, ".diver")
   tab.click("Dive on from here")
   for _ in 0..10 {
     wait(100ms)
-    expect drawing(tab) == tucked and text_of(tab, ".dial .time") == "1.000 s"
+    expect outline_at(tab, ".diver") == tucked and text_of(tab, ".dial .time") == "1.000 s"
     expect tab.attribute(css(".diver"), "transform") == "translate(0.0 0.0) scale(1.1)"
     expect tab.is_disabled("Half") and not tab.is_visible(css("#moment"))
   }
@@ -228,9 +225,7 @@ test "a mouse that's left where it lights stretch counts as not steering, unlike
   )
   tab = open_page(:practice)
   step_up_for(tab, "Forward", 2)
-  point_at_dial(tab, 0.0, -radius)
-  tab.pointer_down()
-  tab.pointer_up()
+  click_dial(tab, 0.0, -radius)
   expect lit(tab) == words
   wait_for_landing(tab)
   expect text_of(tab, ".advice") == advice
@@ -276,8 +271,7 @@ test "the slider's mark is over the coach's moment, and a press near it goes jus
   (slider, mark) = (tab.bounding_box("Moment"), tab.bounding_box(css(".mark")))
   for (aside, is_caught) in [(-9.0, false), (-3.0, true), (40.0, false), (3.0, true)] {
     tab.point_at("Moment", mark.x + mark.width / 2.0 + aside - slider.x, slider.height / 2.0)
-    tab.pointer_down()
-    tab.pointer_up()
+    click_mouse(tab)
     expect (tab.value("Moment") == "1550") == is_caught
     tab.press("home")
   }

@@ -49,7 +49,6 @@ test "a finger jumps and steers from the dial, or steers from beside it, and doe
   tab.resize(800, 380)
   step_up_for(tab, "Forward", 9)
   var start = put_finger(tab, 0.0, 0.0)
-  wait_for_takeoff(tab)
   fall_until(tab, 1310)
   tab.finger_move(css(picture), 0.0, -300.0)
   expect scrolled(tab) == start

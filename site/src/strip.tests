@@ -1,6 +1,6 @@
 import test_tabs { css, open_tab, wait }
 import ./art/splash { splash_of }
-import ./helpers { open_page, wait_for_landing }
+import ./helpers { open_page, outline_at, poses_on_strip, wait_for_landing }
 import ./rules/flight { Flight }
 import ./rules/ledge { Launch }
 import ./rules/steering { forecast }
@@ -28,16 +28,12 @@ test "each plate has the same pose as the stage, and the saved file has them too
   [file] = tab.downloads() else panic("there should be one file")
   expect file.name == "dive-107.svg" and file.text().contains(">Forward 3½ Somersaults<")
 
-  var outlines = Set<Text>()
-  for n in 1..=12 {
-    plate =
-      tab.attribute(css(".strip li:nth-child({n}) path:first-child"), "d") else panic("no plate")
-    expect tab.attribute(css(".poses > g:nth-of-type({n}) path:first-child"), "d") == plate
-    expect file.text().contains(plate)
-    outlines.add(plate)
+  poses = poses_on_strip(tab)
+  for i, pose in poses {
+    expect outline_at(tab, ".poses > g:nth-of-type({i + 1})") == pose and file.text().contains(pose)
   }
 
-  expect outlines.size == 12
+  expect Set.of(poses).size == 12
 }
 
 test "the saved file has the poses from left to right, each above its own height" {
@@ -45,11 +41,10 @@ test "the saved file has the poses from left to right, each above its own height
   tab.click("Save the strip")
   plates = tab.downloads()[0].text().lines().filter(line => line.starts_with("<g "))
   expect plates.size == 13
+  poses = poses_on_strip(tab)
   for i, height in heights.words().list() {
-    pose = tab.attribute(css(".strip li:nth-child({i + 1}) path:first-child"), "d")
-      else panic("no plate")
     expect plates[i].starts_with("<g transform='translate({160 + 250 * i} 240)'>")
-    expect plates[i].contains(pose) and plates[i].ends_with(">{height} m</text></g>")
+    expect plates[i].contains(poses[i]) and plates[i].ends_with(">{height} m</text></g>")
   }
 }
 
