@@ -1,9 +1,10 @@
 import test_tabs { BoundingBox, BrowserTab, css, open_tab, wait }
 import ./helpers {
   dive, dive_holding, expect_inside, expect_picture_in_sight, open_page, plain_dive, step_up_for,
-  text_of, wait_for_landing, wait_for_takeoff,
+  text_of, wait_for_landing, wait_for_takeoff, windows,
 }
 import ./rules/ledge { Launch }
+import ./rules/moves { after_moves }
 import ./rules/shape { Shape }
 
 with test_tabs
@@ -57,8 +58,7 @@ test "any entry gives its angle, and says which end led unless it's flat or a ca
   moves: List<(u8, Shape)>,
   last: Shape,
 ) {
-  var fall = Fall(launch)
-  for (ms, shape) in moves { fall.play_until(fall.flight.ms + Int(ms), shape) }
+  var fall = after_moves(launch, moves)
   fall.play_until(9000, last)
   (entry, words) = (entry_of(fall.flight), remarks(fall).lower_ascii())
 
@@ -108,14 +108,6 @@ test "on a phone held sideways, the result is in sight with the next button or t
     expect_nothing_covered(tab)
   }
 }
-
-// These are phones both ways up, a tablet, and small windows on each side of the layout's limits.
-// Each has a key that scrolls it in midair.
-const windows = [
-  (568, 320, "home"), (667, 280, "end"), (800, 380, "end"), (1100, 500, "home"), (375, 553, "home"),
-  (390, 700, "end"), (768, 1024, "home"), (640, 480, "end"), (900, 700, "home"), (961, 513, "end"),
-  (1024, 700, "home"), (1280, 673, "home"),
-]
 
 // The Goat's Tooth sends her furthest across the picture, and this dive ends in a wide splash.
 fn jump_for_long_result(tab: BrowserTab) {

@@ -1,7 +1,7 @@
 import test_tabs { BrowserTab, css, open_tab, wait }
 import ./helpers {
   after_the_easy_four, dive_holding, dive_tucked_until, easy_four, expect_inside, fall_until,
-  jump_tucked, let_go_at, open_page, plain_dive, step_up_for, text_of, wait_for_landing,
+  jump_tucked, let_go_at, open_page, plain_dive, step_up_for, text_of, wait_for_landing, windows,
 }
 
 with test_tabs
@@ -131,12 +131,6 @@ test "practice has no call, even after leaving a contest at its fifth dive" {
   expect outlook(tab) == "open now for: Forward 3½ Somersaults"
 }
 
-// These are phones both ways up, a tablet, and small windows on each side of the layout's limits.
-const windows = [
-  (390, 700), (800, 380), (340, 640), (568, 320), (667, 280), (640, 480), (768, 1024), (961, 513),
-  (1024, 700), (1100, 500), (1280, 673),
-]
-
 test "in any window, the longest call is in sight and covers nothing, and its dive scores 246" {
   set_time_limit(240s)
   tab = after_the_easy_four("Moon Arch")
@@ -144,7 +138,7 @@ test "in any window, the longest call is in sight and covers nothing, and its di
   tab.click("Next dive")
   expect tab.texts(css(".stage .call > *"))
     == ["+2.0 for Inward 4½ Somersaults, 3½ Twists", "Try spin 10"]
-  for (width, height) in windows {
+  for (width, height, _) in windows {
     tab.resize(width, height)
     banner = tab.bounding_box(css(".banner"))
     others = tab.bounding_boxes(css(".diver, .dial text")) + [tab.bounding_box("Jump")]

@@ -172,6 +172,14 @@ pub fn dive_on_from(tab: BrowserTab, ms: Int, keys: Str = "") {
   for key in keys.words() { tab.key_up(key) }
 }
 
+// These are phones both ways up, a tablet, and small windows on each side of the layout's limits.
+// Each has a key that scrolls the page in midair.
+pub const windows = [
+  (568, 320, "home"), (667, 280, "end"), (800, 380, "end"), (1100, 500, "home"), (340, 640, "end"),
+  (375, 553, "home"), (390, 700, "end"), (768, 1024, "home"), (640, 480, "end"), (900, 700, "home"),
+  (961, 513, "end"), (1024, 700, "home"), (1280, 673, "home"),
+]
+
 pub fn expect_inside(boxes: [BoundingBox], width: Int, height: Int) {
   for box in boxes {
     expect box.x >= 0.0 and box.x + box.width <= F64(width)

@@ -7,6 +7,7 @@ import ./helpers {
 }
 import ./rules/fall { Fall }
 import ./rules/ledge { Launch }
+import ./rules/moves { flown }
 import ./rules/shape { Shape, stretch, tuck }
 
 with test_tabs
@@ -144,11 +145,12 @@ test "a fall that's slowed and wound back is the one that its steering gives str
     dive_on_from(tab, ms, keys)
   }
 
-  var fall = Fall(Launch { ledge: :harbor, takeoff: :reverse, spin: 9 })
-  for (until, shape) in [(333, Shape { tilt: 300 }), (1207, tuck), (1766, stretch), (1767, tuck)] {
-    fall.play_until(until, shape)
-  }
-
+  fall = flown(Launch { ledge: :harbor, takeoff: :reverse, spin: 9 }, [
+    (333, Shape { tilt: 300 }),
+    (1207, tuck),
+    (1766, stretch),
+    (1767, tuck),
+  ])
   tab.click("Save the strip")
   expect tab.downloads()[0].text() == strip_file(fall)
   expect tab.stored(:local, "dive-book") is none

@@ -1,15 +1,8 @@
 import ./ledge { Launch, Ledge, Spin }
+import ./moves { after_moves, flown }
 import ./steering { steer }
 
 const twist = Shape { tilt: -300 }
-
-// Each shape is held until its millisecond, and then she stretches.
-fn flown(launch: Launch, moves: [(Int, Shape)]) -> Fall {
-  var fall = Fall(launch)
-  for (until, shape) in moves { fall.play_until(until, shape) }
-  fall.play_until(9000, stretch)
-  fall
-}
 
 fn advice_on(dive: Fall) -> Advice? {
   var lesson = Lesson(dive)
@@ -106,11 +99,7 @@ test "her advice on any dive is what the plain rule gives, and following it does
   moves: List<(u8, Shape?)>,
 ) {
   set_time_limit(240s)
-  var dive = Fall(launch)
-  for (ms, shape) in moves {
-    dive.play_until(dive.flight.ms + 2 * Int(ms), shape else stretch)
-  }
-
+  var dive = after_moves(launch, moves.map(((ms, shape)) => (ms, shape else stretch)), scale: 2)
   dive.play_until(9000, stretch)
   advice = advice_on(dive)
   expect advice.map(told => (told.letting_go.ms, told.tucking?.ms, told.fall.flight))

@@ -1,3 +1,4 @@
+import ./moves { after_moves, play_for }
 import ./shape { stretch, tuck }
 import ./steering { forecast }
 
@@ -7,8 +8,7 @@ test "the poses are evenly spaced, and her path is the same, whatever she does" 
   start: Launch,
   moves: List<(u8, Shape)>,
 ) {
-  var fall = Fall(start), plain = Fall(start)
-  for (ms, shape) in moves { fall.play_until(fall.flight.ms + Int(ms), shape) }
+  var fall = after_moves(start, moves), plain = Fall(start)
   fall.play_until(9000, tuck)
   plain.play_until(9000, stretch)
 
@@ -27,7 +27,7 @@ test "each pose is what a diver who's steered the same way was doing at that tim
 ) {
   var fall = Fall(start), flight = Flight(start), film: List<Flight> = [Flight(start)]
   for (ms, shape) in moves.map(((ms, shape)) => (Int(ms), shape)) + [(4000, tuck)] {
-    fall.play_until(fall.flight.ms + ms, shape)
+    play_for(edit fall, ms, shape)
     for _ in 0..ms {
       steer(edit flight, shape)
       film.push(flight)
@@ -43,8 +43,7 @@ test "the forecast is just what she gets if she opens now" (
   start: Launch,
   moves: List<(u8, Shape)>,
 ) {
-  var fall = Fall(start)
-  for (ms, shape) in moves { fall.play_until(fall.flight.ms + Int(ms), shape) }
+  var fall = after_moves(start, moves)
   promised = forecast(fall.flight)
   fall.play_until(9000, stretch)
   expect fall.flight == promised
@@ -89,7 +88,7 @@ test "a fall that's wound back is just as it was at the time" (
 ) {
   var fall = Fall(start), earlier: List<Fall> = [Fall(start)]
   for (ms, shape) in moves {
-    fall.play_until(fall.flight.ms + Int(ms), shape)
+    play_for(edit fall, Int(ms), shape)
     earlier.push(fall)
   }
 
