@@ -1,7 +1,7 @@
 import test_tabs { BrowserTab, css, open_tab, wait }
 import ./helpers {
-  expect_picture_in_sight, open_page, outline_at, plain_dive, point_at_dial, practice_cannonball,
-  text_of, wait_for_landing, wait_for_takeoff,
+  dive_holding, dive_on_from, expect_picture_in_sight, open_page, outline_at, plain_dive,
+  point_at_dial, practice_cannonball, step_up_for, text_of, wait_for_landing, wait_for_takeoff,
 }
 
 with test_tabs
@@ -60,6 +60,28 @@ test "her drawing changes with her shape, but its center stays on the same path"
   }
 
   expect drawings.size == 3
+}
+
+test "the first dive in README.md goes as it says" {
+  set_time_limit(120s)
+  tab = open_page(:practice)
+  tab.type("Spin", "8")
+  tab.key_down("down")
+  tab.click("Jump")
+  wait_for_landing(tab)
+  tab.key_up("down")
+  result = ".announcement :is(h2, .verdict strong)"
+  expect text_of(tab, result) == "Forward 4 Somersaults | Cannonball! · 0 marks"
+  expect text_of(tab, ".advice") == "Let go at 1.55 s (2.9 m) for Forward 3½ Somersaults, 30 marks."
+
+  dive_on_from(tab, 1550)
+  expect text_of(tab, result) == "Forward 3½ Somersaults | A rip entry · 30 marks"
+
+  for button in ["Ledges", "Start a contest"] { tab.click(button) }
+  step_up_for(tab, "Inward", 4)
+  dive_holding(tab, "")
+  expect text_of(tab, ".sheet :is(.title, small, .points)")
+    == "Inward Dive | 30 marks × 1.7 | 51.00"
 }
 
 test "the page fits a small phone" {
